@@ -1,0 +1,98 @@
+// Handles one connection: it asks for a name, and then passes commands in and messages out.
+import net
+import tasks
+import server/listener
+import ./command { Name, max_name_size }
+import ./party
+import ./room { Seat }
+
+const max_line_size = 256
+
+pub const options: listener.Options = listener.Options {
+  idle_timeout: 5m,  // This is only for giving a name.
+  shutdown_timeout: 4s,
+  files_per_connection: 0,
+  memory_per_connection: 128 << 10,
+  limits: tasks.Limits { cpu: :per_slice(10s), memory: 4 << 20 },
+}
+
+pub fn handle_connection(edit connection: listener.Connection) {
+  connection.send("STEP BACK TO SEE\n")
+  seat = take_seat(edit connection) else return
+  connection.idle_timeout = forever  // A player may only watch. TCP keepalive drops a dead one.
+  loop {
+    outbox = seat.take_output()
+    connection.send(outbox.text)
+    if outbox.is_last { return }
+
+    connection.mark_idle()
+    line = connection.read_line_or(
+      max_line_size,
+      seat.output_notify(),
+      () => seat.has_output(),
+    ) catch :too_long {
+      refuse_long_line(edit connection)
+      continue
+    }
+
+    text = command.printable_text(line else continue) else {
+      connection.send("Please type plain text.\n")
+      continue
+    }
+
+    // People make typing mistakes, so a line that isn't a command doesn't end the connection.
+    match command.parse(text) {
+      :play(action) => seat.play(action)
+      :nothing => {}
+      :unknown => connection.send("I didn't understand that. Type help for the commands.\n")
+      :quit => return connection.send("Goodbye!\n")
+    }
+  }
+}
+
+// Asks until it gets a name that's free. Returns none if the party is full.
+fn take_seat(edit connection: listener.Connection) -> Seat? {
+  loop {
+    connection.send("What's your name?\n")
+    connection.mark_idle()
+    line = connection.read_line(max_line_size) catch :too_long {
+      refuse_long_line(edit connection)
+      continue
+    }
+
+    name = parse_name(line) else {
+      connection.send("A name is one word of up to {max_name_size} characters.\n")
+      continue
+    }
+
+    return room.join(name) catch party.JoinRefusal(refusal) {
+      match refusal {
+        :name_taken => {
+          connection.send("That name is taken.\n")
+          continue
+        }
+        :full => {
+          connection.send("Sorry, the party is full.\n")
+          return none
+        }
+      }
+    }
+  }
+}
+
+fn parse_name(line: [u8]) -> Name? { Name.of(try command.printable_text(line)) }
+
+fn refuse_long_line(edit connection: listener.Connection) {
+  connection.skip_line()
+  connection.send("That line is too long.\n")
+}
+
+// The listener calls this whenever a connection ends, unless handle_connection returned normally.
+pub fn send_goodbye(socket: net.Conn, reason: listener.EndReason) {
+  match reason {
+    :full => _ = Net.write(socket, "Sorry, the server is full.\n")
+    :draining => _ = Net.write(socket, "The server is stopping. Thanks for playing!\n")
+    :idle => _ = Net.write(socket, "Connect again when you're ready.\n")
+    :too_long | :stopped(_) | :closed | :aborted => {}
+  }
+}
