@@ -69,6 +69,11 @@ pub fn Canvas.at(self, x: Int, y: Int) -> Darkness {
   @rows[y][x]
 }
 
+// `at` for claims, which need a value everywhere.
+pub spec fn Canvas.cell(self, x: Int, y: Int) -> Int {
+  if 0 <= x < @layout.width() and 0 <= y < @layout.height() { @rows[y][x] } else { 0 }
+}
+
 // What a cell of `before` should hold once a stroke has been laid on a patch.
 pub spec fn painted_cell(before: Canvas, patch: Int, stroke: Stroke, x: Int, y: Int) -> Int {
   require before.layout.has_cell(x, y)
