@@ -1,6 +1,8 @@
 // Reads what players type.
 import unicode
 
+pub const max_line_size = 256
+pub const max_guess_size = max_line_size - "guess ".size
 pub const max_name_size = 16
 
 // A name is shown to other players, so it's one short word that can't pass for a sentence.

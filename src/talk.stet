@@ -2,11 +2,9 @@
 import net
 import tasks
 import server/listener
-import ./command { Name, max_name_size }
+import ./command { Name, max_line_size, max_name_size }
 import ./party
 import ./room { Seat }
-
-const max_line_size = 256
 
 pub const options: listener.Options = listener.Options {
   idle_timeout: 5m,  // This is only for giving a name.

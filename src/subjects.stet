@@ -1,0 +1,76 @@
+// The host's list of subjects, and what counts as guessing one.
+import random { Rng }
+import unicode
+import ./command { max_guess_size }
+
+pub const max_file_size = 4 << 20
+const max_subjects = 10_000
+
+pub data Subject { name: Text, alternatives: List<Text> = [] }
+
+// Two spellings have the same key if they differ only in case, in the amount of space between
+// words, or in how an accent was typed.
+fn key(text: Str) -> Text { unicode.name_key(unicode.words(text).join(" ")) }
+
+pub spec fn Subject.is_called(self, guess: Str) -> Bool {
+  key(guess) == key(@name) or any alternative in @alternatives { key(guess) == key(alternative) }
+}
+
+pub fn Subject.matches(self, guess: Str) -> Bool {
+  claim result == @is_called(guess)
+
+  typed = key(guess)
+  typed == key(@name) or @alternatives.any(alternative => typed == key(alternative))
+}
+
+pub type ListError = no_subjects | too_many | bad_line(number: Int, fault: LineFault)
+
+pub table LineFault | complaint: Literal {
+  not_plain_text    | "isn't plain UTF-8 text"
+  too_long          | "is too long"
+  blank_name        | "has a comma with no name beside it"
+}
+
+ListError is Shown {
+  fn text(self) -> LogLine {
+    match self {
+      :no_subjects => "the list has no subjects"
+      :too_many => "the list has more than {max_subjects} subjects"
+      :bad_line(number, fault) => "line {number} of the subjects {fault.complaint}"
+    }
+  }
+}
+
+// Deals the subjects in a random order, and repeats none until all have been dealt.
+pub type Deck { subjects: Frozen<List<Subject>>, undealt: List<Int> = [] }
+  where not subjects.is_empty()
+
+// Each line is a subject and then its alternatives, with commas between them. A line that's blank
+// or begins with # is skipped.
+pub fn parse(file: [u8]) -> Deck fails ListError {
+  var subjects = List<Subject>()
+  for index, bytes in (file.strip_prefix("\u{feff}") else file).split('\n').list() {
+    line = bytes.trim()
+    if line.is_empty() or line.starts_with("#") { continue }
+    if subjects.size == max_subjects { fail ListError.too_many }
+    subjects.push(parse_line(line) catch fault { fail ListError.bad_line(index + 1, fault) })
+  }
+
+  if subjects.is_empty() { fail ListError.no_subjects }
+  Deck { subjects: Frozen.of(subjects) }
+}
+
+// A line has to be something that a player could type, or its subject could never be guessed.
+fn parse_line(line: [u8]) -> Subject fails LineFault {
+  if line.size > max_guess_size { fail LineFault.too_long }
+  text = command.printable_text(line) else fail LineFault.not_plain_text
+  var names = text.split(',').map(name => Text(unicode.trim(name)))
+  if names.any(name => name.is_empty()) { fail LineFault.blank_name }
+  name = names.remove(0)
+  Subject { name, alternatives: names }
+}
+
+pub fn Deck.deal(edit self, edit rng: Rng) -> Subject {
+  if @undealt.is_empty() { @undealt = List.filled_by(@subjects.size, index => index) }
+  @subjects[@undealt.swap_remove(rng.below(@undealt.size))]
+}
