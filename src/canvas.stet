@@ -74,6 +74,14 @@ pub spec fn Canvas.cell(self, x: Int, y: Int) -> Int {
   if 0 <= x < @layout.width() and 0 <= y < @layout.height() { @rows[y][x] } else { 0 }
 }
 
+pub spec fn Canvas.has_same_patch(self, other: Canvas, patch: Int) -> Bool {
+  @layout == other.layout and every y in 0..@layout.height() {
+    every x in 0..@layout.width() {
+      if @layout.is_in_patch(patch, x, y) { @cell(x, y) == other.cell(x, y) }
+    }
+  }
+}
+
 // What a cell of `before` should hold once a stroke has been laid on a patch.
 pub spec fn painted_cell(before: Canvas, patch: Int, stroke: Stroke, x: Int, y: Int) -> Int {
   require before.layout.has_cell(x, y)
@@ -88,6 +96,9 @@ pub fn Canvas.paint(edit self, patch: Int, stroke: Stroke) {
   claim @layout == old @layout
   claim every y in 0..@layout.height() {
     every x in 0..@layout.width() { @at(x, y) == painted_cell(old self, patch, stroke, x, y) }
+  }
+  claim every other in 0..@layout.patch_count() {
+    other == patch or @has_same_patch(old self, other)
   }
 
   left = @layout.left_of(patch)
