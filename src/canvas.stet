@@ -97,6 +97,7 @@ pub fn Canvas.paint(edit self, patch: Int, stroke: Stroke) {
   claim every y in 0..@layout.height() {
     every x in 0..@layout.width() { @at(x, y) == painted_cell(old self, patch, stroke, x, y) }
   }
+
   claim every other in 0..@layout.patch_count() {
     other == patch or @has_same_patch(old self, other)
   }

@@ -1,5 +1,6 @@
 // Reads what players type.
 import unicode
+import ./canvas { Ink, Shape, Spot, Stroke }
 
 pub const max_line_size = 256
 pub const max_guess_size = max_line_size - "guess ".size
@@ -12,10 +13,10 @@ fn is_name(text: Str) -> Bool {
   1 <= text.char_count() <= max_name_size and text.char_list().all(c => not c.is_space())
 }
 
-pub type Command = who | help
+pub type Command = start | paint(Stroke) | pass | look | who | help
 
 // What one line asks for.
-pub type Request = play(Command) | quit | nothing | unknown
+pub type Request = play(Command) | quit | nothing | bad_stroke | unknown
 
 // Returns none for a line that could garble another player's terminal.
 pub fn printable_text(line: [u8]) -> Text? {
@@ -25,8 +26,15 @@ pub fn printable_text(line: [u8]) -> Text? {
 }
 
 pub fn parse(line: Str) -> Request {
-  match line.lower_ascii().words().list() {
+  lowered = line.lower_ascii()
+  words = lowered.words().list()
+  match words {
     [] => :nothing
+    ["start"] => :play(:start)
+    ["light", ..] => parse_stroke(:light, words[1..])
+    ["dark", ..] => parse_stroke(:dark, words[1..])
+    ["pass"] => :play(:pass)
+    ["look"] => :play(:look)
     ["who"] => :play(:who)
     ["help"] => :play(:help)
     ["quit"] => :quit
@@ -34,8 +42,38 @@ pub fn parse(line: Str) -> Request {
   }
 }
 
+fn parse_stroke(ink: Ink, words: [Str]) -> Request {
+  stroke = match words {
+    [spot] => stroke_between(ink, :line, spot, spot)
+    [from, to] => stroke_between(ink, :line, from, to)
+    ["box", from, to] => stroke_between(ink, :box, from, to)
+    else => none
+  }
+
+  :play(:paint(stroke else return :bad_stroke))
+}
+
+fn stroke_between(ink: Ink, shape: Shape, from: Str, to: Str) -> Stroke? {
+  Stroke { ink, shape, from: try parse_spot(from), to: try parse_spot(to) }
+}
+
+// Reads a column and a row, from a1 to l12.
+fn parse_spot(word: Str) -> Spot? {
+  letter = try word.bytes.first()
+  row = try u8.of(try word.bytes[1..].parse_digits(10))
+  canvas.spot_at(Int(letter) - Int('a'), Int(row) - 1)
+}
+
+pub const stroke_help = "Strokes look like: dark c3, light a1 l12, dark box c3 f8 (a-l, 1-12)."
+
 pub const help = """
   Commands:
+    start             begin a round, once four players are here
+    dark c3           paint one cell of your patch (or: light c3)
+    dark a1 l12       paint a straight line
+    dark box c3 f8    paint a filled box
+    pass              end your turn early
+    look              show your view again
     who               list the players
     help              show this list
     quit              leave the game

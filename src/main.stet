@@ -1,20 +1,31 @@
 // Step Back to See: a drawing party game that players reach with a plain line-by-line client.
 import cli
+import io
 import net
+import random
 import tasks
+import server/config
 import server/listener
 import ./party { Party }
 import ./room { Shared }
+import ./subjects
 import ./talk
 
-data Options is cli.Cli {
+data Options {
   listen: net.Address,  // where players connect
+  subjects: cli.File,   // the host's list: a subject on each line, then its alternatives
 }
 
-// The exit code is 2 for a bad option, and 1 for any other failure.
+Options is cli.Cli { subjects as "--subjects" }
+
+// The exit code is 2 for a bad option or a faulty list, and 1 for any other failure.
 fn main() {
-  Options { listen: address } = cli.read<Options>("step-back")
-  with Shared = room.new(Party.new()) {
+  options = cli.read<Options>("step-back")
+  address = options.listen
+  file = io.read(options.subjects.path(), subjects.max_file_size)
+  deck = subjects.parse(file) catch e { fail config.exit_error(2, "{e}") }
+  rng = random.new(Random.below(Int.max_value()))
+  with Shared = room.new(Party.new(deck, rng)) {
     has_listened = listener.serve(
       address.host,
       address.port,

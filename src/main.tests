@@ -3,8 +3,10 @@
 import tasks
 import server/scenarios { checkpoint, close, send_sigterm, wait, write_bytes }
 
+const arguments: [Str] = ["--listen", "127.0.0.1:8090", "--subjects", "list.txt"]
+
 fn with_server(scenario: fn()) {
-  scenarios.run(main, settings: ["--listen", "127.0.0.1:8090"], scenario)
+  scenarios.run(main, settings: arguments, files: [("list.txt", "walrus, sea horse")], scenario)
 }
 
 // Sends a line, and returns all that has arrived since the connection was last read.

@@ -1,18 +1,32 @@
 // The players, and what each of their commands does. Nothing here waits or reads a port.
+import random { Rng }
 import unicode
+import ./canvas { Layout, Stroke }
 import ./command { Command, Name }
 import ./mail { Mail, PlayerId }
+import ./narration
+import ./round { Refusal, Round }
+import ./subjects { Deck }
 
+const min_players = 4
 const max_players = 10
 
-data Player { id: PlayerId, name: Name }
+data Player { id: PlayerId, name: Name, times_painted: Int }
 
-pub type Party { players: List<Player> = [], next_id: Int = 0 }
+type Phase = lobby | playing(Round)
+
+pub type Party {
+  deck: Deck,
+  rng: Rng,
+  players: List<Player> = [],
+  next_id: Int = 0,
+  phase: Phase = :lobby,
+}
   claim @players.size <= max_players
 
 pub type JoinRefusal = full | name_taken
 
-pub fn Party.new() -> Party { Party {} }
+pub fn Party.new(take deck: Deck, rng: Rng) -> Party { Party { deck, rng } }
 
 pub fn Party.join(edit self, edit mail: Mail, name: Name) -> PlayerId fails JoinRefusal {
   if @players.size >= max_players { fail JoinRefusal.full }
@@ -22,8 +36,17 @@ pub fn Party.join(edit self, edit mail: Mail, name: Name) -> PlayerId fails Join
   id = PlayerId(@next_id)
   @next_id += 1
   @tell_everyone(edit mail, "{name} joined.")
-  @players.push(Player { id, name })
+
+  // A newcomer isn't made to paint round after round to catch up.
+  times_painted = @players.map(player => player.times_painted).min() else 0
+  @players.push(Player { id, name, times_painted })
   mail.send(id, "Welcome, {name}! Type help for the commands.")
+  if @phase is :lobby {
+    @tell_everyone(edit mail, @lobby_line())
+  } else {
+    mail.send(id, narration.waiting)
+  }
+
   id
 }
 
@@ -31,12 +54,110 @@ pub fn Party.leave(edit self, edit mail: Mail, id: PlayerId) {
   name = @name_of(id)
   @players.retain(player => player.id != id)
   @tell_everyone(edit mail, "{name} left.")
+  if edit @phase is :playing(round) {
+    turn = round.turn()
+    round.leave(id)
+    if round.turn() != turn { @announce_turn(edit mail) }
+  }
 }
 
 pub fn Party.play(edit self, edit mail: Mail, id: PlayerId, action: Command) {
   match action {
+    :start => @start(edit mail, id)
+    :paint(stroke) => @paint(edit mail, id, stroke)
+    :pass => @pass(edit mail, id)
+    :look => @look(edit mail, id)
     :who => mail.send(id, @players.map(player => "  {player.name}").join("\n"))
     :help => mail.send(id, command.help)
+  } catch refusal {
+    mail.send(id, narration.of_refusal(refusal))
+  }
+}
+
+// There are always at least two guessers, so that they have someone to race.
+table layout_for(player_count: Int) -> Layout? {
+  4..=5  => :two
+  6..=8  => :four
+  9..=10 => :six
+  else   => none
+}
+
+fn Party.start(edit self, edit mail: Mail, id: PlayerId) {
+  if @phase is not :lobby { return mail.send(id, "Wait for this round to finish.") }
+  layout = layout_for(@players.size) else return mail.send(id, @lobby_line())
+
+  // Those who have painted least paint next, and chance settles a tie.
+  var lineup = copy @players
+  @rng.shuffle(edit lineup)
+  lineup.sort_by(player => player.times_painted)
+  round = Round.new(@deck.deal(edit @rng), layout, lineup.map(player => player.id))
+  for edit player in @players {
+    if round.painters.has(player.id) { player.times_painted += 1 }
+  }
+
+  painters = round.painters.map(painter => @name_of(painter)).join(", ")
+  guessers = round.guessers.map(guesser => @name_of(guesser.id)).join(", ")
+  @tell_everyone(edit mail, "\n=== A new round ===\nPainters: {painters}\nGuessers: {guessers}")
+  for player in @players {
+    mail.send(player.id, narration.briefing(round.sight_of(player.id), layout))
+  }
+
+  @phase = :playing(round)
+  @announce_turn(edit mail)
+}
+
+fn Party.paint(edit self, edit mail: Mail, id: PlayerId, stroke: Stroke) fails Refusal {
+  :playing(round) = edit @phase else fail Refusal.no_round
+  turn = round.turn()
+  round.paint(id, stroke)
+  mail.send(id, narration.of_sight(round, id))
+  if round.turn() == turn {
+    mail.send(id, "{round.strokes_left.with_noun("stroke", "strokes")} left.")
+  } else {
+    @announce_turn(edit mail)
+  }
+}
+
+fn Party.pass(edit self, edit mail: Mail, id: PlayerId) fails Refusal {
+  :playing(round) = edit @phase else fail Refusal.no_round
+  round.pass(id)
+  @announce_turn(edit mail)
+}
+
+fn Party.look(self, edit mail: Mail, id: PlayerId) fails Refusal {
+  :playing(round) = @phase else fail Refusal.no_round
+  mail.send(id, narration.of_sight(round, id))
+}
+
+// Shows the guessers the picture so far, and the next painter their patch.
+fn Party.announce_turn(self, edit mail: Mail) {
+  :playing(round) = @phase else panic("only a round has turns")
+  for player in @players {
+    if round.guessers.any(guesser => guesser.id == player.id) {
+      mail.send(player.id, narration.of_sight(round, player.id))
+    }
+  }
+
+  turn = round.turn() else return @tell_everyone(edit mail, "Brushes down!")
+  painter = round.painters[turn.patch]
+  for player in @players {
+    mail.send(
+      player.id,
+      if player.id == painter {
+        "{narration.of_sight(round, painter)}\n{narration.your_turn(turn)}"
+      } else {
+        narration.their_turn(@name_of(painter), turn, round.layout())
+      },
+    )
+  }
+}
+
+fn Party.lobby_line(self) -> Text {
+  here = "{@players.size.with_noun("player is", "players are")} here."
+  if @players.size < min_players {
+    "{here} A round needs {min_players}."
+  } else {
+    "{here} Type start to begin a round."
   }
 }
 

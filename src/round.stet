@@ -24,7 +24,7 @@ pub type Round {
   claim every turn in @turns { turn.patch < @painters.size }
   claim 1 <= @strokes_left <= strokes_per_turn
 
-pub type Refusal = not_a_painter | not_your_turn
+pub type Refusal = no_round | not_a_painter | not_your_turn
 
 // The first of `players` paint, and the rest guess.
 pub fn Round.new(take subject: Subject, layout: Layout, players: [PlayerId]) -> Round {

@@ -42,6 +42,7 @@ pub fn handle_connection(edit connection: listener.Connection) {
     match command.parse(text) {
       :play(action) => seat.play(action)
       :nothing => {}
+      :bad_stroke => connection.send("{command.stroke_help}\n")
       :unknown => connection.send("I didn't understand that. Type help for the commands.\n")
       :quit => return connection.send("Goodbye!\n")
     }

@@ -33,8 +33,11 @@ def play():
     Player("late").until("the party is full")
 
 
+with open("list.txt", "w") as file:
+    file.write("walrus")
 server = subprocess.Popen(
-    [os.environ["PROGRAM"], "--listen", f"127.0.0.1:{PORT}"], stdout=subprocess.PIPE
+    [os.environ["PROGRAM"], "--listen", f"127.0.0.1:{PORT}", "--subjects", "list.txt"],
+    stdout=subprocess.PIPE,
 )
 try:
     assert server.stdout.readline().startswith(b"listening")

@@ -1,0 +1,54 @@
+// The words in which a round is described to its players.
+import ./canvas { Layout }
+import ./command
+import ./drawing
+import ./mail { PlayerId }
+import ./round { Refusal, Round, Sight, Turn, strokes_per_turn, turns_each }
+import ./view { Blur }
+
+pub const waiting = "A round is under way. You'll play in the next one."
+
+pub table of_refusal(refusal: Refusal) -> Str {
+  :no_round      => "No round is being played."
+  :not_a_painter => "You aren't painting in this round."
+  :not_your_turn => "It isn't your turn."
+}
+
+pub fn briefing(sight: Sight, layout: Layout) -> Text {
+  match sight {
+    :painter(subject, patch, _) => """
+      The secret subject is: {subject}
+      You paint the {drawing.place_of(layout, patch)} patch of one big picture, so draw just your part of it.
+      Outside your frame you can see one cell of each neighbor's patch.
+      """
+    :guesser(_) => "You're guessing. From light to dark, the shades are [{drawing.shades}]."
+    :nothing => waiting
+  }
+}
+
+pub fn of_sight(round: Round, player: PlayerId) -> Text {
+  match round.sight_of(player) {
+    :painter(subject, patch, closeup) => {
+      place = drawing.place_of(round.layout(), patch)
+      "\nYour patch, the {place} of: {subject}\n{drawing.of_closeup(closeup)}"
+    }
+    :guesser(blur) => of_blur(blur)
+    :nothing => waiting
+  }
+}
+
+fn of_blur(blur: Blur) -> Text {
+  "\nThe picture {blur.distance.title}:\n{drawing.of_blur(blur)}"
+}
+
+pub fn your_turn(turn: Turn) -> Text {
+  """
+    Your turn ({turn.number} of {turns_each})! Lay up to {strokes_per_turn} strokes, or pass.
+    {command.stroke_help}
+    """
+}
+
+pub fn their_turn(name: Str, turn: Turn, layout: Layout) -> Text {
+  place = drawing.place_of(layout, turn.patch)
+  "{name} is painting the {place} (turn {turn.number} of {turns_each})."
+}

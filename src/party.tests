@@ -1,0 +1,106 @@
+// A party together with what each player has been told. Player n is named "pn".
+type Evening { party: Party, heard: Map<PlayerId, Text> = Map() }
+
+fn Evening.new(player_count: Int, seed: Int = 1, list: Str = "walrus, sea horse") -> Evening {
+  var evening = Evening { party: Party.new(subjects.parse(list), random.new(seed)) }
+  for _ in 0..player_count { _ = evening.join() }
+  evening
+}
+
+fn Evening.post(edit self, mail: Mail) {
+  for message in mail.messages {
+    expect @party.players.any(player => player.id == message.to)
+    @heard.get_or_insert(message.to, "").add(message.text)
+  }
+}
+
+fn Evening.join(edit self) -> PlayerId {
+  var mail = Mail.new()
+  id = @party.join(edit mail, Name.of("p{@party.next_id}") else panic("a bad name"))
+  @post(mail)
+  id
+}
+
+fn Evening.leave(edit self, id: PlayerId) {
+  var mail = Mail.new()
+  @party.leave(edit mail, id)
+  @post(mail)
+}
+
+// Returns what the player has been told since this was last asked.
+fn Evening.hear(edit self, id: PlayerId) -> Text { replace(edit @heard.get_or_insert(id, ""), "") }
+
+// Returns the reply to one line.
+fn Evening.say(edit self, id: PlayerId, line: Str) -> Text {
+  :play(action) = command.parse(line) else panic("not a command")
+  var mail = Mail.new()
+  @party.play(edit mail, id, action)
+  _ = @hear(id)
+  @post(mail)
+  @hear(id)
+}
+
+fn Evening.round(self) -> Round {
+  :playing(round) = @party.phase else panic("no round")
+  round
+}
+
+// Starts a round, and returns its painters and its guessers.
+fn Evening.start(edit self) -> (List<PlayerId>, List<PlayerId>) {
+  var mail = Mail.new()
+  @party.play(edit mail, @party.players[0].id, :start)
+  @post(mail)
+  round = @round()
+  (round.painters, round.guessers.map(guesser => guesser.id))
+}
+
+test "a round needs four players, and only one runs at a time" {
+  var evening = Evening.new(3)
+  expect evening.say(PlayerId(0), "start") == "3 players are here. A round needs 4.\n"
+  expect evening.say(PlayerId(0), each("look", "pass", "dark a1")) == "No round is being played.\n"
+  id = evening.join()
+  expect evening.say(id, "start").contains("=== A new round ===")
+  expect evening.say(id, "start") == "Wait for this round to finish.\n"
+}
+
+test "everyone gets one role, and only the painters are told the subject" {
+  (count, painter_count) = each((4, 2), (5, 2), (6, 4), (7, 4), (8, 4), (9, 6), (10, 6))
+  var evening = Evening.new(count)
+  (painters, guessers) = evening.start()
+  expect painters.size == painter_count
+  expect (painters + guessers).map(id => Int(id)).sorted() == List.filled_by(count, n => n)
+  for id in painters {
+    expect evening.hear(id).contains("The secret subject is: walrus\n")
+  }
+
+  for id in guessers { expect not evening.hear(id).contains("walrus") }
+}
+
+test "a turn's strokes reach the guessers as a blur, and the neighbor as a border" {
+  var evening = Evening.new(4)
+  (painters, guessers) = evening.start()
+  expect evening.say(painters[1], "dark a1") == "It isn't your turn.\n"
+  expect evening.say(guessers[0], "dark a1") == "You aren't painting in this round.\n"
+  expect evening.say(painters[0], "dark box g1 l6").ends_with("3 strokes left.\n")
+  _ = evening.say(painters[0], "pass")
+  expect evening.hear(guessers[0]).count("|{" ".repeat(12)}{"@".repeat(12)}{" ".repeat(24)}|") == 6
+
+  told = evening.hear(painters[1])
+  expect told.contains("Your turn (1 of 3)!") and told.count("@@") == 6
+}
+
+test "someone who joins during a round sees none of it" {
+  var evening = Evening.new(4)
+  _ = evening.start()
+  late = evening.join()
+  expect evening.say(late, "look") == "A round is under way. You'll play in the next one.\n"
+}
+
+test "the turn moves on when its painter leaves" {
+  var evening = Evening.new(4)
+  (painters, guessers) = evening.start()
+  evening.leave(painters[0])
+  expect evening.hear(painters[1]).contains("Your turn (1 of 3)!")
+  evening.leave(painters[1])
+  expect evening.hear(guessers[0]).contains("Brushes down!")
+}
