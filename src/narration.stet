@@ -12,6 +12,11 @@ pub table of_refusal(refusal: Refusal) -> Str {
   :no_round      => "No round is being played."
   :not_a_painter => "You aren't painting in this round."
   :not_your_turn => "It isn't your turn."
+  :not_a_guesser => "You aren't guessing in this round."
+  :already_won   => "You've already got it."
+  :out_of_points => "You're out of points for this round."
+  :cannot_afford => "You can't afford that and keep a point to guess with."
+  :at_the_rope   => "You're at the rope. Guessers can't get any closer."
 }
 
 pub fn briefing(sight: Sight, layout: Layout) -> Text {

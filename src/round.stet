@@ -1,5 +1,5 @@
 // The rules of one round. The subject and the picture are private, so other modules learn of them
-// only through `sight_of`.
+// only through `sight_of`, `guess` and `reveal`.
 import ./canvas { Canvas, Layout, Stroke }
 import ./mail { PlayerId }
 import ./subjects { Subject }
@@ -7,10 +7,24 @@ import ./view { Blur, Closeup, Distance }
 
 pub const turns_each = 3
 pub const strokes_per_turn = 4
+pub const starting_points = 10
+pub const step_cost = 2
+pub const wrong_guess_cost = 1
+pub const first_bonus = 3
 
 // `number` says which of that painter's turns this is, from 1.
 pub data Turn { patch: Size, number: Int }
-pub data Guesser { id: PlayerId, distance: Distance = :street }
+
+pub type Points = Int where 0 <= it <= starting_points
+pub type Prize = Int where 0 <= it <= starting_points + first_bonus
+pub type Standing = guessing | won(Prize) | out
+
+pub data Guesser {
+  id: PlayerId,
+  distance: Distance = :street,
+  points: Points = starting_points,
+  standing: Standing = :guessing,
+}
 
 pub type Round {
   subject: Subject,
@@ -21,10 +35,25 @@ pub type Round {
   pub readonly strokes_left: Int = strokes_per_turn,
 }
   claim @painters.size == @picture.layout.patch_count()
+  claim @guessers.size > 0
   claim every turn in @turns { turn.patch < @painters.size }
   claim 1 <= @strokes_left <= strokes_per_turn
+  // A guesser never sees single cells, and has paid for each step from the street.
+  claim every guesser in @guessers {
+    guesser.distance.block > 1
+      and guesser.points + step_cost * Int(guesser.distance) <= starting_points
+  }
+  claim every guesser in @guessers { guesser.standing is not :guessing or guesser.points > 0 }
 
-pub type Refusal = no_round | not_a_painter | not_your_turn
+pub type Refusal =
+  | no_round
+  | not_a_painter
+  | not_your_turn
+  | not_a_guesser
+  | already_won
+  | out_of_points
+  | cannot_afford
+  | at_the_rope
 
 // The first of `players` paint, and the rest guess.
 pub fn Round.new(take subject: Subject, layout: Layout, players: [PlayerId]) -> Round {
@@ -97,13 +126,88 @@ fn Round.end_turn(edit self) {
   @strokes_left = strokes_per_turn
 }
 
-// A painter who leaves loses their turns, and their patch stays as it is.
+// Returns the player's place in `guessers`, if they may still guess.
+fn Round.active_guesser(self, player: PlayerId) -> Int fails Refusal {
+  at = @guessers.find_where(guesser => guesser.id == player) else fail Refusal.not_a_guesser
+  match @guessers[at].standing {
+    :guessing => at
+    :won(_) => fail Refusal.already_won
+    :out => fail Refusal.out_of_points
+  }
+}
+
+// Nobody else's points or view have changed, nor those of someone who had finished guessing.
+spec fn Round.only_guesser_changed(self, before: Round, player: PlayerId) -> Bool {
+  @guessers.size == before.guessers.size and every at, was in before.guessers {
+    @guessers[at] == was or (was.id == player and was.standing is :guessing)
+  }
+}
+
+// A guesser has to keep a point, or they'd have paid for a view that they can't use.
+pub fn Round.step_closer(edit self, player: PlayerId) fails Refusal {
+  claim identical(@picture, old @picture)
+  claim @only_guesser_changed(old self, player)
+  claim if fails { identical(self, old self) }
+
+  edit guesser = @guessers[@active_guesser(player)]
+  next = view.closer(guesser.distance) else panic("a guesser is never at the canvas")
+  if next is :nose { fail Refusal.at_the_rope }
+  if guesser.points <= step_cost { fail Refusal.cannot_afford }
+  guesser.points -= step_cost
+  guesser.distance = next
+}
+
+pub type Verdict = right(Prize) | wrong(points_left: Points)
+
+pub fn Round.guess(edit self, player: PlayerId, text: Str) -> Verdict fails Refusal {
+  claim if succeeds { (result is :right(_)) == @subject.is_called(text) }
+  claim identical(@picture, old @picture) and @subject == old @subject
+  claim @only_guesser_changed(old self, player)
+  claim if fails { identical(self, old self) }
+
+  // No other guess wins anything.
+  claim @subject.is_called(text)
+    or every at, was in old @guessers { @guessers[at].prize() == was.prize() }
+
+  is_first = @guessers.all(guesser => guesser.standing is not :won(_))
+  edit guesser = @guessers[@active_guesser(player)]
+  if @subject.matches(text) {
+    prize = guesser.points + if is_first { first_bonus } else { 0 }
+    guesser.standing = :won(prize)
+    return :right(prize)
+  }
+
+  guesser.points -= wrong_guess_cost
+  if guesser.points == 0 { guesser.standing = :out }
+  :wrong(guesser.points)
+}
+
+fn Guesser.prize(self) -> Prize {
+  if @standing is :won(prize) { prize } else { 0 }
+}
+
+// Each painter earns the average of the guessers' prizes, rounded up, so the painters do well when
+// many can tell the subject from far away.
+pub fn Round.prize_of(self, player: PlayerId) -> Int {
+  if @painters.has(player) {
+    return @guessers.sum(guesser => Int(guesser.prize())).ceil_div(@guessers.size)
+  }
+
+  guesser = @guessers.first_where(guesser => guesser.id == player) else return 0
+  guesser.prize()
+}
+
+// A painter who leaves loses their turns, and their patch stays as it is. A guesser is out.
 pub fn Round.leave(edit self, player: PlayerId) {
   claim identical(@picture, old @picture)
   claim every turn in @turns { @painters[turn.patch] != player }
+  claim every guesser in @guessers { guesser.id != player or guesser.standing is not :guessing }
 
   if @turn() is some(turn) and @painters[turn.patch] == player { @end_turn() }
   @turns = @turns.filter(turn => @painters[turn.patch] != player)
+  for edit guesser in @guessers {
+    if guesser.id == player and guesser.standing is :guessing { guesser.standing = :out }
+  }
 }
 
 // All that one player may know of the subject and the picture.
@@ -129,4 +233,14 @@ pub fn Round.sight_of(self, player: PlayerId) -> Sight {
 
   guesser = @guessers.first_where(guesser => guesser.id == player) else return :nothing
   :guesser(view.blur(@picture, guesser.distance))
+}
+
+pub data Reveal { subject: Text, picture: Canvas }
+
+// The round is over when nobody is left guessing. Until then, this returns none.
+pub fn Round.reveal(self) -> Reveal? {
+  claim (result is none) == any guesser in @guessers { guesser.standing is :guessing }
+
+  if @guessers.any(guesser => guesser.standing is :guessing) { return none }
+  Reveal { subject: @subject.name, picture: @picture }
 }

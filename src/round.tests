@@ -54,3 +54,55 @@ test "each role has its own sight" {
   expect round.sight_of(cy) is :guesser(Blur { distance: :street, .. })
   expect round.sight_of(stranger) is :nothing
 }
+
+test "three steps lead to the rope, at two points each" {
+  var round = cat_round()
+  for (distance, points) in [(Distance.doorway, 8), (Distance.bench, 6), (Distance.rope, 4)] {
+    round.step_closer(cy)
+    expect round.guessers == [Guesser { id: cy, distance, points }, Guesser { id: dee }]
+  }
+
+  expect round.step_closer(cy) fails :at_the_rope
+}
+
+test "a step can't take a guesser's last point" {
+  var round = cat_round()
+  for _ in 0..7 { _ = round.guess(cy, "dog") }
+  _ = round.guess(dee, "dog")
+  round.step_closer(cy)
+  expect round.step_closer(cy) fails :cannot_afford
+  for _ in 0..7 { _ = round.guess(dee, "dog") }
+  expect round.step_closer(dee) fails :cannot_afford
+}
+
+test "a right guess wins what's left, the first wins three more, and painters earn the average" {
+  var round = cat_round()
+  round.step_closer(cy)
+  expect round.guess(cy, "dog") == :wrong(7)
+  expect round.guess(cy, "Kitten") == :right(10)
+  expect round.reveal() is none
+  expect round.guess(dee, "dog") == :wrong(9)
+  expect round.guess(dee, "cat") == :right(9)
+  expect round.reveal()?.subject == "cat"
+  expect [ann, bob, cy, dee, stranger].map(id => round.prize_of(id)) == [10, 10, 10, 9, 0]
+}
+
+test "only someone who's still guessing may guess or step closer" {
+  var round = cat_round()
+  _ = round.guess(cy, "cat")
+  for _ in 0..10 { _ = round.guess(dee, "dog") }
+  expect round.guess(cy, "cat") fails :already_won
+  expect round.step_closer(cy) fails :already_won
+  expect round.guess(dee, "cat") fails :out_of_points
+  expect round.guess(each(ann, stranger), "cat") fails :not_a_guesser
+  expect round.prize_of(dee) == 0
+}
+
+test "a guesser who leaves isn't waited for, and a win still counts for the painters" {
+  var round = cat_round()
+  _ = round.guess(cy, "cat")
+  round.leave(cy)
+  round.leave(dee)
+  expect round.reveal() is not none
+  expect round.prize_of(ann) == 7
+}
