@@ -13,7 +13,7 @@ fn is_name(text: Str) -> Bool {
   1 <= text.char_count() <= max_name_size and text.char_list().all(c => not c.is_space())
 }
 
-pub type Command = start | paint(Stroke) | pass | look | who | help
+pub type Command = start | paint(Stroke) | pass | guess(Text) | closer | look | who | help
 
 // What one line asks for.
 pub type Request = play(Command) | quit | nothing | bad_stroke | unknown
@@ -34,6 +34,8 @@ pub fn parse(line: Str) -> Request {
     ["light", ..] => parse_stroke(:light, words[1..])
     ["dark", ..] => parse_stroke(:dark, words[1..])
     ["pass"] => :play(:pass)
+    ["guess", _, ..] => :play(:guess(line.words().list()[1..].join(" ")))
+    ["closer"] => :play(:closer)
     ["look"] => :play(:look)
     ["who"] => :play(:who)
     ["help"] => :play(:help)
@@ -73,8 +75,10 @@ pub const help = """
     dark a1 l12       paint a straight line
     dark box c3 f8    paint a filled box
     pass              end your turn early
+    guess ice cream   name the subject, with no "a" or "the"
+    closer            spend points on a sharper view
     look              show your view again
-    who               list the players
+    who               list the players and their scores
     help              show this list
     quit              leave the game
   """

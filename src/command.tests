@@ -1,5 +1,7 @@
 expect parse("who") == :play(:who)
 expect parse("  HeLp ") == :play(:help)
+expect parse("GUESS  Ice  cream") == :play(:guess("Ice cream"))
+expect parse("guess") == :unknown
 expect parse("") == :nothing
 expect parse("who else") == :unknown
 

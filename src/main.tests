@@ -80,3 +80,21 @@ test "a shutdown says goodbye, and doesn't wait for the players" with scenarios 
     expect since.exit_codes() == [0]
   })
 }
+
+const names: [Str] = ["ann", "bob", "cy", "dee"]
+
+// Starts a round, and returns its guessers.
+fn start_round() -> List<Str> {
+  for name in names { join(name) }
+  _ = say("ann", "start")
+  names.filter(name => say(name, "look").contains("The picture from the street"))
+}
+
+test "of two right guesses at once, one is first" with scenarios {
+  with_server(() => {
+    guessers = start_round()
+    replies = simulate(only: [], () => tasks.map(guessers, name => say(name, "guess walrus")))
+    expect replies.count(reply => reply.contains("You win 13 points.")) == 1
+    expect replies.count(reply => reply.contains("You win 10 points.")) == 1
+  })
+}

@@ -3,7 +3,8 @@ import ./canvas { Layout }
 import ./command
 import ./drawing
 import ./mail { PlayerId }
-import ./round { Refusal, Round, Sight, Turn, strokes_per_turn, turns_each }
+import ./round { Guesser, Refusal, Round, Sight, Turn, Verdict }
+import ./round { first_bonus, step_cost, strokes_per_turn, turns_each, wrong_guess_cost }
 import ./view { Blur }
 
 pub const waiting = "A round is under way. You'll play in the next one."
@@ -23,10 +24,15 @@ pub fn briefing(sight: Sight, layout: Layout) -> Text {
   match sight {
     :painter(subject, patch, _) => """
       The secret subject is: {subject}
-      You paint the {drawing.place_of(layout, patch)} patch of one big picture, so draw just your part of it.
-      Outside your frame you can see one cell of each neighbor's patch.
+      You paint the {drawing.place_of(layout, patch)} of one big picture, so draw just that part.
+      Outside your frame you can see one cell into each neighbor's patch.
       """
-    :guesser(_) => "You're guessing. From light to dark, the shades are [{drawing.shades}]."
+    :guesser(_) => """
+      You're guessing. From light to dark, the shades are [{drawing.shades}].
+      Type guess and your answer at any time. A wrong one costs {points(wrong_guess_cost)}.
+      A right one wins the points that you have left, and {first_bonus} more if you're first.
+      Type closer to spend {points(step_cost)} on a sharper view.
+      """
     :nothing => waiting
   }
 }
@@ -37,7 +43,10 @@ pub fn of_sight(round: Round, player: PlayerId) -> Text {
       place = drawing.place_of(round.layout(), patch)
       "\nYour patch, the {place} of: {subject}\n{drawing.of_closeup(closeup)}"
     }
-    :guesser(blur) => of_blur(blur)
+    :guesser(blur) => {
+      guesser = round.guesser(player) else panic("only a guesser sees a blur")
+      "{of_blur(blur)}\n{of_standing(guesser)}"
+    }
     :nothing => waiting
   }
 }
@@ -45,6 +54,24 @@ pub fn of_sight(round: Round, player: PlayerId) -> Text {
 fn of_blur(blur: Blur) -> Text {
   "\nThe picture {blur.distance.title}:\n{drawing.of_blur(blur)}"
 }
+
+fn of_standing(guesser: Guesser) -> Text {
+  match guesser.standing {
+    :guessing => "You have {points(guesser.points)}."
+    :won(_) => of_refusal(:already_won)
+    :out => of_refusal(:out_of_points)
+  }
+}
+
+pub fn of_verdict(verdict: Verdict) -> Text {
+  match verdict {
+    :right(prize) => "Yes! You win {points(prize)}."
+    :wrong(0) => "No. {of_refusal(:out_of_points)}"
+    :wrong(left) => "No. You have {points(left)} left."
+  }
+}
+
+fn points(count: Int) -> Text { count.with_noun("point", "points") }
 
 pub fn your_turn(turn: Turn) -> Text {
   """

@@ -11,7 +11,7 @@ import ./subjects { Deck }
 const min_players = 4
 const max_players = 10
 
-data Player { id: PlayerId, name: Name, times_painted: Int }
+data Player { id: PlayerId, name: Name, times_painted: Int, score: Int = 0, last_prize: Int = 0 }
 
 type Phase = lobby | playing(Round)
 
@@ -58,6 +58,7 @@ pub fn Party.leave(edit self, edit mail: Mail, id: PlayerId) {
     turn = round.turn()
     round.leave(id)
     if round.turn() != turn { @announce_turn(edit mail) }
+    @finish_if_over(edit mail)
   }
 }
 
@@ -66,8 +67,10 @@ pub fn Party.play(edit self, edit mail: Mail, id: PlayerId, action: Command) {
     :start => @start(edit mail, id)
     :paint(stroke) => @paint(edit mail, id, stroke)
     :pass => @pass(edit mail, id)
+    :guess(text) => @guess(edit mail, id, text)
+    :closer => @step_closer(edit mail, id)
     :look => @look(edit mail, id)
-    :who => mail.send(id, @players.map(player => "  {player.name}").join("\n"))
+    :who => mail.send(id, @scoreboard())
     :help => mail.send(id, command.help)
   } catch refusal {
     mail.send(id, narration.of_refusal(refusal))
@@ -124,6 +127,30 @@ fn Party.pass(edit self, edit mail: Mail, id: PlayerId) fails Refusal {
   @announce_turn(edit mail)
 }
 
+// Only the painters hear a wrong guess. It might be a near miss from someone who paid to see more.
+fn Party.guess(edit self, edit mail: Mail, id: PlayerId, text: Str) fails Refusal {
+  name = @name_of(id)
+  :playing(round) = edit @phase else fail Refusal.no_round
+  verdict = round.guess(id, text)
+  for player in @players {
+    if player.id == id {
+      mail.send(id, narration.of_verdict(verdict))
+    } else if verdict is :right(_) {
+      mail.send(player.id, "{name} got it!")
+    } else if round.painters.has(player.id) {
+      mail.send(player.id, "{name} guesses: {text}")
+    }
+  }
+
+  @finish_if_over(edit mail)
+}
+
+fn Party.step_closer(edit self, edit mail: Mail, id: PlayerId) fails Refusal {
+  :playing(round) = edit @phase else fail Refusal.no_round
+  round.step_closer(id)
+  mail.send(id, narration.of_sight(round, id))
+}
+
 fn Party.look(self, edit mail: Mail, id: PlayerId) fails Refusal {
   :playing(round) = @phase else fail Refusal.no_round
   mail.send(id, narration.of_sight(round, id))
@@ -133,7 +160,7 @@ fn Party.look(self, edit mail: Mail, id: PlayerId) fails Refusal {
 fn Party.announce_turn(self, edit mail: Mail) {
   :playing(round) = @phase else panic("only a round has turns")
   for player in @players {
-    if round.guessers.any(guesser => guesser.id == player.id) {
+    if round.guesser(player.id) is not none {
       mail.send(player.id, narration.of_sight(round, player.id))
     }
   }
@@ -150,6 +177,28 @@ fn Party.announce_turn(self, edit mail: Mail) {
       },
     )
   }
+}
+
+fn Party.finish_if_over(edit self, edit mail: Mail) {
+  :playing(round) = @phase else return
+  outcome = round.outcome() else return
+  @tell_everyone(edit mail, "\nThe round is over. The subject was: {outcome.subject}")
+  for edit player in @players {
+    player.last_prize = round.prize_of(player.id)
+    player.score += player.last_prize
+  }
+
+  @phase = :lobby
+  @tell_everyone(edit mail, "\n{@scoreboard()}\n{@lobby_line()}")
+}
+
+fn Party.scoreboard(self) -> Text {
+  lines = @players.sorted_by(player => -player.score).map(player => {
+    gain = if player.last_prize > 0 { " (+{player.last_prize})" } else { "" }
+    "{"{player.score}".pad_start(5)}  {player.name}{gain}"
+  })
+
+  "Scores:\n{lines.join("\n")}"
 }
 
 fn Party.lobby_line(self) -> Text {

@@ -104,3 +104,57 @@ test "the turn moves on when its painter leaves" {
   evening.leave(painters[1])
   expect evening.hear(guessers[0]).contains("Brushes down!")
 }
+
+test "stepping closer sharpens only that guesser's view" {
+  var evening = Evening.new(4)
+  (painters, guessers) = evening.start()
+  _ = evening.say(painters[0], "dark box a1 d4")
+  near = evening.say(guessers[0], "closer")
+  expect near.contains("from the doorway") and near.ends_with("You have 8 points.\n")
+  expect near.count("|{"@".repeat(8)} ") == 4
+  expect evening.say(guessers[1], "look").count("|{"=".repeat(12)} ") == 6
+  expect evening.say(painters[0], "closer") == "You aren't guessing in this round.\n"
+}
+
+test "a guesser never hears what another guessed" {
+  var evening = Evening.new(4)
+  (painters, guessers) = evening.start()
+  _ = evening.hear(guessers[1])
+  expect evening.say(guessers[0], "guess walruss") == "No. You have 9 points left.\n"
+  expect evening.say(guessers[0], "guess Sea  Horse") == "Yes! You win 12 points.\n"
+  expect evening.hear(guessers[1]) == "p{Int(guessers[0])} got it!\n"
+  expect evening.hear(painters[1]).contains("p{Int(guessers[0])} guesses: walruss\n")
+}
+
+// Every guesser guesses right, so the first wins 13 and the others 10.
+fn Evening.play_round(edit self) -> List<PlayerId> {
+  (painters, guessers) = @start()
+  for id in guessers { _ = @say(id, "guess walrus") }
+  painters
+}
+
+test "scores add up over the rounds" {
+  var evening = Evening.new(4)
+  painters = evening.play_round()
+  expect evening.hear(painters[0]).contains("The subject was: walrus\n")
+  expect evening.party.players.map(player => player.score).sorted() == [10, 12, 12, 13]
+  _ = evening.play_round()
+  expect evening.party.players.map(player => player.score).sorted() == [22, 22, 25, 25]
+  expect evening.say(painters[0], "who").starts_with("Scores:\n   25  p")
+}
+
+test "everyone gets a fair share of the painting" {
+  var evening = Evening.new(each(4..11))
+  for _ in 0..12 {
+    _ = evening.play_round()
+    times = evening.party.players.map(player => player.times_painted).sorted()
+    expect times[times.size - 1] - times[0] <= 1
+  }
+}
+
+test "the round ends when its last guesser leaves" {
+  var evening = Evening.new(4)
+  (painters, guessers) = evening.start()
+  for id in guessers { evening.leave(id) }
+  expect evening.hear(painters[0]).ends_with("2 players are here. A round needs 4.\n")
+}

@@ -1,5 +1,5 @@
 // The rules of one round. The subject and the picture are private, so other modules learn of them
-// only through `sight_of`, `guess` and `reveal`.
+// only through `sight_of`, `guess` and `outcome`.
 import ./canvas { Canvas, Layout, Stroke }
 import ./mail { PlayerId }
 import ./subjects { Subject }
@@ -126,6 +126,10 @@ fn Round.end_turn(edit self) {
   @strokes_left = strokes_per_turn
 }
 
+pub fn Round.guesser(self, player: PlayerId) -> Guesser? {
+  @guessers.first_where(guesser => guesser.id == player)
+}
+
 // Returns the player's place in `guessers`, if they may still guess.
 fn Round.active_guesser(self, player: PlayerId) -> Int fails Refusal {
   at = @guessers.find_where(guesser => guesser.id == player) else fail Refusal.not_a_guesser
@@ -193,7 +197,7 @@ pub fn Round.prize_of(self, player: PlayerId) -> Int {
     return @guessers.sum(guesser => Int(guesser.prize())).ceil_div(@guessers.size)
   }
 
-  guesser = @guessers.first_where(guesser => guesser.id == player) else return 0
+  guesser = @guesser(player) else return 0
   guesser.prize()
 }
 
@@ -231,16 +235,16 @@ pub fn Round.sight_of(self, player: PlayerId) -> Sight {
     return :painter(@subject.name, patch, view.closeup(@picture, patch))
   }
 
-  guesser = @guessers.first_where(guesser => guesser.id == player) else return :nothing
+  guesser = @guesser(player) else return :nothing
   :guesser(view.blur(@picture, guesser.distance))
 }
 
-pub data Reveal { subject: Text, picture: Canvas }
+pub data Outcome { subject: Text, picture: Canvas }
 
 // The round is over when nobody is left guessing. Until then, this returns none.
-pub fn Round.reveal(self) -> Reveal? {
+pub fn Round.outcome(self) -> Outcome? {
   claim (result is none) == any guesser in @guessers { guesser.standing is :guessing }
 
   if @guessers.any(guesser => guesser.standing is :guessing) { return none }
-  Reveal { subject: @subject.name, picture: @picture }
+  Outcome { subject: @subject.name, picture: @picture }
 }

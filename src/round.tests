@@ -80,10 +80,10 @@ test "a right guess wins what's left, the first wins three more, and painters ea
   round.step_closer(cy)
   expect round.guess(cy, "dog") == :wrong(7)
   expect round.guess(cy, "Kitten") == :right(10)
-  expect round.reveal() is none
+  expect round.outcome() is none
   expect round.guess(dee, "dog") == :wrong(9)
   expect round.guess(dee, "cat") == :right(9)
-  expect round.reveal()?.subject == "cat"
+  expect round.outcome()?.subject == "cat"
   expect [ann, bob, cy, dee, stranger].map(id => round.prize_of(id)) == [10, 10, 10, 9, 0]
 }
 
@@ -103,6 +103,6 @@ test "a guesser who leaves isn't waited for, and a win still counts for the pain
   _ = round.guess(cy, "cat")
   round.leave(cy)
   round.leave(dee)
-  expect round.reveal() is not none
+  expect round.outcome() is not none
   expect round.prize_of(ann) == 7
 }
