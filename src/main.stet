@@ -6,14 +6,15 @@ import random
 import tasks
 import server/config
 import server/listener
-import ./party { Party }
+import ./party { Party, TurnTime }
 import ./room { Shared }
 import ./subjects
 import ./talk
 
 data Options {
-  listen: net.Address,  // where players connect
-  subjects: cli.File,   // the host's list: a subject on each line, then its alternatives
+  listen: net.Address,        // where players connect
+  subjects: cli.File,         // the host's list: a subject on each line, then its alternatives
+  turn_time: TurnTime = 60s,  // how long a painter's turn lasts
 }
 
 Options is cli.Cli { subjects as "--subjects" }
@@ -25,7 +26,7 @@ fn main() {
   file = io.read(options.subjects.path(), subjects.max_file_size)
   deck = subjects.parse(file) catch e { fail config.exit_error(2, "{e}") }
   rng = random.new(Random.below(Int.max_value()))
-  with Shared = room.new(Party.new(deck, rng)) {
+  with Shared = room.new(Party.new(deck, rng, options.turn_time)) {
     has_listened = listener.serve(
       address.host,
       address.port,
@@ -33,6 +34,7 @@ fn main() {
       port => Console.line("listening on {address.line_with_port(port)}"),
       connection => talk.handle_connection(edit connection),
       talk.send_goodbye,
+      background: room.keep_time,
     )
     if not has_listened { tasks.quit(1) }
   }

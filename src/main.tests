@@ -98,3 +98,15 @@ test "of two right guesses at once, one is first" with scenarios {
     expect replies.count(reply => reply.contains("You win 10 points.")) == 1
   })
 }
+
+test "a round ends by itself when nobody does anything" with scenarios {
+  with_server(() => {
+    guesser = start_round()[0]
+    wait(6m)
+    expect hear(guesser).ends_with("Brushes down! The guessers have 60s more.\n")
+    wait(50s)
+    expect hear(guesser) == ""
+    wait(10s)
+    expect hear(guesser).contains("The subject was: walrus\n")
+  })
+}

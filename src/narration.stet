@@ -73,9 +73,9 @@ pub fn of_verdict(verdict: Verdict) -> Text {
 
 fn points(count: Int) -> Text { count.with_noun("point", "points") }
 
-pub fn your_turn(turn: Turn) -> Text {
+pub fn your_turn(turn: Turn, time: Duration) -> Text {
   """
-    Your turn ({turn.number} of {turns_each})! Lay up to {strokes_per_turn} strokes, or pass.
+    Your turn ({turn.number} of {turns_each})! Lay up to {strokes_per_turn} strokes in {time}, or pass.
     {command.stroke_help}
     """
 }
@@ -84,3 +84,5 @@ pub fn their_turn(name: Str, turn: Turn, layout: Layout) -> Text {
   place = drawing.place_of(layout, turn.patch)
   "{name} is painting the {place} (turn {turn.number} of {turns_each})."
 }
+
+pub fn brushes_down(time: Duration) -> Text { "Brushes down! The guessers have {time} more." }

@@ -15,18 +15,25 @@ data Player { id: PlayerId, name: Name, times_painted: Int, score: Int = 0, last
 
 type Phase = lobby | playing(Round)
 
+// How long a turn lasts, and also the guessing after the last one.
+pub type TurnTime = Duration where it >= 1s, "must be at least 1s"
+
 pub type Party {
   deck: Deck,
   rng: Rng,
+  turn_time: TurnTime,
   players: List<Player> = [],
   next_id: Int = 0,
   phase: Phase = :lobby,
+  pub readonly deadline: MonotonicTime? = none,  // when `tick` next has something to do
 }
   claim @players.size <= max_players
 
 pub type JoinRefusal = full | name_taken
 
-pub fn Party.new(take deck: Deck, rng: Rng) -> Party { Party { deck, rng } }
+pub fn Party.new(take deck: Deck, rng: Rng, turn_time: TurnTime) -> Party {
+  Party { deck, rng, turn_time }
+}
 
 pub fn Party.join(edit self, edit mail: Mail, name: Name) -> PlayerId fails JoinRefusal {
   if @players.size >= max_players { fail JoinRefusal.full }
@@ -50,23 +57,23 @@ pub fn Party.join(edit self, edit mail: Mail, name: Name) -> PlayerId fails Join
   id
 }
 
-pub fn Party.leave(edit self, edit mail: Mail, id: PlayerId) {
+pub fn Party.leave(edit self, edit mail: Mail, id: PlayerId, now: MonotonicTime) {
   name = @name_of(id)
   @players.retain(player => player.id != id)
   @tell_everyone(edit mail, "{name} left.")
   if edit @phase is :playing(round) {
     turn = round.turn()
     round.leave(id)
-    if round.turn() != turn { @announce_turn(edit mail) }
+    if round.turn() != turn { @begin_turn(edit mail, now) }
     @finish_if_over(edit mail)
   }
 }
 
-pub fn Party.play(edit self, edit mail: Mail, id: PlayerId, action: Command) {
+pub fn Party.play(edit self, edit mail: Mail, id: PlayerId, action: Command, now: MonotonicTime) {
   match action {
-    :start => @start(edit mail, id)
-    :paint(stroke) => @paint(edit mail, id, stroke)
-    :pass => @pass(edit mail, id)
+    :start => @start(edit mail, id, now)
+    :paint(stroke) => @paint(edit mail, id, stroke, now)
+    :pass => @pass(edit mail, id, now)
     :guess(text) => @guess(edit mail, id, text)
     :closer => @step_closer(edit mail, id)
     :look => @look(edit mail, id)
@@ -74,6 +81,21 @@ pub fn Party.play(edit self, edit mail: Mail, id: PlayerId, action: Command) {
     :help => mail.send(id, command.help)
   } catch refusal {
     mail.send(id, narration.of_refusal(refusal))
+  }
+}
+
+// Moves the game on if its deadline has passed.
+pub fn Party.tick(edit self, edit mail: Mail, now: MonotonicTime) {
+  deadline = @deadline else return
+  if now < deadline { return }
+  :playing(round) = edit @phase else panic("the lobby has no deadline")
+  turn = round.turn()
+  round.run_out_of_time()
+  if turn is some(ended) {
+    mail.send(round.painters[ended.patch], "Time's up!")
+    @begin_turn(edit mail, now)
+  } else {
+    @finish_if_over(edit mail)
   }
 }
 
@@ -85,7 +107,7 @@ table layout_for(player_count: Int) -> Layout? {
   else   => none
 }
 
-fn Party.start(edit self, edit mail: Mail, id: PlayerId) {
+fn Party.start(edit self, edit mail: Mail, id: PlayerId, now: MonotonicTime) {
   if @phase is not :lobby { return mail.send(id, "Wait for this round to finish.") }
   layout = layout_for(@players.size) else return mail.send(id, @lobby_line())
 
@@ -106,10 +128,11 @@ fn Party.start(edit self, edit mail: Mail, id: PlayerId) {
   }
 
   @phase = :playing(round)
-  @announce_turn(edit mail)
+  @begin_turn(edit mail, now)
 }
 
-fn Party.paint(edit self, edit mail: Mail, id: PlayerId, stroke: Stroke) fails Refusal {
+fn Party.paint(edit self, edit mail: Mail, id: PlayerId, stroke: Stroke, now: MonotonicTime)
+    fails Refusal {
   :playing(round) = edit @phase else fail Refusal.no_round
   turn = round.turn()
   round.paint(id, stroke)
@@ -117,14 +140,14 @@ fn Party.paint(edit self, edit mail: Mail, id: PlayerId, stroke: Stroke) fails R
   if round.turn() == turn {
     mail.send(id, "{round.strokes_left.with_noun("stroke", "strokes")} left.")
   } else {
-    @announce_turn(edit mail)
+    @begin_turn(edit mail, now)
   }
 }
 
-fn Party.pass(edit self, edit mail: Mail, id: PlayerId) fails Refusal {
+fn Party.pass(edit self, edit mail: Mail, id: PlayerId, now: MonotonicTime) fails Refusal {
   :playing(round) = edit @phase else fail Refusal.no_round
   round.pass(id)
-  @announce_turn(edit mail)
+  @begin_turn(edit mail, now)
 }
 
 // Only the painters hear a wrong guess. It might be a near miss from someone who paid to see more.
@@ -156,8 +179,9 @@ fn Party.look(self, edit mail: Mail, id: PlayerId) fails Refusal {
   mail.send(id, narration.of_sight(round, id))
 }
 
-// Shows the guessers the picture so far, and the next painter their patch.
-fn Party.announce_turn(self, edit mail: Mail) {
+// Starts the clock, and shows the guessers the picture so far and the next painter their patch.
+fn Party.begin_turn(edit self, edit mail: Mail, now: MonotonicTime) {
+  @deadline = now + @turn_time
   :playing(round) = @phase else panic("only a round has turns")
   for player in @players {
     if round.guesser(player.id) is not none {
@@ -165,13 +189,13 @@ fn Party.announce_turn(self, edit mail: Mail) {
     }
   }
 
-  turn = round.turn() else return @tell_everyone(edit mail, "Brushes down!")
+  turn = round.turn() else return @tell_everyone(edit mail, narration.brushes_down(@turn_time))
   painter = round.painters[turn.patch]
   for player in @players {
     mail.send(
       player.id,
       if player.id == painter {
-        "{narration.of_sight(round, painter)}\n{narration.your_turn(turn)}"
+        "{narration.of_sight(round, painter)}\n{narration.your_turn(turn, @turn_time)}"
       } else {
         narration.their_turn(@name_of(painter), turn, round.layout())
       },
@@ -189,6 +213,7 @@ fn Party.finish_if_over(edit self, edit mail: Mail) {
   }
 
   @phase = :lobby
+  @deadline = none
   @tell_everyone(edit mail, "\n{@scoreboard()}\n{@lobby_line()}")
 }
 

@@ -1,8 +1,12 @@
 // A party together with what each player has been told. Player n is named "pn".
-type Evening { party: Party, heard: Map<PlayerId, Text> = Map() }
+type Evening {
+  party: Party,
+  heard: Map<PlayerId, Text> = Map(),
+  now: MonotonicTime = MonotonicTime.distant_past(),
+}
 
 fn Evening.new(player_count: Int, seed: Int = 1, list: Str = "walrus, sea horse") -> Evening {
-  var evening = Evening { party: Party.new(subjects.parse(list), random.new(seed)) }
+  var evening = Evening { party: Party.new(subjects.parse(list), random.new(seed), 60s) }
   for _ in 0..player_count { _ = evening.join() }
   evening
 }
@@ -23,8 +27,17 @@ fn Evening.join(edit self) -> PlayerId {
 
 fn Evening.leave(edit self, id: PlayerId) {
   var mail = Mail.new()
-  @party.leave(edit mail, id)
+  @party.leave(edit mail, id, @now)
   @post(mail)
+}
+
+fn Evening.wait(edit self, seconds: Int) {
+  for _ in 0..seconds {
+    var mail = Mail.new()
+    @now += 1s
+    @party.tick(edit mail, @now)
+    @post(mail)
+  }
 }
 
 // Returns what the player has been told since this was last asked.
@@ -34,7 +47,7 @@ fn Evening.hear(edit self, id: PlayerId) -> Text { replace(edit @heard.get_or_in
 fn Evening.say(edit self, id: PlayerId, line: Str) -> Text {
   :play(action) = command.parse(line) else panic("not a command")
   var mail = Mail.new()
-  @party.play(edit mail, id, action)
+  @party.play(edit mail, id, action, @now)
   _ = @hear(id)
   @post(mail)
   @hear(id)
@@ -48,7 +61,7 @@ fn Evening.round(self) -> Round {
 // Starts a round, and returns its painters and its guessers.
 fn Evening.start(edit self) -> (List<PlayerId>, List<PlayerId>) {
   var mail = Mail.new()
-  @party.play(edit mail, @party.players[0].id, :start)
+  @party.play(edit mail, @party.players[0].id, :start, @now)
   @post(mail)
   round = @round()
   (round.painters, round.guessers.map(guesser => guesser.id))
@@ -157,4 +170,19 @@ test "the round ends when its last guesser leaves" {
   (painters, guessers) = evening.start()
   for id in guessers { evening.leave(id) }
   expect evening.hear(painters[0]).ends_with("2 players are here. A round needs 4.\n")
+}
+
+test "a turn lasts a minute, which strokes don't extend" {
+  var evening = Evening.new(4)
+  (painters, _) = evening.start()
+  evening.wait(59)
+  expect evening.say(painters[0], "dark a1").ends_with("3 strokes left.\n")
+  evening.wait(1)
+  expect evening.hear(painters[0]).starts_with("Time's up!\n")
+  expect evening.say(painters[0], "dark a1") == "It isn't your turn.\n"
+
+  evening.wait(30)
+  _ = evening.say(painters[1], "pass")
+  evening.wait(59)
+  expect evening.round().turn() == round.Turn { patch: 0, number: 2 }
 }

@@ -8,6 +8,7 @@ import ./party { JoinRefusal, Party }
 
 const max_outbox_size = 64 << 10  // A player who falls further behind than this is disconnected.
 const output_added = tasks.Notify.new()
+const deadline_moved = tasks.Notify.new()
 
 // What a player has yet to be sent. If `is_last` is set, their connection ends after that.
 pub data Outbox { text: Text = "", is_last: Bool = false }
@@ -19,6 +20,14 @@ fn Room.visit_tables(edit self, edit visitor: Visitor) { @outboxes.visit(edit vi
 
 pub fn new(take party: Party) -> SharedState<Room> {
   shared_state.new(Room { party }, Room.visit_tables)
+}
+
+fn Room.update(edit self, edit tx: Tx, action: fn(edit Party, edit Mail)) {
+  var mail = Mail.new()
+  deadline = @party.deadline
+  action(edit @party, edit mail)
+  @deliver(edit tx, mail)
+  if @party.deadline != deadline { tx.wake_all(deadline_moved) }
 }
 
 fn Room.deliver(edit self, edit tx: Tx, mail: Mail) {
@@ -48,18 +57,14 @@ pub fn join(name: Name) -> Seat fails JoinRefusal {
 
 fn leave(id: PlayerId) {
   shared_state.change(Shared, (room, tx) => {
-    var mail = Mail.new()
-    room.party.leave(edit mail, id)
-    room.deliver(edit tx, mail)
+    room.update(edit tx, (party, mail) => party.leave(edit mail, id, Clock.monotonic()))
     room.outboxes.remove(id)
   })
 }
 
 pub fn Seat.play(self, command: Command) {
   shared_state.change(Shared, (room, tx) => {
-    var mail = Mail.new()
-    room.party.play(edit mail, @id, command)
-    room.deliver(edit tx, mail)
+    room.update(edit tx, (party, mail) => party.play(edit mail, @id, command, Clock.monotonic()))
   })
 }
 
@@ -73,3 +78,18 @@ pub fn Seat.has_output(self) -> Bool {
 
 // This is woken whenever `has_output` becomes true.
 pub fn Seat.output_notify(self) -> tasks.Notify { output_added.derive(Int(@id)) }
+
+// Ticks the party at each of its deadlines, until the server stops.
+pub fn keep_time() {
+  while not tasks.is_canceled() {
+    shared_state.change(Shared, (room, tx) => {
+      room.update(edit tx, (party, mail) => party.tick(edit mail, Clock.monotonic()))
+    })
+
+    awaited = next_deadline()
+    timeout = if awaited is some(time) { time - Clock.monotonic() } else { forever }
+    _ = deadline_moved.wait_until(timeout, () => next_deadline() != awaited)
+  }
+}
+
+fn next_deadline() -> MonotonicTime? { shared_state.read(Shared, room => room.party.deadline) }

@@ -130,6 +130,23 @@ pub fn Round.guesser(self, player: PlayerId) -> Guesser? {
   @guessers.first_where(guesser => guesser.id == player)
 }
 
+// Ends the current turn or, once the painting is finished, the guessing.
+pub fn Round.run_out_of_time(edit self) {
+  claim identical(@picture, old @picture)
+
+  // So the clock alone ends any round.
+  claim if (old @turns).is_empty() { @is_over() } else { @turns == (old @turns)[1..] }
+
+  if not @turns.is_empty() { return @end_turn() }
+  for edit guesser in @guessers {
+    if guesser.standing is :guessing { guesser.standing = :out }
+  }
+}
+
+spec fn Round.is_over(self) -> Bool {
+  every guesser in @guessers { guesser.standing is not :guessing }
+}
+
 // Returns the player's place in `guessers`, if they may still guess.
 fn Round.active_guesser(self, player: PlayerId) -> Int fails Refusal {
   at = @guessers.find_where(guesser => guesser.id == player) else fail Refusal.not_a_guesser
@@ -243,7 +260,7 @@ pub data Outcome { subject: Text, picture: Canvas }
 
 // The round is over when nobody is left guessing. Until then, this returns none.
 pub fn Round.outcome(self) -> Outcome? {
-  claim (result is none) == any guesser in @guessers { guesser.standing is :guessing }
+  claim (result is not none) == @is_over()
 
   if @guessers.any(guesser => guesser.standing is :guessing) { return none }
   Outcome { subject: @subject.name, picture: @picture }
