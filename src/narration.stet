@@ -51,7 +51,7 @@ pub fn of_sight(round: Round, player: PlayerId) -> Text {
   }
 }
 
-fn of_blur(blur: Blur) -> Text {
+pub fn of_blur(blur: Blur) -> Text {
   "\nThe picture {blur.distance.title}:\n{drawing.of_blur(blur)}"
 }
 

@@ -1,19 +1,21 @@
 // The players, and what each of their commands does. Nothing here waits or reads a port.
 import random { Rng }
 import unicode
-import ./canvas { Layout, Stroke }
+import ./canvas { Canvas, Layout, Stroke }
 import ./command { Command, Name }
 import ./mail { Mail, PlayerId }
 import ./narration
 import ./round { Refusal, Round }
 import ./subjects { Deck }
+import ./view { Distance }
 
 const min_players = 4
 const max_players = 10
+const frame_time = 3s  // How long the replay stays at each distance.
 
 data Player { id: PlayerId, name: Name, times_painted: Int, score: Int = 0, last_prize: Int = 0 }
 
-type Phase = lobby | playing(Round)
+type Phase = lobby | playing(Round) | replay(picture: Canvas, shown: Distance)
 
 // How long a turn lasts, and also the guessing after the last one.
 pub type TurnTime = Duration where it >= 1s, "must be at least 1s"
@@ -65,7 +67,7 @@ pub fn Party.leave(edit self, edit mail: Mail, id: PlayerId, now: MonotonicTime)
     turn = round.turn()
     round.leave(id)
     if round.turn() != turn { @begin_turn(edit mail, now) }
-    @finish_if_over(edit mail)
+    @finish_if_over(edit mail, now)
   }
 }
 
@@ -74,7 +76,7 @@ pub fn Party.play(edit self, edit mail: Mail, id: PlayerId, action: Command, now
     :start => @start(edit mail, id, now)
     :paint(stroke) => @paint(edit mail, id, stroke, now)
     :pass => @pass(edit mail, id, now)
-    :guess(text) => @guess(edit mail, id, text)
+    :guess(text) => @guess(edit mail, id, text, now)
     :closer => @step_closer(edit mail, id)
     :look => @look(edit mail, id)
     :who => mail.send(id, @scoreboard())
@@ -88,14 +90,25 @@ pub fn Party.play(edit self, edit mail: Mail, id: PlayerId, action: Command, now
 pub fn Party.tick(edit self, edit mail: Mail, now: MonotonicTime) {
   deadline = @deadline else return
   if now < deadline { return }
-  :playing(round) = edit @phase else panic("the lobby has no deadline")
+  match @phase {
+    :lobby => panic("the lobby has no deadline")
+    :playing(_) => @run_out_of_time(edit mail, now)
+    :replay(picture, shown) => {
+      next = view.closer(shown) else return @return_to_lobby(edit mail)
+      @show_frame(edit mail, picture, next, now)
+    }
+  }
+}
+
+fn Party.run_out_of_time(edit self, edit mail: Mail, now: MonotonicTime) {
+  :playing(round) = edit @phase else panic("only a round can run out of time")
   turn = round.turn()
   round.run_out_of_time()
   if turn is some(ended) {
     mail.send(round.painters[ended.patch], "Time's up!")
     @begin_turn(edit mail, now)
   } else {
-    @finish_if_over(edit mail)
+    @finish_if_over(edit mail, now)
   }
 }
 
@@ -151,7 +164,8 @@ fn Party.pass(edit self, edit mail: Mail, id: PlayerId, now: MonotonicTime) fail
 }
 
 // Only the painters hear a wrong guess. It might be a near miss from someone who paid to see more.
-fn Party.guess(edit self, edit mail: Mail, id: PlayerId, text: Str) fails Refusal {
+fn Party.guess(edit self, edit mail: Mail, id: PlayerId, text: Str, now: MonotonicTime)
+    fails Refusal {
   name = @name_of(id)
   :playing(round) = edit @phase else fail Refusal.no_round
   verdict = round.guess(id, text)
@@ -165,7 +179,7 @@ fn Party.guess(edit self, edit mail: Mail, id: PlayerId, text: Str) fails Refusa
     }
   }
 
-  @finish_if_over(edit mail)
+  @finish_if_over(edit mail, now)
 }
 
 fn Party.step_closer(edit self, edit mail: Mail, id: PlayerId) fails Refusal {
@@ -203,7 +217,7 @@ fn Party.begin_turn(edit self, edit mail: Mail, now: MonotonicTime) {
   }
 }
 
-fn Party.finish_if_over(edit self, edit mail: Mail) {
+fn Party.finish_if_over(edit self, edit mail: Mail, now: MonotonicTime) {
   :playing(round) = @phase else return
   outcome = round.outcome() else return
   @tell_everyone(edit mail, "\nThe round is over. The subject was: {outcome.subject}")
@@ -212,6 +226,22 @@ fn Party.finish_if_over(edit self, edit mail: Mail) {
     player.score += player.last_prize
   }
 
+  @show_frame(edit mail, outcome.picture, :street, now)
+}
+
+fn Party.show_frame(
+  edit self,
+  edit mail: Mail,
+  take picture: Canvas,
+  distance: Distance,
+  now: MonotonicTime,
+) {
+  @tell_everyone(edit mail, narration.of_blur(view.blur(picture, distance)))
+  @phase = :replay(picture, distance)
+  @deadline = now + frame_time
+}
+
+fn Party.return_to_lobby(edit self, edit mail: Mail) {
   @phase = :lobby
   @deadline = none
   @tell_everyone(edit mail, "\n{@scoreboard()}\n{@lobby_line()}")

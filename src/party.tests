@@ -143,6 +143,7 @@ test "a guesser never hears what another guessed" {
 fn Evening.play_round(edit self) -> List<PlayerId> {
   (painters, guessers) = @start()
   for id in guessers { _ = @say(id, "guess walrus") }
+  @wait(15)
   painters
 }
 
@@ -169,6 +170,7 @@ test "the round ends when its last guesser leaves" {
   var evening = Evening.new(4)
   (painters, guessers) = evening.start()
   for id in guessers { evening.leave(id) }
+  evening.wait(15)
   expect evening.hear(painters[0]).ends_with("2 players are here. A round needs 4.\n")
 }
 
@@ -185,4 +187,33 @@ test "a turn lasts a minute, which strokes don't extend" {
   _ = evening.say(painters[1], "pass")
   evening.wait(59)
   expect evening.round().turn() == round.Turn { patch: 0, number: 2 }
+}
+
+test "everyone is shown the picture at every distance, three seconds apart, and then the scores" {
+  var evening = Evening.new(4)
+  (painters, guessers) = evening.start()
+  late = evening.join()
+  _ = evening.say(painters[0], "dark box a1 a12")
+  _ = evening.say(guessers[1], "guess walrus")
+  watcher = each(painters[0], guessers[1], late)
+  _ = evening.hear(watcher)
+  _ = evening.say(guessers[0], "guess walrus")
+
+  // The dark column is 1/6, 1/4, 1/3, 1/2 and then all of the leftmost block.
+  for (title, edge) in [
+    ("from the street", "............"),
+    ("from the doorway", "::::::::"),
+    ("from the bench", ";;;;;;"),
+    ("from the rope", "===="),
+    ("with your nose on the canvas", "@@"),
+  ] {
+    frame = evening.hear(watcher)
+    expect frame.count("The picture ") == 1 and frame.contains("The picture {title}:")
+    expect frame.count("|{edge.pad_end(48)}|") == 12
+    expect evening.say(watcher, "start") == "Wait for this round to finish.\n"
+    evening.wait(3)
+  }
+
+  expect evening.hear(watcher).starts_with("\nScores:\n   13  p{Int(guessers[1])} (+13)\n")
+  expect evening.party.deadline is none
 }
