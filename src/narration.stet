@@ -3,9 +3,9 @@ import ./canvas { Layout }
 import ./command
 import ./drawing
 import ./mail { PlayerId }
-import ./round { Guesser, Refusal, Round, Sight, Turn, Verdict }
+import ./round { Guesser, Outcome, Refusal, Round, Sight, Turn, Verdict }
 import ./round { first_bonus, step_cost, strokes_per_turn, turns_each, wrong_guess_cost }
-import ./view { Blur }
+import ./view { Blur, Distance }
 
 pub const waiting = "A round is under way. You'll play in the next one."
 
@@ -51,7 +51,7 @@ pub fn of_sight(round: Round, player: PlayerId) -> Text {
   }
 }
 
-pub fn of_blur(blur: Blur) -> Text {
+fn of_blur(blur: Blur) -> Text {
   "\nThe picture {blur.distance.title}:\n{drawing.of_blur(blur)}"
 }
 
@@ -86,3 +86,8 @@ pub fn their_turn(name: Str, turn: Turn, layout: Layout) -> Text {
 }
 
 pub fn brushes_down(time: Duration) -> Text { "Brushes down! The guessers have {time} more." }
+
+// The subject goes below the picture, where it can't scroll out of sight.
+pub fn replay_frame(outcome: Outcome, distance: Distance) -> Text {
+  "{of_blur(view.blur(outcome.picture, distance))}\nThe subject was: {outcome.subject}"
+}

@@ -1,11 +1,11 @@
 // The players, and what each of their commands does. Nothing here waits or reads a port.
 import random { Rng }
 import unicode
-import ./canvas { Canvas, Layout, Stroke }
+import ./canvas { Layout, Stroke }
 import ./command { Command, Name }
 import ./mail { Mail, PlayerId }
 import ./narration
-import ./round { Refusal, Round }
+import ./round { Outcome, Refusal, Round }
 import ./subjects { Deck }
 import ./view { Distance }
 
@@ -15,7 +15,7 @@ const frame_time = 3s  // How long the replay stays at each distance.
 
 data Player { id: PlayerId, name: Name, times_painted: Int, score: Int = 0, last_prize: Int = 0 }
 
-type Phase = lobby | playing(Round) | replay(picture: Canvas, shown: Distance)
+type Phase = lobby | playing(Round) | replay(outcome: Outcome, shown: Distance)
 
 // How long a turn lasts, and also the guessing after the last one.
 pub type TurnTime = Duration where it >= 1s, "must be at least 1s"
@@ -93,9 +93,9 @@ pub fn Party.tick(edit self, edit mail: Mail, now: MonotonicTime) {
   match @phase {
     :lobby => panic("the lobby has no deadline")
     :playing(_) => @run_out_of_time(edit mail, now)
-    :replay(picture, shown) => {
+    :replay(outcome, shown) => {
       next = view.closer(shown) else return @return_to_lobby(edit mail)
-      @show_frame(edit mail, picture, next, now)
+      @show_frame(edit mail, outcome, next, now)
     }
   }
 }
@@ -220,24 +220,24 @@ fn Party.begin_turn(edit self, edit mail: Mail, now: MonotonicTime) {
 fn Party.finish_if_over(edit self, edit mail: Mail, now: MonotonicTime) {
   :playing(round) = @phase else return
   outcome = round.outcome() else return
-  @tell_everyone(edit mail, "\nThe round is over. The subject was: {outcome.subject}")
+  @tell_everyone(edit mail, "\nThe round is over.")
   for edit player in @players {
     player.last_prize = round.prize_of(player.id)
     player.score += player.last_prize
   }
 
-  @show_frame(edit mail, outcome.picture, :street, now)
+  @show_frame(edit mail, outcome, :street, now)
 }
 
 fn Party.show_frame(
   edit self,
   edit mail: Mail,
-  take picture: Canvas,
+  take outcome: Outcome,
   distance: Distance,
   now: MonotonicTime,
 ) {
-  @tell_everyone(edit mail, narration.of_blur(view.blur(picture, distance)))
-  @phase = :replay(picture, distance)
+  @tell_everyone(edit mail, narration.replay_frame(outcome, distance))
+  @phase = :replay(outcome, distance)
   @deadline = now + frame_time
 }
 

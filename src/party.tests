@@ -210,6 +210,7 @@ test "everyone is shown the picture at every distance, three seconds apart, and 
     frame = evening.hear(watcher)
     expect frame.count("The picture ") == 1 and frame.contains("The picture {title}:")
     expect frame.count("|{edge.pad_end(48)}|") == 12
+    expect frame.ends_with("The subject was: walrus\n")
     expect evening.say(watcher, "start") == "Wait for this round to finish.\n"
     evening.wait(3)
   }
