@@ -110,3 +110,21 @@ test "a round ends by itself when nobody does anything" with scenarios {
     expect hear(guesser).contains("The subject was: walrus\n")
   })
 }
+
+test "a player who stops reading is dropped, and holds nobody up" with scenarios {
+  with_server(() => {
+    join("ann")
+    join("bob")
+    for _ in 0..10 {
+      for _ in 0..200 {
+        _ = say("visitor", "a-long-name-here\nquit")
+        close("visitor")
+      }
+
+      expect say("bob", "who").contains("Scores:")
+    }
+
+    wait(61s)  // A send that's stuck has a minute to finish.
+    expect say("bob", "who") == "ann left.\nScores:\n    0  bob\n"
+  })
+}

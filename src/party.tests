@@ -218,3 +218,91 @@ test "everyone is shown the picture at every distance, three seconds apart, and 
   expect evening.hear(watcher).starts_with("\nScores:\n   13  p{Int(guessers[1])} (+13)\n")
   expect evening.party.deadline is none
 }
+
+// Anything that can happen at a party. A number picks one of the players who are there.
+type Event =
+  | arrival
+  | departure(u8)
+  | command(u8, Command)
+  | stroke(Stroke)  // from the painter whose turn it is
+  | right_guess(u8)
+  | silence(seconds: u8)
+
+fn Evening.apply(edit self, event: Event, subject: Str) {
+  var mail = Mail.new()
+  ids = @party.players.map(player => player.id)
+  match event {
+    :arrival => if ids.size < 10 { _ = @join() }
+    :silence(seconds) => @wait(seconds)
+    :stroke(stroke) => {
+      :playing(round) = @party.phase else return
+      turn = round.turn() else return
+      @party.play(edit mail, round.painters[turn.patch], :paint(stroke), @now)
+    }
+    _ if ids.is_empty() => {}
+    :departure(n) => @leave(ids[n % ids.size])
+    :command(n, action) => @party.play(edit mail, ids[n % ids.size], action, @now)
+    :right_guess(n) => @party.play(edit mail, ids[n % ids.size], :guess(subject), @now)
+  }
+
+  @post(mail)
+}
+
+type PlayerCount = Int where 4 <= it <= 10
+
+test "whatever happens, no score falls, and the clock alone leads back to the lobby" (
+  count: PlayerCount,
+  events: List<Event>,
+) {
+  var evening = Evening.new(count)
+  _ = evening.start()
+  for event in events {
+    before = Map.of(evening.party.players, player => (player.id, player.score))
+    evening.apply(event, "walrus")
+    for player in evening.party.players {
+      expect 0 <= player.score - (before.get(player.id) else 0) <= 13
+    }
+  }
+
+  evening.wait(19 * 60 + 15)  // 18 turns, the last guesses and the replay
+  expect evening.party.phase is :lobby
+}
+
+test "until the round is over, only the painters hear anything that depends on the subject" (
+  count: PlayerCount,
+  events: List<Event>,
+) {
+  var one = Evening.new(count, list: "qqq, zzz"), other = Evening.new(count, list: "xx jj")
+  (painters, _) = one.start()
+  _ = other.start()
+  for event in events {
+    // Only a `right_guess` may name a subject.
+    if event is :command(_, :guess(text))
+        and ["qqq", "zzz", "xx jj"].has(unicode.name_key(text)[..]) {
+      continue
+    }
+
+    one.apply(event, "zzz")
+    other.apply(event, "xx jj")
+    if one.party.phase is not :playing(_) { return }
+    for id, text in one.heard {
+      if not painters.has(id) { expect text == other.heard[id] }
+    }
+  }
+}
+
+test "a painter hears nothing that depends on the paint beyond their border" (stroke: Stroke) {
+  var one = Evening.new(10), other = Evening.new(10)
+  (painters, _) = one.start()
+  _ = other.start()
+  one.apply(:stroke(stroke), "")
+  for _ in 0..18 {
+    one.wait(60)
+    other.wait(60)
+  }
+
+  // The top right and bottom right patches don't touch the top left one.
+  for patch in [2, 5] {
+    expect one.hear(painters[patch]) == other.hear(painters[patch])
+  }
+}

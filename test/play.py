@@ -1,5 +1,5 @@
 #!/usr/bin/env python3
-"""Plays against the built server, over real sockets."""
+"""Plays a whole round of ten against the built server, over real sockets, with the longest list."""
 import os
 import socket
 import subprocess
@@ -17,28 +17,73 @@ class Player:
     def say(self, line):
         self.socket.sendall(line.encode() + b"\r\n")
 
-    def until(self, *words):
-        """Returns the next line that has one of the words."""
+    def until(self, words):
+        """Returns the next line that has the words."""
         for line in self.lines:
-            if any(word in line for word in words):
-                return line
+            if words in line:
+                return line.rstrip("\n")
         raise AssertionError(f"{self.name} never heard {words}")
+
+    def listed(self, label):
+        return self.until(label).removeprefix(label).split(", ")
+
+    def picture(self, title):
+        self.until(f"The picture {title}:")
+        return [self.until("|") for _ in range(24)]
 
 
 def play():
-    players = []
+    players = {}
     for number in range(10):
-        players.append(Player(f"p{number}"))
-        players[-1].until("Welcome")
+        players[f"p{number}"] = Player(f"p{number}")
+        players[f"p{number}"].until("Welcome")
     Player("late").until("the party is full")
 
+    players["p0"].say("start")
+    painters = [players[name] for name in players["p0"].listed("Painters: ")]
+    guessers = [players[name] for name in players["p0"].listed("Guessers: ")]
+    [subject] = painters[0].listed("The secret subject is: ")
 
-with open("list.txt", "w") as file:
-    file.write("walrus")
-server = subprocess.Popen(
-    [os.environ["PROGRAM"], "--listen", f"127.0.0.1:{PORT}", "--subjects", "list.txt"],
-    stdout=subprocess.PIPE,
-)
+    # One guesser asks for megabytes of pictures and reads none of them, which holds nobody up.
+    flooder = guessers.pop()
+    flooder.say("look\n" * 10_000)
+
+    # Each painter fills their patch a row at a time, in alternate inks.
+    for turn in range(3):
+        for painter in painters:
+            painter.until("Your turn")
+            for row in range(4 * turn + 1, 4 * turn + 5):
+                painter.say(f"{'dark' if row % 2 else 'light'} a{row} l{row}")
+
+    for guesser in guessers:
+        guesser.until("Brushes down!")
+        guesser.say("look")
+        assert guesser.picture("from the street") == ["|" + "#" * 72 + "|"] * 24
+        guesser.say("guess " + "x" * 250)
+        guesser.until("No. You have 9 points left.")
+        guesser.say("guess " + subject.upper())
+        guesser.until("Yes!")
+
+    flooder.lines.close()
+    flooder.socket.close()
+    stripes = ["|" + "@" * 72 + "|", "|" + "=" * 72 + "|"] * 12
+    for player in painters + guessers:
+        assert player.picture("with your nose on the canvas") == stripes
+        player.until(f"12  {guessers[0].name} (+12)")
+
+
+def command(subjects):
+    return [os.environ["PROGRAM"], "--listen", f"127.0.0.1:{PORT}", "--subjects", subjects]
+
+
+with open("faulty.txt", "w") as file:
+    file.write("cat\ndog,,pup\n")
+refused = subprocess.run(command("faulty.txt"), capture_output=True, timeout=30)
+assert refused.returncode == 2 and b"line 2" in refused.stderr, refused
+
+with open("longest.txt", "w") as file:
+    file.writelines(f"thing {number:04}" + ",a" * 120 + "\n" for number in range(10_000))
+server = subprocess.Popen(command("longest.txt"), stdout=subprocess.PIPE)
 try:
     assert server.stdout.readline().startswith(b"listening")
     play()
