@@ -44,6 +44,12 @@ pub type Round {
       and guesser.points + step_cost * Int(guesser.distance) <= starting_points
   }
   claim every guesser in @guessers { guesser.standing is not :guessing or guesser.points > 0 }
+  // Someone who has won or is out stays just as they are, so nobody wins twice.
+  claim every method {
+    @guessers.size == (old @guessers).size and every at, was in old @guessers {
+      @guessers[at].id == was.id and (was.standing is :guessing or @guessers[at] == was)
+    }
+  }
 
 pub type Refusal =
   | no_round
@@ -95,6 +101,15 @@ pub fn Round.paint(edit self, player: PlayerId, stroke: Stroke) fails Refusal {
   // No cell of anyone else's patch changes.
   claim every patch, owner in @painters {
     owner == player or @picture.has_same_patch(old @picture, patch)
+  }
+
+  // The painter's own patch takes the stroke.
+  claim if succeeds {
+    every y in 0..@layout().height() {
+      every x in 0..@layout().width() {
+        @picture.at(x, y) == canvas.painted_cell(old @picture, (old @turns)[0].patch, stroke, x, y)
+      }
+    }
   }
 
   // A stroke is used up, and the last one ends the turn.
@@ -169,6 +184,13 @@ pub fn Round.step_closer(edit self, player: PlayerId) fails Refusal {
   claim identical(@picture, old @picture)
   claim @only_guesser_changed(old self, player)
   claim if fails { identical(self, old self) }
+  claim if succeeds {
+    any at, was in old @guessers {
+      was.id == player
+        and @guessers[at].points == was.points - 2
+        and @guessers[at].distance.block < was.distance.block
+    }
+  }
 
   edit guesser = @guessers[@active_guesser(player)]
   next = view.closer(guesser.distance) else panic("a guesser is never at the canvas")
@@ -181,6 +203,7 @@ pub fn Round.step_closer(edit self, player: PlayerId) fails Refusal {
 pub type Verdict = right(Prize) | wrong(points_left: Points)
 
 pub fn Round.guess(edit self, player: PlayerId, text: Str) -> Verdict fails Refusal {
+  claim succeeds == ((old self).guesser(player) is some(was) and was.standing is :guessing)
   claim if succeeds { (result is :right(_)) == @subject.is_called(text) }
   claim identical(@picture, old @picture) and @subject == old @subject
   claim @only_guesser_changed(old self, player)
