@@ -17,3 +17,28 @@
 5. The server tells nobody but the painters the subject until the round is over.
 6. Nobody spends points that they don't have, or wins twice in a round.
 7. A player who goes quiet or leaves can't stall the game.
+
+## Other rules that a player would notice
+- Darkness runs from 0 to 8. Paper is 0, light ink is 4 and dark ink is 8, and a stroke replaces
+  whatever was under it.
+- A stroke that names a cell outside the patch is refused whole, and isn't used up.
+- A guess ignores case, extra spaces and how an accent was typed, and nothing else. "a cat" and
+  "cats" are wrong unless they're listed. The same wrong guess costs a point each time.
+- Only the painters are told a wrong guess. Everyone is told who got it right.
+- A guesser can't spend their last point on a step, and is out once they have no points.
+- Those who have painted least paint next, and chance settles a tie. A newcomer counts as having
+  painted as often as whoever has painted least.
+- No subject comes up again until the whole list has been used.
+- Someone who joins during a round sees only the replay, and plays from the next round.
+- Leaving or losing the connection gives up the seat, the name and the score. A painter's patch
+  stays as it is, and their turns are skipped. A guesser who leaves without winning counts as 0 in
+  the painters' average. The round goes on, however few are left.
+- A server holds one party, and saves nothing. An eleventh player is turned away.
+- A name is one word of up to 16 characters, and is taken whatever its case. A connection that
+  gives none is closed after five silent minutes.
+- A line is at most 256 bytes of UTF-8, with no control characters but tabs. A line that's refused
+  or isn't understood costs nothing, and the connection stays open.
+- A player who stops reading is disconnected, once a send has been stuck for a minute or 64 KB of
+  messages are waiting.
+- The list may have 10,000 subjects, 250 bytes on a subject's line, and 4 MiB in all. If it's
+  faulty, the server says why and doesn't start.
