@@ -51,9 +51,9 @@ Anyone may type `look`, `who` (for the scores), `help` or `quit`.
 Proved, for the rules of a round:
 - Each cell of a distant view is the average darkness of exactly the cells that it covers, rounded
   to the nearest shade with a half going darker, and those blocks cover the whole canvas.
-- A stroke is accepted just when it's that painter's turn, and the fourth ends the turn. It changes
-  no cell of anyone else's patch. Passing, guessing, stepping closer, leaving and the clock change
-  no cell at all.
+- A stroke is accepted just when it's that painter's turn, and no turn has more than four. It
+  changes no cell of anyone else's patch. Passing, guessing, stepping closer, leaving and the clock
+  change no cell at all.
 - A guess is right just when it's the subject or a listed alternative, after the spelling of both
   is evened out. That evening out, of case, spacing and how an accent is typed, is only tested.
 - A painter's view holds just their patch and its border. A guesser's holds just the blur at their
