@@ -10,14 +10,50 @@ pub data Subject { name: Text, alternatives: List<Text> = [] }
 
 // Two spellings have the same key if they differ only in case, in the amount of space between
 // words, or in how an accent was typed.
-fn key(text: Str) -> Text { unicode.name_key(unicode.words(text).join(" ")) }
+fn key(text: Str) -> Text {
+  // This is written out again, so that a slip in the code can't change the rule along with it.
+  claim result == unicode.name_key(unicode.words(text).join(" "))
+  claim if is_plain_word(text) { result == text.lower_ascii() }
+
+  caseless(single_spaced(text))
+}
+
+fn caseless(text: Str) -> Text {
+  claim if is_plain_word(text) { result == text.lower_ascii() }
+
+  prove if is_plain_word(text) { text.is_ascii() and unicode.trim(text) == text }
+  unicode.name_key(text)
+}
+
+fn single_spaced(text: Str) -> Text {
+  claim if is_plain_word(text) { result == text }
+
+  words = unicode.words(text)
+  prove if is_plain_word(text) { not text.bytes.has(' ') }
+  prove if is_plain_word(text) { words == [text] }
+  words.join(" ")
+}
 
 pub spec fn Subject.is_called(self, guess: Str) -> Bool {
   key(guess) == key(@name) or any alternative in @alternatives { key(guess) == key(alternative) }
 }
 
+// One word of ASCII letters, digits and punctuation.
+spec fn is_plain_word(text: [u8]) -> Bool {
+  text.size > 0 and every byte in text { '!' <= byte <= '~' }
+}
+
 pub fn Subject.matches(self, guess: Str) -> Bool {
   claim result == @is_called(guess)
+
+  // Among plain words, a different word never wins, and the right one always does.
+  claim if is_plain_word(guess)
+      and is_plain_word(@name)
+      and every word in @alternatives { is_plain_word(word) } {
+    result
+      == (guess.lower_ascii() == @name.lower_ascii()
+        or any word in @alternatives { guess.lower_ascii() == word.lower_ascii() })
+  }
 
   typed = key(guess)
   typed == key(@name) or @alternatives.any(alternative => typed == key(alternative))

@@ -9,6 +9,93 @@ test "nothing else matches, however close it is" {
   expect not cone.matches(each("cone cat", "ice cream, cone", "con", "*", "cone!"))
 }
 
+// A phrase is drawn as letters and then typed out, so a test knows which phrases are the same
+// without evening out any text. There are few letters, so that phrases often nearly agree.
+table Letter | ways_to_type: [Str] {
+  a          | ["a", "A"]
+  s          | ["s", "S"]
+  e          | ["e", "E"]
+  e_acute    | ["é", "É", "e\u{301}", "E\u{301}"]
+  e_grave    | ["è", "È", "e\u{300}", "E\u{300}"]
+  sigma      | ["σ", "Σ", "ς"]
+  cat        | ["猫"]
+  two        | ["2"]
+  hyphen     | ["-"]
+  space      | [" ", "   ", "\u{a0}", " \u{3000}"]
+}
+
+fn typed(phrase: [Letter], edit rng: Rng) -> Text {
+  phrase.map(letter => Text(letter.ways_to_type[rng.below(letter.ways_to_type.size)])).join("")
+}
+
+fn words_of(phrase: [Letter]) -> List<List<Letter>> {
+  phrase
+    .split_where(letter => letter is :space)
+    .filter(word => not word.is_empty())
+    .map(word => copy word)
+}
+
+test "however they're typed, two phrases match just when they have the same words" (
+  start: List<Letter>,
+  end: List<Letter>,
+  middles: (Letter?, Letter?),
+  seed: Int,
+) {
+  var rng = random.new(seed)
+  listed = start + (if middles.0 is some(letter) { [letter] } else { [] }) + end
+  guessed = start + (if middles.1 is some(letter) { [letter] } else { [] }) + end
+  name = typed(listed, edit rng)
+  for subject in [Subject { name }, Subject { name: "dog", alternatives: ["pup", name] }] {
+    expect subject.matches(typed(listed, edit rng))
+    expect subject.matches(typed(guessed, edit rng)) == (words_of(guessed) == words_of(listed))
+  }
+}
+
+test "one character more, less or different anywhere in a phrase is a wrong guess" {
+  name = each("the big apple", "a jack-o'-lantern", "3 little pigs", "{"so ".repeat(80)}long")
+  subject = Subject { name }
+  for at in 0..name.size {
+    (before, after) = (name[..at], name[at + 1..])
+    expect not subject.matches("{before}{after}")
+    expect not subject.matches("{before}z{after}")
+    expect not subject.matches("{name[..=at]}s{after}")
+  }
+}
+
+test "one word more or less, or another order, is a wrong guess" {
+  word = each("a", "an", "the", "of", "and", "ice", "cream")
+  expect not cone.matches(each("{word} ice cream", "ice {word} cream", "ice cream {word}"))
+  expect not Subject { name: "{word} ice cream" }.matches("ice cream")
+  expect not cone.matches("cream ice")
+}
+
+test "no character is ignored, or taken for another but by its case or the form of its accent" {
+  var first_with_key = Map<Text, Text>()
+  for code in 0..0x2_0000 {
+    c = Char.of(u32(code)) else continue
+    if c.is_space() { continue }
+    word = "a{c}b"
+    expect key(word) != "ab" and key(word) != "a b"
+    expect in_capitals(first_with_key.get_or_insert(key(word), word)) == in_capitals(word)
+  }
+}
+
+fn in_capitals(text: Str) -> Text { unicode.nfd(unicode.upper(unicode.lower(unicode.nfd(text)))) }
+
+test "each name on a line of the list can be typed as a right guess" (
+  names: (List<Letter>, List<Letter>),
+  seed: Int,
+) {
+  var rng = random.new(seed)
+  name = "x{typed(names.0.first_items(20), edit rng)}"
+  alternative = "{typed(names.1.first_items(20), edit rng)}y"
+  subject = parse("{name},{alternative}\r\n").subjects[0]
+  for spelling in [name, alternative] {
+    line = command.printable_text("guess {spelling}") else panic("it can't be typed")
+    expect command.parse(line) is :play(:guess(text)) and subject.matches(text)
+  }
+}
+
 test "a list may have comments, blank lines and Windows's marks" {
   deck = parse("\u{feff}# Animals\r\n\r\n cat , kitten,kitty\r\nsun")
   expect deck.subjects.value
