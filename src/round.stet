@@ -50,6 +50,8 @@ pub type Round {
       @guessers[at].id == was.id and (was.standing is :guessing or @guessers[at] == was)
     }
   }
+  claim every method { @subject == old @subject and @painters == old @painters }
+  claim every method except [paint] { identical(@picture, old @picture) }
 
 pub type Refusal =
   | no_round
@@ -128,7 +130,6 @@ pub fn Round.paint(edit self, player: PlayerId, stroke: Stroke) fails Refusal {
 
 pub fn Round.pass(edit self, player: PlayerId) fails Refusal {
   claim succeeds == (old self).is_turn_of(player)
-  claim identical(@picture, old @picture)
 
   _ = @own_turn(player)
   @end_turn()
@@ -147,8 +148,6 @@ pub fn Round.guesser(self, player: PlayerId) -> Guesser? {
 
 // Ends the current turn or, once the painting is finished, the guessing.
 pub fn Round.run_out_of_time(edit self) {
-  claim identical(@picture, old @picture)
-
   // So the clock alone ends any round.
   claim if (old @turns).is_empty() { @is_over() } else { @turns == (old @turns)[1..] }
 
@@ -181,7 +180,6 @@ spec fn Round.only_guesser_changed(self, before: Round, player: PlayerId) -> Boo
 
 // A guesser has to keep a point, or they'd have paid for a view that they can't use.
 pub fn Round.step_closer(edit self, player: PlayerId) fails Refusal {
-  claim identical(@picture, old @picture)
   claim @only_guesser_changed(old self, player)
   claim if fails { identical(self, old self) }
   claim if succeeds {
@@ -205,7 +203,6 @@ pub type Verdict = right(Prize) | wrong(points_left: Points)
 pub fn Round.guess(edit self, player: PlayerId, text: Str) -> Verdict fails Refusal {
   claim succeeds == ((old self).guesser(player) is some(was) and was.standing is :guessing)
   claim if succeeds { (result is :right(_)) == @subject.is_called(text) }
-  claim identical(@picture, old @picture) and @subject == old @subject
   claim @only_guesser_changed(old self, player)
   claim if fails { identical(self, old self) }
 
@@ -243,7 +240,6 @@ pub fn Round.prize_of(self, player: PlayerId) -> Int {
 
 // A painter who leaves loses their turns, and their patch stays as it is. A guesser is out.
 pub fn Round.leave(edit self, player: PlayerId) {
-  claim identical(@picture, old @picture)
   claim every turn in @turns { @painters[turn.patch] != player }
   claim every guesser in @guessers { guesser.id != player or guesser.standing is not :guessing }
 
@@ -259,8 +255,9 @@ pub type Sight = painter(subject: Text, patch: Size, closeup: Closeup) | guesser
 
 pub fn Round.sight_of(self, player: PlayerId) -> Sight {
   claim match result {
-    :painter(_, patch, closeup) => {
-      patch < @painters.size
+    :painter(subject, patch, closeup) => {
+      subject == @subject.name
+        and patch < @painters.size
         and @painters[patch] == player
         and view.is_closeup_of(closeup, @picture, patch)
     }
@@ -284,6 +281,9 @@ pub data Outcome { subject: Text, picture: Canvas }
 // The round is over when nobody is left guessing. Until then, this returns none.
 pub fn Round.outcome(self) -> Outcome? {
   claim (result is not none) == @is_over()
+  claim if result is some(shown) {
+    shown.subject == @subject.name and identical(shown.picture, @picture)
+  }
 
   if @guessers.any(guesser => guesser.standing is :guessing) { return none }
   Outcome { subject: @subject.name, picture: @picture }

@@ -55,6 +55,14 @@ test "each role has its own sight" {
   expect round.sight_of(stranger) is :nothing
 }
 
+test "the outcome has the subject's own name, and the picture as it was left" {
+  var round = cat_round()
+  round.paint(ann, dot)
+  for id in [cy, dee] { _ = round.guess(id, "kitten") }
+  outcome = round.outcome() else panic("the round isn't over")
+  expect outcome.subject == "cat" and outcome.picture.at(0, 0) == 8
+}
+
 test "three steps lead to the rope, at two points each" {
   var round = cat_round()
   for (distance, points) in [(Distance.doorway, 8), (Distance.bench, 6), (Distance.rope, 4)] {
