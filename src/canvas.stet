@@ -74,6 +74,12 @@ pub spec fn Canvas.cell(self, x: Int, y: Int) -> Int {
   if 0 <= x < @layout.width() and 0 <= y < @layout.height() { @rows[y][x] } else { 0 }
 }
 
+pub spec fn Canvas.is_blank(self) -> Bool {
+  every y in 0..@layout.height() {
+    every x in 0..@layout.width() { @cell(x, y) == 0 }
+  }
+}
+
 pub spec fn Canvas.has_same_patch(self, other: Canvas, patch: Int) -> Bool {
   @layout == other.layout and every y in 0..@layout.height() {
     every x in 0..@layout.width() {

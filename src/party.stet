@@ -30,6 +30,8 @@ pub type Party {
   pub readonly deadline: MonotonicTime? = none,  // when `tick` next has something to do
 }
   claim @players.size <= max_players
+  claim @players.all_distinct(player => player.id)
+  claim every player in @players { Int(player.id) < @next_id }
 
 pub type JoinRefusal = full | name_taken
 
@@ -121,14 +123,17 @@ table layout_for(player_count: Int) -> Layout? {
 }
 
 fn Party.start(edit self, edit mail: Mail, id: PlayerId, now: MonotonicTime) {
+  // Four in the lobby can always start, and then just those who are there have a role.
+  claim if old @phase is :lobby and old @players.size >= 4 {
+    @phase is :playing(round)
+      and round.is_fresh()
+      and every someone: PlayerId { round.has_role(someone) == @is_here(someone) }
+  }
+
   if @phase is not :lobby { return mail.send(id, "Wait for this round to finish.") }
   layout = layout_for(@players.size) else return mail.send(id, @lobby_line())
-
-  // Those who have painted least paint next, and chance settles a tie.
-  var lineup = copy @players
-  @rng.shuffle(edit lineup)
-  lineup.sort_by(player => player.times_painted)
-  round = Round.new(@deck.deal(edit @rng), layout, lineup.map(player => player.id))
+  lineup = line_up(@players, edit @rng)
+  round = Round.new(@deck.deal(edit @rng), layout, lineup)
   for edit player in @players {
     if round.painters.has(player.id) { player.times_painted += 1 }
   }
@@ -142,6 +147,23 @@ fn Party.start(edit self, edit mail: Mail, id: PlayerId, now: MonotonicTime) {
 
   @phase = :playing(round)
   @begin_turn(edit mail, now)
+}
+
+// Those who have painted least paint next, and chance settles a tie.
+fn line_up(players: [Player], edit rng: Rng) -> List<PlayerId> {
+  proved require players.all_distinct(player => player.id)
+  claim result.size == players.size and result.all_distinct(id => id)
+  claim every id: PlayerId {
+    result.has(id) == any player in players { player.id == id }
+  }
+
+  var lineup = copy players
+  rng.shuffle(edit lineup)
+  spec shuffled = lineup
+  lineup.sort_by(player => player.times_painted)
+  proof permutation_distinct(shuffled, players, player => player.id)
+  proof permutation_distinct(lineup, shuffled, player => player.id)
+  lineup.map(player => player.id)
 }
 
 fn Party.paint(edit self, edit mail: Mail, id: PlayerId, stroke: Stroke, now: MonotonicTime)
@@ -263,6 +285,10 @@ fn Party.lobby_line(self) -> Text {
   } else {
     "{here} Type start to begin a round."
   }
+}
+
+spec fn Party.is_here(self, id: PlayerId) -> Bool {
+  any player in @players { player.id == id }
 }
 
 fn Party.name_of(self, id: PlayerId) -> Text {

@@ -36,6 +36,9 @@ pub type Round {
 }
   claim @painters.size == @picture.layout.patch_count()
   claim @guessers.size > 0
+  // Nobody has two roles, two patches or two purses.
+  claim @painters.all_distinct(id => id) and @guessers.all_distinct(guesser => guesser.id)
+  claim every guesser in @guessers { not @painters.has(guesser.id) }
   claim every turn in @turns { turn.patch < @painters.size }
   claim 1 <= @strokes_left <= strokes_per_turn
   // A guesser never sees single cells, and has paid for each step from the street.
@@ -66,6 +69,10 @@ pub type Refusal =
 // The first of `players` paint, and the rest guess.
 pub fn Round.new(take subject: Subject, layout: Layout, players: [PlayerId]) -> Round {
   require players.size > layout.patch_count()
+  proved require players.all_distinct(id => id)
+  claim result.subject == old subject and result.layout() == layout
+  claim result.painters + result.guessers.map(guesser => guesser.id) == players
+  claim result.is_fresh()
 
   count = layout.patch_count()
   Round {
@@ -78,6 +85,22 @@ pub fn Round.new(take subject: Subject, layout: Layout, players: [PlayerId]) -> 
       number: at / count + 1,
     }),
   }
+}
+
+// The canvas is blank, and each guesser is in the street with 10 points. The painters will go round
+// three times in order, and the first has all four strokes.
+pub spec fn Round.is_fresh(self) -> Bool {
+  @picture.is_blank()
+    and (every guesser in @guessers {
+      guesser.distance is :street and guesser.points == 10 and guesser.standing is :guessing
+    })
+    and @turns.size == 3 * @painters.size
+    and (every at, turn in @turns { (turn.number - 1) * @painters.size + turn.patch == at })
+    and @strokes_left == 4
+}
+
+pub spec fn Round.has_role(self, player: PlayerId) -> Bool {
+  @painters.has(player) or any guesser in @guessers { guesser.id == player }
 }
 
 pub fn Round.layout(self) -> Layout { @picture.layout }
