@@ -55,6 +55,13 @@ pub type Round {
   }
   claim every method { @subject == old @subject and @painters == old @painters }
   claim every method except [paint] { identical(@picture, old @picture) }
+  // Only a guess wins, and only a guess or a step costs anything or changes a view.
+  claim every method except [guess, step_closer] {
+    every at, was in old @guessers {
+      now = @guessers[at]
+      now.points == was.points and now.distance == was.distance and now.prize() == was.prize()
+    }
+  }
 
 pub type Refusal =
   | no_round
@@ -112,6 +119,14 @@ spec fn Round.is_turn_of(self, player: PlayerId) -> Bool {
   @turns.size > 0 and @painters[@turns[0].patch] == player
 }
 
+// One turn has ended, and the next has all of its strokes. No guesser has gained or lost by it.
+spec fn Round.is_next_turn_after(self, before: Round) -> Bool {
+  before.turns.size > 0
+    and @turns == before.turns[1..]
+    and @strokes_left == 4
+    and @guessers == before.guessers
+}
+
 fn Round.own_turn(self, player: PlayerId) -> Turn fails Refusal {
   if not @painters.has(player) { fail Refusal.not_a_painter }
   turn = @turn() else fail Refusal.not_your_turn
@@ -122,6 +137,7 @@ fn Round.own_turn(self, player: PlayerId) -> Turn fails Refusal {
 pub fn Round.paint(edit self, player: PlayerId, stroke: Stroke) fails Refusal {
   claim succeeds == (old self).is_turn_of(player)
   claim if fails { identical(self, old self) }
+  claim @guessers == old @guessers
 
   // No cell of anyone else's patch changes.
   claim every patch, owner in @painters {
@@ -142,7 +158,7 @@ pub fn Round.paint(edit self, player: PlayerId, stroke: Stroke) fails Refusal {
     if old @strokes_left > 1 {
       @strokes_left == old @strokes_left - 1 and @turns == old @turns
     } else {
-      @turns == (old @turns)[1..]
+      @is_next_turn_after(old self)
     }
   }
 
@@ -153,6 +169,7 @@ pub fn Round.paint(edit self, player: PlayerId, stroke: Stroke) fails Refusal {
 
 pub fn Round.pass(edit self, player: PlayerId) fails Refusal {
   claim succeeds == (old self).is_turn_of(player)
+  claim if succeeds { @is_next_turn_after(old self) } else { identical(self, old self) }
 
   _ = @own_turn(player)
   @end_turn()
@@ -172,7 +189,7 @@ pub fn Round.guesser(self, player: PlayerId) -> Guesser? {
 // Ends the current turn or, once the painting is finished, the guessing.
 pub fn Round.run_out_of_time(edit self) {
   // So the clock alone ends any round.
-  claim if (old @turns).is_empty() { @is_over() } else { @turns == (old @turns)[1..] }
+  claim if (old @turns).is_empty() { @is_over() } else { @is_next_turn_after(old self) }
 
   if not @turns.is_empty() { return @end_turn() }
   for edit guesser in @guessers {
@@ -194,22 +211,34 @@ fn Round.active_guesser(self, player: PlayerId) -> Int fails Refusal {
   }
 }
 
-// Nobody else's points or view have changed, nor those of someone who had finished guessing.
+// Nobody else's points or view have changed, nor those of someone who had finished guessing. The
+// painters have neither gained nor lost a stroke.
 spec fn Round.only_guesser_changed(self, before: Round, player: PlayerId) -> Bool {
-  @guessers.size == before.guessers.size and every at, was in before.guessers {
-    @guessers[at] == was or (was.id == player and was.standing is :guessing)
-  }
+  @turns == before.turns
+    and @strokes_left == before.strokes_left
+    and @guessers.size == before.guessers.size
+    and every at, was in before.guessers {
+      @guessers[at] == was or (was.id == player and was.standing is :guessing)
+    }
 }
 
 // A guesser has to keep a point, or they'd have paid for a view that they can't use.
 pub fn Round.step_closer(edit self, player: PlayerId) fails Refusal {
+  claim succeeds == any was in old @guessers {
+    was.id == player and was.standing is :guessing and was.points > 2 and was.distance is not :rope
+  }
+
   claim @only_guesser_changed(old self, player)
   claim if fails { identical(self, old self) }
-  claim if succeeds {
-    any at, was in old @guessers {
-      was.id == player
-        and @guessers[at].points == was.points - 2
-        and @guessers[at].distance.block < was.distance.block
+
+  // Two points buy one step, and a sharper view.
+  claim every at, was in old @guessers {
+    if succeeds and was.id == player {
+      now = @guessers[at]
+      now.points == was.points - 2
+        and now.standing is :guessing
+        and Int(now.distance) == Int(was.distance) + 1
+        and now.distance.block < was.distance.block
     }
   }
 
@@ -221,6 +250,10 @@ pub fn Round.step_closer(edit self, player: PlayerId) fails Refusal {
   guesser.distance = next
 }
 
+spec fn Round.has_winner(self) -> Bool {
+  any guesser in @guessers { guesser.standing is :won(_) }
+}
+
 pub type Verdict = right(Prize) | wrong(points_left: Points)
 
 pub fn Round.guess(edit self, player: PlayerId, text: Str) -> Verdict fails Refusal {
@@ -228,6 +261,25 @@ pub fn Round.guess(edit self, player: PlayerId, text: Str) -> Verdict fails Refu
   claim if succeeds { (result is :right(_)) == @subject.is_called(text) }
   claim @only_guesser_changed(old self, player)
   claim if fails { identical(self, old self) }
+
+  // A right guess wins the points that are left, and 3 more if nobody has won yet. A wrong one
+  // costs 1, and the guesser is out once none are left.
+  claim every at, was in old @guessers {
+    if succeeds and was.id == player {
+      now = @guessers[at]
+      now.distance == was.distance and match result {
+        :right(prize) => {
+          now.standing == :won(prize)
+            and prize == was.points + if (old self).has_winner() { 0 } else { 3 }
+        }
+        :wrong(left) => {
+          left == was.points - 1
+            and now.points == left
+            and if left == 0 { now.standing is :out } else { now.standing is :guessing }
+        }
+      }
+    }
+  }
 
   // No other guess wins anything.
   claim @subject.is_called(text)
@@ -247,12 +299,32 @@ pub fn Round.guess(edit self, player: PlayerId, text: Str) -> Verdict fails Refu
 }
 
 fn Guesser.prize(self) -> Prize {
+  claim match @standing {
+    :won(prize) => result == prize
+    :guessing | :out => result == 0
+  }
+
   if @standing is :won(prize) { prize } else { 0 }
 }
 
 // Each painter earns the average of the guessers' prizes, rounded up, so the painters do well when
 // many can tell the subject from far away.
 pub fn Round.prize_of(self, player: PlayerId) -> Int {
+  claim every guesser in @guessers {
+    if guesser.id == player { result == guesser.prize() }
+  }
+
+  claim if @painters.has(player) {
+    total = @guessers.sum(guesser => Int(guesser.prize()))
+    (result - 1) * @guessers.size < total <= result * @guessers.size
+  }
+
+  claim if not @has_role(player) { result == 0 }
+
+  // No score falls or leaps, and nobody gains from a picture that nobody could tell.
+  claim 0 <= result <= 13
+  claim @has_winner() or result == 0
+
   if @painters.has(player) {
     return @guessers.sum(guesser => Int(guesser.prize())).ceil_div(@guessers.size)
   }
@@ -265,6 +337,11 @@ pub fn Round.prize_of(self, player: PlayerId) -> Int {
 pub fn Round.leave(edit self, player: PlayerId) {
   claim every turn in @turns { @painters[turn.patch] != player }
   claim every guesser in @guessers { guesser.id != player or guesser.standing is not :guessing }
+
+  // Those who stay lose nothing, and a turn that goes on gains no strokes.
+  claim @turns == (old @turns).filter(turn => @painters[turn.patch] != player)
+  claim @strokes_left == if (old self).is_turn_of(player) { 4 } else { old @strokes_left }
+  claim every at, was in old @guessers { was.id == player or @guessers[at] == was }
 
   if @turn() is some(turn) and @painters[turn.patch] == player { @end_turn() }
   @turns = @turns.filter(turn => @painters[turn.patch] != player)
