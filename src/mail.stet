@@ -12,3 +12,7 @@ pub fn Mail.new() -> Mail { Mail {} }
 pub fn Mail.send(edit self, to: PlayerId, text: Str) {
   @messages.push(Message { to, text: "{text}\n" })
 }
+
+pub fn Mail.send_each(edit self, to: [PlayerId], text_for: fn(PlayerId) -> Text) {
+  @messages.append(to.map(id => Message { to: id, text: "{text_for(id)}\n" }))
+}

@@ -1,11 +1,13 @@
 // The players, and what each of their commands does. Nothing here waits or reads a port.
+part secrecy
+
 import random { Rng }
 import unicode
 import ./canvas { Layout, Stroke }
 import ./command { Command, Name }
 import ./mail { Mail, PlayerId }
 import ./narration
-import ./round { Outcome, Refusal, Round }
+import ./round { Outcome, Refusal, Round, Sight }
 import ./subjects { Deck }
 import ./view { Distance }
 
@@ -62,7 +64,7 @@ pub fn Party.join(edit self, edit mail: Mail, name: Name) -> PlayerId fails Join
 }
 
 pub fn Party.leave(edit self, edit mail: Mail, id: PlayerId, now: MonotonicTime) {
-  name = @name_of(id)
+  name = name_of(@players, id)
   @players.retain(player => player.id != id)
   @tell_everyone(edit mail, "{name} left.")
   if edit @phase is :playing(round) {
@@ -134,16 +136,13 @@ fn Party.start(edit self, edit mail: Mail, id: PlayerId, now: MonotonicTime) {
   layout = layout_for(@players.size) else return mail.send(id, @lobby_line())
   lineup = line_up(@players, edit @rng)
   round = Round.new(@deck.deal(edit @rng), layout, lineup)
-  for edit player in @players {
-    if round.painters.has(player.id) { player.times_painted += 1 }
-  }
-
-  painters = round.painters.map(painter => @name_of(painter)).join(", ")
-  guessers = round.guessers.map(guesser => @name_of(guesser.id)).join(", ")
-  @tell_everyone(edit mail, "\n=== A new round ===\nPainters: {painters}\nGuessers: {guessers}")
-  for player in @players {
-    mail.send(player.id, narration.briefing(round.sight_of(player.id), layout))
-  }
+  count_painting(edit @players, round.painters)
+  painters = names_of(@players, round.painters)
+  guessers = names_of(@players, round.guessers.map(guesser => guesser.id))
+  heading = "\n=== A new round ===\nPainters: {painters}\nGuessers: {guessers}"
+  mail.send_each(ids_of(@players), player => {
+    "{heading}\n{narration.briefing(round.sight_of(player), layout)}"
+  })
 
   @phase = :playing(round)
   @begin_turn(edit mail, now)
@@ -162,8 +161,13 @@ fn line_up(players: [Player], edit rng: Rng) -> List<PlayerId> {
   spec shuffled = lineup
   lineup.sort_by(player => player.times_painted)
   proof permutation_distinct(shuffled, players, player => player.id)
-  proof permutation_distinct(lineup, shuffled, player => player.id)
   lineup.map(player => player.id)
+}
+
+fn count_painting(edit players: [Player], painters: [PlayerId]) {
+  for edit player in players {
+    if painters.has(player.id) { player.times_painted += 1 }
+  }
 }
 
 fn Party.paint(edit self, edit mail: Mail, id: PlayerId, stroke: Stroke, now: MonotonicTime)
@@ -188,17 +192,13 @@ fn Party.pass(edit self, edit mail: Mail, id: PlayerId, now: MonotonicTime) fail
 // Only the painters hear a wrong guess. It might be a near miss from someone who paid to see more.
 fn Party.guess(edit self, edit mail: Mail, id: PlayerId, text: Str, now: MonotonicTime)
     fails Refusal {
-  name = @name_of(id)
+  name = name_of(@players, id)
   :playing(round) = edit @phase else fail Refusal.no_round
   verdict = round.guess(id, text)
-  for player in @players {
-    if player.id == id {
-      mail.send(id, narration.of_verdict(verdict))
-    } else if verdict is :right(_) {
-      mail.send(player.id, "{name} got it!")
-    } else if round.painters.has(player.id) {
-      mail.send(player.id, "{name} guesses: {text}")
-    }
+  mail.send(id, narration.of_verdict(verdict))
+  match verdict {
+    :right(_) => mail.send_each(ids_except(@players, id), _ => "{name} got it!")
+    :wrong(_) => mail.send_each(ids_among(@players, round.painters), _ => "{name} guesses: {text}")
   }
 
   @finish_if_over(edit mail, now)
@@ -219,24 +219,20 @@ fn Party.look(self, edit mail: Mail, id: PlayerId) fails Refusal {
 fn Party.begin_turn(edit self, edit mail: Mail, now: MonotonicTime) {
   @deadline = now + @turn_time
   :playing(round) = @phase else panic("only a round has turns")
-  for player in @players {
-    if round.guesser(player.id) is not none {
-      mail.send(player.id, narration.of_sight(round, player.id))
-    }
+  mail.send_each(ids_of(@players), id => {
+    news = @turn_news(round, id)
+    if round.guesser(id) is none { news } else { "{narration.of_sight(round, id)}\n{news}" }
+  })
+}
+
+fn Party.turn_news(self, round: Round, id: PlayerId) -> Text {
+  turn = round.turn() else return narration.brushes_down(@turn_time)
+  painter = round.painters[turn.patch]
+  if id != painter {
+    return narration.their_turn(name_of(@players, painter), turn, round.layout())
   }
 
-  turn = round.turn() else return @tell_everyone(edit mail, narration.brushes_down(@turn_time))
-  painter = round.painters[turn.patch]
-  for player in @players {
-    mail.send(
-      player.id,
-      if player.id == painter {
-        "{narration.of_sight(round, painter)}\n{narration.your_turn(turn, @turn_time)}"
-      } else {
-        narration.their_turn(@name_of(painter), turn, round.layout())
-      },
-    )
-  }
+  "{narration.of_sight(round, id)}\n{narration.your_turn(turn, @turn_time)}"
 }
 
 fn Party.finish_if_over(edit self, edit mail: Mail, now: MonotonicTime) {
@@ -291,11 +287,25 @@ spec fn Party.is_here(self, id: PlayerId) -> Bool {
   any player in @players { player.id == id }
 }
 
-fn Party.name_of(self, id: PlayerId) -> Text {
-  player = @players.first_where(player => player.id == id) else panic("only players have ids")
+fn names_of(players: [Player], ids: [PlayerId]) -> Text {
+  ids.map(id => name_of(players, id)).join(", ")
+}
+
+fn name_of(players: [Player], id: PlayerId) -> Text {
+  player = players.first_where(player => player.id == id) else panic("only players have ids")
   player.name
 }
 
 fn Party.tell_everyone(self, edit mail: Mail, text: Str) {
-  for player in @players { mail.send(player.id, text) }
+  mail.send_each(ids_of(@players), _ => text)
+}
+
+fn ids_of(players: [Player]) -> List<PlayerId> { players.map(player => player.id) }
+
+fn ids_among(players: [Player], ids: [PlayerId]) -> List<PlayerId> {
+  ids_of(players).filter(id => ids.has(id))
+}
+
+fn ids_except(players: [Player], left_out: PlayerId) -> List<PlayerId> {
+  ids_of(players).filter(id => id != left_out)
 }

@@ -388,3 +388,14 @@ pub fn Round.outcome(self) -> Outcome? {
   if @guessers.any(guesser => guesser.standing is :guessing) { return none }
   Outcome { subject: @subject.name, picture: @picture }
 }
+
+// The rounds differ in nothing but their subjects and their pictures.
+pub spec fn Round.is_twin_of(self, other: Round) -> Bool {
+  @painters == other.painters
+    and @guessers == other.guessers
+    and @turns == other.turns
+    and @strokes_left == other.strokes_left
+    and @picture.layout == other.picture.layout
+}
+
+pub spec fn Round.is_answer(self, guess: Str) -> Bool { @subject.is_called(guess) }

@@ -1,0 +1,225 @@
+// Proves that until a round is over, its subject and its picture reach a player only through that
+// player's own sight. Each function here does one thing to two parties that differ only in their
+// secrets, and compares all that comes out. Nothing calls them. Add one for each new `pub` method
+// that changes a party.
+//
+// The prover can't compare two runs of a loop that reads a round. So party.stet writes to many
+// players with `Mail.send_each`, and gives its helpers the players without the rest of the party.
+part of party
+
+// The parties may have different lists, subjects and pictures, but are otherwise the same.
+spec fn are_twins(one: Party, other: Party) -> Bool {
+  one.players == other.players
+    and one.next_id == other.next_id
+    and one.turn_time == other.turn_time
+    and one.deadline == other.deadline
+    and match one.phase {
+      :lobby => other.phase is :lobby and identical(one.rng, other.rng)
+      :playing(round) => other.phase is :playing(twin) and round.is_twin_of(twin)
+      :replay(_, _) => false
+    }
+}
+
+// Either both rounds have ended, or the parties are still twins. Then they've written to the same
+// players in the same order, and if the viewer has the same sight of both, in the same words.
+fn kept_secrets(
+  one: Party,
+  mail: Mail,
+  other: Party,
+  other_mail: Mail,
+  viewer: PlayerId,
+) -> ProofOnly<Bool> {
+  if one.phase is :replay(_, _) and other.phase is :replay(_, _) { return proof_only(true) }
+  has_same_sight = one.sight_of(viewer) == other.sight_of(viewer)
+  proof_only(are_twins(one, other) and is_like_mail(mail, other_mail, viewer, has_same_sight))
+}
+
+spec fn is_like_mail(mail: Mail, other: Mail, viewer: PlayerId, has_same_sight: Bool) -> Bool {
+  mail.messages.size == other.messages.size and every at, message in mail.messages {
+    twin = other.messages[at]
+    message.to == twin.to
+      and if message.to == viewer and has_same_sight { message.text == twin.text }
+  }
+}
+
+fn Party.sight_of(self, viewer: PlayerId) -> Sight {
+  if @phase is :playing(round) { round.sight_of(viewer) } else { :nothing }
+}
+
+pub fn joining_keeps_secrets(
+  edit one: Party,
+  edit other: Party,
+  name: Name,
+  viewer: PlayerId,
+) -> ProofOnly<Bool> fails nothing {
+  proved require are_twins(one, other)
+  claim result
+
+  var mail = Mail.new(), other_mail = Mail.new()
+  if one.answer_to(edit mail, name) != other.answer_to(edit other_mail, name) {
+    return proof_only(false)
+  }
+
+  kept_secrets(one, mail, other, other_mail, viewer)
+}
+
+type Answer = seated(PlayerId) | refused(JoinRefusal)
+
+fn Party.answer_to(edit self, edit mail: Mail, name: Name) -> Answer {
+  :seated(@join(edit mail, name) catch refusal { return :refused(refusal) })
+}
+
+pub fn leaving_keeps_secrets(
+  edit one: Party,
+  edit other: Party,
+  id: PlayerId,
+  now: MonotonicTime,
+  viewer: PlayerId,
+) -> ProofOnly<Bool> fails nothing {
+  proved require are_twins(one, other)
+  claim result
+
+  var mail = Mail.new(), other_mail = Mail.new()
+  one.leave(edit mail, id, now)
+  other.leave(edit other_mail, id, now)
+  prove (one.phase is :replay(_, _)) == (other.phase is :replay(_, _))
+  prove one.phase is :replay(_, _) or are_twins(one, other)
+  prove one.phase is :replay(_, _) or mail.messages.size == other_mail.messages.size
+  prove one.phase is :replay(_, _)
+    or every at, message in mail.messages { message.to == other_mail.messages[at].to }
+  kept_secrets(one, mail, other, other_mail, viewer)
+}
+
+pub fn the_clock_keeps_secrets(
+  edit one: Party,
+  edit other: Party,
+  now: MonotonicTime,
+  viewer: PlayerId,
+) -> ProofOnly<Bool> fails nothing {
+  proved require are_twins(one, other)
+  claim result
+
+  var mail = Mail.new(), other_mail = Mail.new()
+  one.tick(edit mail, now)
+  other.tick(edit other_mail, now)
+  prove (one.phase is :replay(_, _)) == (other.phase is :replay(_, _))
+  prove one.phase is :replay(_, _) or are_twins(one, other)
+  prove one.phase is :replay(_, _) or mail.messages.size == other_mail.messages.size
+  prove one.phase is :replay(_, _)
+    or every at, message in mail.messages { message.to == other_mail.messages[at].to }
+  kept_secrets(one, mail, other, other_mail, viewer)
+}
+
+pub fn starting_keeps_secrets(
+  edit one: Party,
+  edit other: Party,
+  id: PlayerId,
+  now: MonotonicTime,
+  viewer: PlayerId,
+) -> ProofOnly<Bool> fails nothing {
+  proved require are_twins(one, other)
+  claim result
+
+  var mail = Mail.new(), other_mail = Mail.new()
+  one.play(edit mail, id, :start, now)
+  other.play(edit other_mail, id, :start, now)
+  prove (one.phase is :replay(_, _)) == (other.phase is :replay(_, _))
+  prove one.phase is :replay(_, _) or are_twins(one, other)
+  prove one.phase is :replay(_, _) or mail.messages.size == other_mail.messages.size
+  prove one.phase is :replay(_, _)
+    or every at, message in mail.messages { message.to == other_mail.messages[at].to }
+  kept_secrets(one, mail, other, other_mail, viewer)
+}
+
+// The two parties may be given different strokes.
+pub fn painting_keeps_secrets(
+  edit one: Party,
+  edit other: Party,
+  id: PlayerId,
+  strokes: (Stroke, Stroke),
+  now: MonotonicTime,
+  viewer: PlayerId,
+) -> ProofOnly<Bool> fails nothing {
+  proved require are_twins(one, other)
+  claim result
+
+  var mail = Mail.new(), other_mail = Mail.new()
+  one.play(edit mail, id, :paint(strokes.0), now)
+  other.play(edit other_mail, id, :paint(strokes.1), now)
+  prove (one.phase is :replay(_, _)) == (other.phase is :replay(_, _))
+  prove one.phase is :replay(_, _) or are_twins(one, other)
+  prove one.phase is :replay(_, _) or mail.messages.size == other_mail.messages.size
+  prove one.phase is :replay(_, _)
+    or every at, message in mail.messages { message.to == other_mail.messages[at].to }
+  kept_secrets(one, mail, other, other_mail, viewer)
+}
+
+pub fn passing_keeps_secrets(
+  edit one: Party,
+  edit other: Party,
+  id: PlayerId,
+  now: MonotonicTime,
+  viewer: PlayerId,
+) -> ProofOnly<Bool> fails nothing {
+  proved require are_twins(one, other)
+  claim result
+
+  var mail = Mail.new(), other_mail = Mail.new()
+  one.play(edit mail, id, :pass, now)
+  other.play(edit other_mail, id, :pass, now)
+  prove (one.phase is :replay(_, _)) == (other.phase is :replay(_, _))
+  prove one.phase is :replay(_, _) or are_twins(one, other)
+  prove one.phase is :replay(_, _) or mail.messages.size == other_mail.messages.size
+  prove one.phase is :replay(_, _)
+    or every at, message in mail.messages { message.to == other_mail.messages[at].to }
+  kept_secrets(one, mail, other, other_mail, viewer)
+}
+
+// Everyone may learn that a guess was right, but only a painter learns the words of a guess.
+pub fn guessing_keeps_secrets(
+  edit one: Party,
+  edit other: Party,
+  id: PlayerId,
+  texts: (Text, Text),
+  now: MonotonicTime,
+  viewer: PlayerId,
+) -> ProofOnly<Bool> fails nothing {
+  proved require are_twins(one, other)
+  proved require if one.phase is :playing(round) and other.phase is :playing(twin) {
+    round.is_answer(texts.0) == twin.is_answer(texts.1)
+      and (texts.0 == texts.1 or not round.painters.has(viewer))
+  }
+
+  claim result
+
+  var mail = Mail.new(), other_mail = Mail.new()
+  one.play(edit mail, id, :guess(texts.0), now)
+  other.play(edit other_mail, id, :guess(texts.1), now)
+  prove (one.phase is :replay(_, _)) == (other.phase is :replay(_, _))
+  prove one.phase is :replay(_, _) or are_twins(one, other)
+  prove one.phase is :replay(_, _) or mail.messages.size == other_mail.messages.size
+  prove one.phase is :replay(_, _)
+    or every at, message in mail.messages { message.to == other_mail.messages[at].to }
+  kept_secrets(one, mail, other, other_mail, viewer)
+}
+
+pub fn any_other_command_keeps_secrets(
+  edit one: Party,
+  edit other: Party,
+  id: PlayerId,
+  action: Command,
+  now: MonotonicTime,
+  viewer: PlayerId,
+) -> ProofOnly<Bool> fails nothing {
+  proved require are_twins(one, other)
+  proved require action is not (:start | :paint(_) | :pass | :guess(_))
+  claim result
+
+  var mail = Mail.new(), other_mail = Mail.new()
+  one.play(edit mail, id, action, now)
+  other.play(edit other_mail, id, action, now)
+  prove are_twins(one, other)
+  prove mail.messages.size == 1 and mail.messages[0].to == id
+  prove other_mail.messages.size == 1 and other_mail.messages[0].to == id
+  kept_secrets(one, mail, other, other_mail, viewer)
+}
