@@ -1,3 +1,5 @@
+import ./canvas { Spot }
+
 // A party together with what each player has been told. Player n is named "pn".
 type Evening {
   party: Party,
@@ -304,5 +306,136 @@ test "a painter hears nothing that depends on the paint beyond their border" (st
   // The top right and bottom right patches don't touch the top left one.
   for patch in [2, 5] {
     expect one.hear(painters[patch]) == other.hear(painters[patch])
+  }
+}
+
+// An evening in its first round, with a record of the paint that's kept apart from the round's own.
+type Studio { evening: Evening, layout: Layout, paint: Map<(Int, Int), Int> = Map() }
+
+fn Studio.new(player_count: Int) -> Studio {
+  var evening = Evening.new(player_count)
+  _ = evening.start()
+  Studio { layout: evening.round().layout(), evening }
+}
+
+// The canvas's cells that a stroke would cover, if it were laid now.
+fn Studio.cells_under(self, stroke: Stroke) -> List<(Int, Int)> {
+  turn = @evening.round().turn() else return []
+  List
+    .filled_by(144, at => Spot { x: at % 12, y: at / 12 })
+    .filter(spot => stroke.covers(spot))
+    .map(spot => @cell_of(turn.patch, spot.x, spot.y))
+}
+
+fn Studio.cell_of(self, patch: Int, x: Int, y: Int) -> (Int, Int) {
+  (patch % @layout.across * 12 + x, patch / @layout.across * 12 + y)
+}
+
+// Returns false if the round has ended, or the viewer has left.
+fn Studio.apply(edit self, event: Event, viewer: PlayerId) -> Bool {
+  if event is :stroke(stroke) {
+    for cell in @cells_under(stroke) { @paint[cell] = stroke.ink.darkness }
+  }
+
+  @evening.apply(event, "walrus")
+  @evening.party.phase is :playing(_) and ids_of(@evening.party.players).has(viewer)
+}
+
+// Returns all that the viewer has been sent since the last time, and then what they see if they
+// look.
+fn Studio.sent_to(edit self, viewer: PlayerId) -> Text {
+  @evening.hear(viewer) + @evening.say(viewer, "look")
+}
+
+// The shade of each block that isn't blank.
+fn Studio.shades(self, block: Int) -> Map<(Int, Int), F64> {
+  var totals = Map<(Int, Int), Int>()
+  for (x, y), darkness in @paint { totals.get_or_insert((x / block, y / block), 0) += darkness }
+  var shades =
+    Map.of_pairs(totals.map((at, total) => (at, (F64(total) / F64(block * block)).round())))
+  shades.retain((_, shade) => shade > 0.0)
+  shades
+}
+
+// Returns two strokes in the block where `stroke` begins. Each is the other turned upside down, so
+// they cover as much of that block, but seldom the same cells.
+fn twin_strokes(stroke: Stroke, block: Int) -> (Stroke, Stroke) {
+  corner = Spot { x: stroke.from.x / block * block, y: stroke.from.y / block * block }
+  to = Spot { x: corner.x + stroke.to.x % block, y: corner.y + stroke.to.y % block }
+  (
+    Stroke { ..stroke, to },
+    Stroke { ..stroke, from: turned(stroke.from, corner, block), to: turned(to, corner, block) },
+  )
+}
+
+fn turned(spot: Spot, corner: Spot, block: Int) -> Spot {
+  Spot { x: 2 * corner.x + block - 1 - spot.x, y: 2 * corner.y + block - 1 - spot.y }
+}
+
+// Makes a `paint` command come from the painter whose turn it is, so that a Studio records it.
+fn recorded(event: Event) -> Event {
+  if event is :command(_, :paint(stroke)) { :stroke(stroke) } else { event }
+}
+
+type StepCount = Int where 0 <= it <= 3
+
+test "all that a guesser is sent depends on the paint only through the blur that they paid for" (
+  count: PlayerCount,
+  pick: u8,
+  steps: StepCount,
+  moves: List<(Stroke, Event)>,
+) {
+  var one = Studio.new(count), other = Studio.new(count)
+  guessers = one.evening.round().guessers
+  viewer = guessers[pick % guessers.size].id
+  for _ in 0..steps {
+    expect one.evening.say(viewer, "closer") == other.evening.say(viewer, "closer")
+  }
+
+  var paid: Int = steps
+  for (stroke, event) in moves {
+    (first, second) = twin_strokes(stroke, [6, 4, 3, 2][paid])
+    for (here, there) in [
+      (Event.stroke(first), Event.stroke(second)),
+      (recorded(event), recorded(event)),
+    ] {
+      is_watching = one.apply(here, viewer)
+      expect other.apply(there, viewer) == is_watching
+      if not is_watching { return }
+
+      paid = Int((one.evening.round().guesser(viewer) else panic("not a guesser")).distance)
+      block = [6, 4, 3, 2][paid]
+
+      // They're sent the same text if the blur is the same, and they can tell if it isn't.
+      expect (one.sent_to(viewer) == other.sent_to(viewer))
+        == (one.shades(block) == other.shades(block))
+    }
+  }
+}
+
+test "all that a painter is sent depends on no paint beyond their border" (
+  count: PlayerCount,
+  pick: u8,
+  moves: List<(Stroke, Stroke, Event)>,
+) {
+  var one = Studio.new(count), other = Studio.new(count)
+  patch = pick % one.layout.patch_count()
+  viewer = one.evening.round().painters[patch]
+  (left, top) = one.cell_of(patch, -1, -1)
+  for (first, second, event) in moves {
+    // The strokes differ only if both are out of the viewer's sight. The silence moves the turn on.
+    is_seen = (one.cells_under(first) + one.cells_under(second)).any(
+      ((x, y)) => left <= x < left + 14 and top <= y < top + 14
+    )
+    for (here, there) in [
+      (Event.stroke(first), Event.stroke(if is_seen { first } else { second })),
+      (event, event),
+      (Event.silence(60), Event.silence(60)),
+    ] {
+      is_watching = one.apply(here, viewer)
+      expect other.apply(there, viewer) == is_watching
+      if not is_watching { return }
+      expect one.sent_to(viewer) == other.sent_to(viewer)
+    }
   }
 }
