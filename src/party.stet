@@ -34,10 +34,50 @@ pub type Party {
   claim @players.size <= max_players
   claim @players.all_distinct(player => player.id)
   claim every player in @players { Int(player.id) < @next_id }
+  claim every pub method {
+    if (old self).is_on_the_clock() { @is_on_the_clock() }
+  }
+  // Nobody can put off a round's end. Its deadline moves only when it gets a step nearer to that.
+  claim every pub method {
+    if old @phase is not :lobby {
+      @deadlines_left() <= (old self).deadlines_left()
+        and (@deadline == old @deadline or @deadlines_left() < (old self).deadlines_left())
+    }
+  }
+
+// There's a deadline just when a round is under way, and no round waits once nobody is guessing.
+spec fn Party.is_on_the_clock(self) -> Bool {
+  match @phase {
+    :lobby => @deadline is none
+    :playing(round) => @deadline is not none and not round.is_over()
+    :replay(_, _) => @deadline is not none
+  }
+}
+
+// How many deadlines it would take to reach the lobby if nobody did anything: one for each turn,
+// one for the last guesses, and one for each frame of the replay.
+spec fn Party.deadlines_left(self) -> Int {
+  match @phase {
+    :lobby => 0
+    :playing(round) => round.turns_left() + 1 + 5
+    :replay(_, shown) => 5 - Int(shown)
+  }
+}
+
+// Any new deadline is one turn away or, in the replay, three seconds.
+spec fn Party.has_near_deadline(self, before: Party, now: MonotonicTime) -> Bool {
+  @deadline == before.deadline or match @phase {
+    :lobby => @deadline is none
+    :playing(_) => @deadline == now + before.turn_time
+    :replay(_, _) => @deadline == now + 3s
+  }
+}
 
 pub type JoinRefusal = full | name_taken
 
 pub fn Party.new(take deck: Deck, rng: Rng, turn_time: TurnTime) -> Party {
+  claim result.is_on_the_clock()
+
   Party { deck, rng, turn_time }
 }
 
@@ -64,6 +104,9 @@ pub fn Party.join(edit self, edit mail: Mail, name: Name) -> PlayerId fails Join
 }
 
 pub fn Party.leave(edit self, edit mail: Mail, id: PlayerId, now: MonotonicTime) {
+  claim @has_near_deadline(old self, now)
+  claim if @phase is :playing(round) { not round.waits_for(id) }
+
   name = name_of(@players, id)
   @players.retain(player => player.id != id)
   @tell_everyone(edit mail, "{name} left.")
@@ -76,6 +119,8 @@ pub fn Party.leave(edit self, edit mail: Mail, id: PlayerId, now: MonotonicTime)
 }
 
 pub fn Party.play(edit self, edit mail: Mail, id: PlayerId, action: Command, now: MonotonicTime) {
+  claim @has_near_deadline(old self, now)
+
   match action {
     :start => @start(edit mail, id, now)
     :paint(stroke) => @paint(edit mail, id, stroke, now)
@@ -92,6 +137,13 @@ pub fn Party.play(edit self, edit mail: Mail, id: PlayerId, action: Command, now
 
 // Moves the game on if its deadline has passed.
 pub fn Party.tick(edit self, edit mail: Mail, now: MonotonicTime) {
+  claim @has_near_deadline(old self, now)
+  claim if old @deadline is some(due) and now >= due {
+    @deadlines_left() < (old self).deadlines_left()
+  } else {
+    identical(self, old self)
+  }
+
   deadline = @deadline else return
   if now < deadline { return }
   match @phase {

@@ -115,6 +115,14 @@ pub fn Round.layout(self) -> Layout { @picture.layout }
 // Returns none once the painting is finished.
 pub fn Round.turn(self) -> Turn? { @turns.first() }
 
+pub spec fn Round.turns_left(self) -> Int { @turns.size }
+
+// The player has a turn to come, or is still guessing.
+pub spec fn Round.waits_for(self, player: PlayerId) -> Bool {
+  (any turn in @turns { @painters[turn.patch] == player })
+    or any guesser in @guessers { guesser.id == player and guesser.standing is :guessing }
+}
+
 spec fn Round.is_turn_of(self, player: PlayerId) -> Bool {
   @turns.size > 0 and @painters[@turns[0].patch] == player
 }
@@ -197,7 +205,7 @@ pub fn Round.run_out_of_time(edit self) {
   }
 }
 
-spec fn Round.is_over(self) -> Bool {
+pub spec fn Round.is_over(self) -> Bool {
   every guesser in @guessers { guesser.standing is not :guessing }
 }
 
