@@ -44,6 +44,12 @@ pub type Party {
         and (@deadline == old @deadline or @deadlines_left() < (old self).deadlines_left())
     }
   }
+  // Scores change only as a round ends, so each prize is paid once.
+  claim every pub method {
+    (old @phase is :playing(_) and @phase is :replay(_, _)) or every player in @players {
+      every was in old @players { was.id != player.id or was.score == player.score }
+    }
+  }
 
 // There's a deadline just when a round is under way, and no round waits once nobody is guessing.
 spec fn Party.is_on_the_clock(self) -> Bool {
@@ -120,6 +126,9 @@ pub fn Party.leave(edit self, edit mail: Mail, id: PlayerId, now: MonotonicTime)
 
 pub fn Party.play(edit self, edit mail: Mail, id: PlayerId, action: Command, now: MonotonicTime) {
   claim @has_near_deadline(old self, now)
+  claim if old @phase is :playing(before) and @phase is :playing(round) {
+    round.spares_all_but(id, before)
+  }
 
   match action {
     :start => @start(edit mail, id, now)
@@ -142,6 +151,15 @@ pub fn Party.tick(edit self, edit mail: Mail, now: MonotonicTime) {
     @deadlines_left() < (old self).deadlines_left()
   } else {
     identical(self, old self)
+  }
+
+  // The replay shows one picture, from each distance in turn.
+  claim if old @phase is :replay(outcome, shown) and @deadline != old @deadline {
+    if shown is :nose {
+      @phase is :lobby
+    } else {
+      @phase is :replay(same, next) and identical(same, outcome) and Int(next) == Int(shown) + 1
+    }
   }
 
   deadline = @deadline else return
@@ -288,6 +306,17 @@ fn Party.turn_news(self, round: Round, id: PlayerId) -> Text {
 }
 
 fn Party.finish_if_over(edit self, edit mail: Mail, now: MonotonicTime) {
+  claim if old @phase is :playing(round) and round.is_over() {
+    @phase is :replay(outcome, :street)
+      and round.has_outcome(outcome)
+      and @players.size == (old @players).size
+      and every at, was in old @players {
+        @players[at].id == was.id and @players[at].score == was.score + round.prize_of(was.id)
+      }
+  } else {
+    identical(self, old self)
+  }
+
   :playing(round) = @phase else return
   outcome = round.outcome() else return
   @tell_everyone(edit mail, "\nThe round is over.")

@@ -386,15 +386,28 @@ pub fn Round.sight_of(self, player: PlayerId) -> Sight {
 
 pub data Outcome { subject: Text, picture: Canvas }
 
+pub spec fn Round.has_outcome(self, outcome: Outcome) -> Bool {
+  outcome.subject == @subject.name and identical(outcome.picture, @picture)
+}
+
 // The round is over when nobody is left guessing. Until then, this returns none.
 pub fn Round.outcome(self) -> Outcome? {
   claim (result is not none) == @is_over()
-  claim if result is some(shown) {
-    shown.subject == @subject.name and identical(shown.picture, @picture)
-  }
+  claim if result is some(shown) { @has_outcome(shown) }
 
   if @guessers.any(guesser => guesser.standing is :guessing) { return none }
   Outcome { subject: @subject.name, picture: @picture }
+}
+
+// It's the same round as `before`, and nobody but this player has a changed patch, purse or view.
+pub spec fn Round.spares_all_but(self, player: PlayerId, before: Round) -> Bool {
+  @subject == before.subject
+    and @painters == before.painters
+    and @guessers.size == before.guessers.size
+    and (every patch, owner in @painters {
+      owner == player or @picture.has_same_patch(before.picture, patch)
+    })
+    and every at, was in before.guessers { was.id == player or @guessers[at] == was }
 }
 
 // The rounds differ in nothing but their subjects and their pictures.
