@@ -25,6 +25,14 @@ test "a stroke is a dot, a line or a box" {
   expect parse("dark box l12 c3") == :play(:paint(Stroke { ..dot, shape: :box, from: l12 }))
 }
 
+test "each of a patch's cells has its own name" {
+  for x, column in "abcdefghijkl".char_list() {
+    for y in 0..12 {
+      expect parse("dark {column}{y + 1}") is :play(:paint(stroke)) and stroke.from == Spot { x, y }
+    }
+  }
+}
+
 test "a stroke that would leave the patch is refused, and not trimmed" {
   outside = each("m1", "a0", "a13", "a-1", "a257", "`1", "é1", "a", "1", "a99999999999999999999")
   expect parse(each("dark {outside}", "dark a1 {outside}", "light box {outside} a1")) == :bad_stroke

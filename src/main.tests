@@ -128,3 +128,93 @@ test "a player who stops reading is dropped, and holds nobody up" with scenarios
     expect say("bob", "who") == "ann left.\nScores:\n    0  bob\n"
   })
 }
+
+test "no connection but a painter's is sent the subject until the round is over" with scenarios {
+  with_server(() => {
+    for name in names { join(name) }
+    var heard = Map.of(names, name => (Text(name), Text("")))
+    heard["ann"] = say("ann", "start")
+    heard["late"] = say("late", "late")
+    everyone = heard.keys()
+
+    // They all send every kind of line at once, and then the clock runs out every turn.
+    script = "look\ncloser\ndark a1 l12\ndark m1\nguess dog\npass\nwho\nhelp\nstart\nwhat"
+    replies = simulate(only: [], () => tasks.map(everyone, name => say(name, script)))
+    for at, name in everyone { heard[name].add(replies[at]) }
+    for _ in 0..20 {
+      if everyone.any(name => heard[name].contains("Brushes down!")) { break }
+      wait(30s)
+      for name in everyone { heard[name].add(hear(name)) }
+    }
+
+    lines = heard["ann"].lines()
+    painters = lines.first_where(line => line.starts_with("Painters: ")) else panic("no round")
+    for name, text in heard {
+      expect text.contains("Brushes down!") and not text.contains("sea horse")
+      expect text.contains("walrus") == painters.contains(name)
+      expect text.contains("Your patch") == painters.contains(name)
+      expect text.contains("The picture") == (name != "late" and not painters.contains(name))
+    }
+  })
+}
+
+test "a stroke that's refused or isn't understood isn't used up" with scenarios {
+  with_server(() => {
+    _ = start_round()
+    painter = names.first_where(name => say(name, "dark a1").ends_with("3 strokes left.\n"))
+      else panic("nobody can paint")
+    expect say(painter, "dark a1 m1").starts_with("Strokes look like")
+    expect say(painter, "drak a1").starts_with("I didn't understand that.")
+    reply = say(painter, "dark b1")
+    expect reply.ends_with("2 strokes left.\n") and reply.count("@@") == 2
+  })
+}
+
+test "a round that ends early is replayed without waiting out the turn" with scenarios {
+  with_server(() => {
+    guessers = start_round()
+    _ = say(guessers[0], "guess walrus")
+    close(guessers[1])
+    wait(16s)
+    told = hear(guessers[0])
+    expect told.count("The subject was: walrus\n") == 5
+    expect told.ends_with("3 players are here. A round needs 4.\n")
+  })
+}
+
+test "a line may have 256 bytes, and no more" with scenarios {
+  with_server(() => {
+    join("ann")
+    ending = each("", "\r")
+    expect say("ann", "{"who".pad_end(256)}{ending}").starts_with("Scores:")
+    expect say("ann", "{"who".pad_end(257)}{ending}") == "That line is too long.\n"
+  })
+}
+
+test "a connection that gives no name is closed after five silent minutes" with scenarios {
+  with_server(() => {
+    _ = hear("ann")
+    wait(295s)
+    expect hear("ann") == ""
+    wait(10s)
+    expect hear("ann") == "Connect again when you're ready.\n"
+  })
+}
+
+test "a player who falls 64 KB behind is told so, and dropped" with scenarios {
+  with_server(() => {
+    join("ann")
+    join("bob")
+    for _ in 0..10 {
+      for _ in 0..200 {
+        _ = say("visitor", "{"é".repeat(16)}\nquit")
+        close("visitor")
+      }
+
+      _ = hear("bob")
+    }
+
+    expect hear("ann").ends_with("You fell too far behind.\n")
+    expect say("bob", "who") == "ann left.\nScores:\n    0  bob\n"
+  })
+}

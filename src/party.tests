@@ -168,6 +168,57 @@ test "everyone gets a fair share of the painting" {
   }
 }
 
+test "a newcomer isn't made to paint round after round, and has no score" {
+  var evening = Evening.new(4, seed: each(1..6))
+  for _ in 0..6 { _ = evening.play_round() }
+  evening.leave(PlayerId(0))
+  newcomer = evening.join()
+  expect evening.say(newcomer, "who").ends_with("\n    0  p4\n")
+  expect List.filled_by(2, _ => evening.play_round()).count(painters => painters.has(newcomer)) == 1
+}
+
+test "chance settles who paints first" {
+  first_painters = List.filled_by(40, seed => {
+    var evening = Evening.new(4, seed)
+    evening.start().0[0]
+  })
+
+  expect Set.of(first_painters).size == 4
+}
+
+test "each round has the next subject and a blank canvas" {
+  var evening = Evening.new(4, list: "walrus\nteapot"), shown = Set<Text>()
+  for _ in 0..2 {
+    (painters, guessers) = evening.start()
+    expect not evening.say(guessers[0], "look").contains("@")
+    subject = evening.say(painters[0], "dark box a1 l12").lines()[1].split(' ').last()
+      else panic("no subject")
+    for id in guessers {
+      expect evening.say(id, "guess {subject}").starts_with("Yes!")
+    }
+
+    expect shown.add(subject)
+    evening.wait(15)
+  }
+}
+
+test "the next turn has its whole minute, however the last one ended" {
+  var evening = Evening.new(6)
+  (painters, _) = evening.start()
+  evening.wait(30)
+  match each("strokes", "pass", "leave", "clock") {
+    "strokes" => for _ in 0..4 { _ = evening.say(painters[0], "dark a1") }
+    "pass" => _ = evening.say(painters[0], "pass")
+    "leave" => evening.leave(painters[0])
+    else => evening.wait(30)
+  }
+
+  evening.wait(59)
+  expect evening.round().turn() == round.Turn { patch: 1, number: 1 }
+  evening.wait(1)
+  expect evening.round().turn() == round.Turn { patch: 2, number: 1 }
+}
+
 test "the round ends when its last guesser leaves" {
   var evening = Evening.new(4)
   (painters, guessers) = evening.start()

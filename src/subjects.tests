@@ -4,6 +4,9 @@ test "a subject and its alternatives match, whatever their case and spacing" {
   expect cone.matches(each("ice cream", " ICE   Cream ", "cone", "CRE\u{300}ME GLACÉE"))
 }
 
+expect Subject { name: "Fußball" }.matches("FUSSBALL")
+expect Subject { name: "Fußball" }.matches("fussball")
+
 test "nothing else matches, however close it is" {
   expect not cone.matches(each("", " ", "ice", "icecream", "cones", "a cone", "creme glacee"))
   expect not cone.matches(each("cone cat", "ice cream, cone", "con", "*", "cone!"))
