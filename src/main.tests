@@ -111,6 +111,21 @@ test "a round ends by itself when nobody does anything" with scenarios {
   })
 }
 
+test "the host can choose how long a turn lasts" with scenarios {
+  scenarios.run(
+    main,
+    settings: arguments + ["--turn-time", "90s"],
+    files: [("list.txt", "walrus")],
+    () => {
+      guesser = start_round()[0]
+      wait(530s)
+      expect not hear(guesser).contains("Brushes down!")
+      wait(10s)
+      expect hear(guesser).ends_with("Brushes down! The guessers have 90s more.\n")
+    },
+  )
+}
+
 test "a player who stops reading is dropped, and holds nobody up" with scenarios {
   with_server(() => {
     join("ann")

@@ -219,6 +219,24 @@ test "the next turn has its whole minute, however the last one ended" {
   expect evening.round().turn() == round.Turn { patch: 2, number: 1 }
 }
 
+test "a turn gets no longer when someone else comes or goes" {
+  var evening = Evening.new(6)
+  (painters, guessers) = evening.start()
+  evening.wait(59)
+  evening.leave(each(painters[2], guessers[0]))
+  _ = evening.join()
+  evening.wait(1)
+  expect evening.round().turn() == round.Turn { patch: 1, number: 1 }
+}
+
+test "everyone else is told who is painting where" {
+  var evening = Evening.new(4)
+  (painters, guessers) = evening.start()
+  _ = evening.say(painters[0], "pass")
+  expect evening.hear(guessers[0])
+    .ends_with("p{Int(painters[1])} is painting the right (turn 1 of 3).\n")
+}
+
 test "the round ends when its last guesser leaves" {
   var evening = Evening.new(4)
   (painters, guessers) = evening.start()
