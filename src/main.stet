@@ -8,7 +8,7 @@ import server/config
 import server/listener
 import ./party { Party, TurnTime }
 import ./room { Shared }
-import ./subjects
+import ./subjects { Deck }
 import ./talk
 
 data Options {
@@ -23,8 +23,7 @@ Options is cli.Cli { subjects as "--subjects" }
 fn main() {
   options = cli.read<Options>("step-back")
   address = options.listen
-  file = io.read(options.subjects.path(), subjects.max_file_size)
-  deck = subjects.parse(file) catch e { fail config.exit_error(2, "{e}") }
+  deck = read_deck(options.subjects.path())
   rng = random.new(Random.below(Int.max_value()))
   with Shared = room.new(Party.new(deck, rng, options.turn_time)) {
     has_listened = listener.serve(
@@ -38,4 +37,12 @@ fn main() {
     )
     if not has_listened { tasks.quit(1) }
   }
+}
+
+fn read_deck(path: Path) -> Deck {
+  file = io.read(path, subjects.max_file_size) catch io.Error { reason: :too_large, .. } {
+    fail config.exit_error(2, "the list is larger than {subjects.max_file_size >> 20} MiB")
+  }
+
+  subjects.parse(file) catch e { fail config.exit_error(2, "{e}") }
 }

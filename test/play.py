@@ -81,6 +81,11 @@ with open("faulty.txt", "w") as file:
 refused = subprocess.run(command("faulty.txt"), capture_output=True, timeout=30)
 assert refused.returncode == 2 and b"line 2" in refused.stderr, refused
 
+with open("huge.txt", "w") as file:
+    file.write("cat\n#".ljust(4 * 1024 * 1024 + 1))
+refused = subprocess.run(command("huge.txt"), capture_output=True, timeout=30)
+assert refused.returncode == 2 and b"larger than 4 MiB" in refused.stderr, refused
+
 with open("longest.txt", "w") as file:
     file.writelines(f"thing {number:04}" + ",a" * 120 + "\n" for number in range(10_000))
 server = subprocess.Popen(command("longest.txt"), stdout=subprocess.PIPE)
