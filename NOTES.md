@@ -17,13 +17,15 @@
 5. The server tells nobody but the painters the subject until the round is over.
 6. Nobody spends points that they don't have, or wins twice in a round.
 7. A player who goes quiet or leaves can't stall the game.
+8. A round starts on a blank canvas, and everyone who's there has exactly one role in it.
 
 ## Other rules that a player would notice
 - Darkness runs from 0 to 8. Paper is 0, light ink is 4 and dark ink is 8, and a stroke replaces
   whatever was under it.
 - A stroke that names a cell outside the patch is refused whole, and isn't used up.
 - A guess ignores case, extra spaces and how an accent was typed, and nothing else. "a cat" and
-  "cats" are wrong unless they're listed. The same wrong guess costs a point each time.
+  "cats" are wrong unless they're listed. Case goes by Unicode's rules, so ß counts as ss. The same
+  wrong guess costs a point each time.
 - Only the painters are told a wrong guess. Everyone is told who got it right.
 - A guesser can't spend their last point on a step, and is out once they have no points.
 - Those who have painted least paint next, and chance settles a tie. A newcomer counts as having

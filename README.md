@@ -48,26 +48,45 @@ everyone is shown the picture at every distance, from the street to the single c
 Anyone may type `look`, `who` (for the scores), `help` or `quit`.
 
 ## What's proved, and what's only tested
-Proved, for the rules of a round:
-- Each cell of a distant view is the average darkness of exactly the cells that it covers, rounded
-  to the nearest shade with a half going darker, and those blocks cover the whole canvas.
-- A stroke is accepted just when it's that painter's turn, and no turn has more than four. It
-  changes no cell of anyone else's patch. Passing, guessing, stepping closer, leaving and the clock
-  change no cell at all.
-- A guess is right just when it's the subject or a listed alternative, after the spelling of both
-  is evened out. That evening out, of case, spacing and how an accent is typed, is only tested.
-- A painter's view holds just their patch and its border. A guesser's holds just the blur at their
-  own distance, which they've paid for and which is never single cells. The subject and the whole
-  picture are released for the replay only when nobody is left guessing.
-- Nothing changes a guesser's prize once they've won or are out.
+Proved:
+- **The blur.** Each cell of a distant view is the average darkness of exactly the cells that it
+  covers, rounded to the nearest shade with a half going darker, and those blocks cover the whole
+  canvas. The blocks' sizes, and turning a view into text, are only tested.
+- **A new round** has a blank canvas and three turns for each painter, and each guesser is in the
+  street with 10 points. Everyone who's there gets exactly one role. Who gets which is only tested.
+- **Painting.** A stroke is accepted just when it's that painter's turn, and no turn has more than
+  four. It changes no cell of anyone else's patch, and nothing but a stroke changes any cell. Which
+  of the painter's own cells a stroke covers is only tested.
+- **Guessing.** A guess is right just when it's the subject or a listed alternative, once Stet's
+  Unicode library has evened out their case, spacing and accents. If all of those are single ASCII
+  words, a guess has to have the same characters as one of them, in either case. That different
+  phrases and accented words stay different is only tested.
+- **Points.** A step is accepted just when the guesser is still guessing, has more than 2 points and
+  isn't at the rope. It costs 2, and a wrong guess costs 1. A right one wins what's left, and 3 more
+  for the first. Each painter earns the average, rounded up. Nobody wins twice, and scores change
+  only when a round ends and its prizes are added.
+- **Views.** A painter's view holds just the round's subject, their patch and its border. A
+  guesser's holds just the blur at their own distance, which they've paid for and which is never
+  single cells. The round's subject and picture are released for the replay only when nobody is
+  left guessing, and the replay goes through each distance in turn.
+- **Secrets.** Until a round ends, nothing that the game writes to a player, even a refusal, depends
+  on the subject or the paint, except through that player's own view and whether each guess was
+  right. Only painters learn the words of a guess. The proof stops at the messages and who they're
+  for. Delivering each to the right connection is only tested, and how long a reply takes is
+  neither proved nor tested.
+- **No stalling.** A round always has a deadline, at most one turn away. Each one that passes brings
+  the lobby a step nearer, and nothing that a player does moves it without doing so too. Nobody who
+  has left is waited for. That the server wakes at each deadline is only tested.
+
+The proofs are about calls that return, so it's only tested that the server doesn't crash.
 
 Checked at run time: a guesser's points never go below 0.
 
-Only tested: reading commands and the list, which cells a line covers, turning views into text, who
-is sent which message (including that only painters hear the subject), the amounts of the prizes,
-choosing the painters, the timers, the replay, and players who leave, flood or act at once.
+Also only tested: reading commands and the list, that each command reaches its rule and gets a
+reply, the words of the messages, dealing the subjects, and players who flood or act at once.
 
 ## The code
 In src/, canvas.stet and view.stet are the picture and its views, and round.stet has a round's
 rules. party.stet runs the evening, in the words of narration.stet and drawing.stet. room.stet and
-talk.stet connect it to the players. test/play.py plays a full round against the built server.
+talk.stet connect it to the players. secrecy.stet is the proof about secrets. test/play.py plays a
+full round against the built server.

@@ -36,6 +36,7 @@ fn single_spaced(text: Str) -> Text {
 
 pub spec fn Subject.is_called(self, guess: Str) -> Bool {
   opaque
+
   key(guess) == key(@name) or any alternative in @alternatives { key(guess) == key(alternative) }
 }
 
