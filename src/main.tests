@@ -45,6 +45,14 @@ test "a bad or taken name is asked for again" with scenarios {
   })
 }
 
+test "a hidden character doesn't make a name, or make a taken one free" with scenarios {
+  with_server(() => {
+    join("ann")
+    expect say("bob", "ann\u{200b}").ends_with("That name is taken.\nWhat's your name?\n")
+    expect say("bob", "\u{200b}").starts_with("A name is one word")
+  })
+}
+
 test "neither a mistake nor a long silence costs a player their seat" with scenarios {
   with_server(() => {
     join("ann")

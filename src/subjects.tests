@@ -105,6 +105,16 @@ test "a list may have comments, blank lines and Windows's marks" {
     == [Subject { name: "cat", alternatives: ["kitten", "kitty"] }, Subject { name: "sun" }]
 }
 
+test "a subject that was pasted with a hidden character can still be guessed" {
+  line = each("\u{feff}butterfly", "butter\u{ad}fly", "butterfly\u{200b}")
+  expect parse("sun\n{line}").subjects[1].matches("butterfly")
+}
+
+test "a line that looks blank or like a comment is skipped" {
+  line = each("\u{feff}# Animals", "\u{3000}# Animals", "\u{200b}", "\u{a0}")
+  expect parse("sun\n{line}\n").subjects.value == [Subject { name: "sun" }]
+}
+
 expect parse("# Nothing yet\n") fails :no_subjects
 expect parse("cat\ndog,,pup") fails :bad_line(2, :blank_name)
 expect parse(", pup") fails :bad_line(1, :blank_name)
