@@ -1,4 +1,5 @@
 import ./canvas { Spot }
+import ./hidden { Hidden }
 
 // A party together with what each player has been told. Player n is named "pn".
 type Evening {
@@ -67,6 +68,17 @@ fn Evening.start(edit self) -> (List<PlayerId>, List<PlayerId>) {
   @post(mail)
   round = @round()
   (round.painters, round.guessers.map(guesser => guesser.id))
+}
+
+test "a name is judged as it looks, whatever is hidden in it" (
+  first: List<(u8, Hidden)>,
+  second: List<(u8, Hidden)>,
+) {
+  var party = Evening.new(0).party, mail = Mail.new()
+  _ = party.join(edit mail, Name(hidden.slip_into("ann", first)))
+  expect party.join(edit mail, Name(hidden.slip_into("Ann", second))) fails :name_taken
+  expect party.join(edit mail, Name(hidden.slip_into("anna", second))) == PlayerId(1)
+  expect Name.of(hidden.slip_into("", first)) is none
 }
 
 test "a round needs four players, and only one runs at a time" {

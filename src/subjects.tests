@@ -1,3 +1,5 @@
+import ./hidden { Hidden }
+
 const cone = Subject { name: "ice cream", alternatives: ["cone", "Crème glacée"] }
 
 test "a subject and its alternatives match, whatever their case and spacing" {
@@ -113,6 +115,20 @@ test "a subject that was pasted with a hidden character can still be guessed" {
 test "a line that looks blank or like a comment is skipped" {
   line = each("\u{feff}# Animals", "\u{3000}# Animals", "\u{200b}", "\u{a0}")
   expect parse("sun\n{line}\n").subjects.value == [Subject { name: "sun" }]
+}
+
+test "a list is played as it looks, whatever is hidden in it" (extras: List<(u8, Hidden)>) {
+  list = "# Food\n\nice cream, cone\n\u{a0}\n\u{3000}# Sky\nsun"
+  [food, sky] = parse(hidden.slip_into(list, extras)).subjects.value else panic("not two subjects")
+  for guess in ["ice cream", "cone", "sun", "icecream", "ice", "# Food", ""] {
+    expect food.matches(guess) == (guess is "ice cream" | "cone")
+    expect sky.matches(guess) == (guess == "sun")
+  }
+}
+
+test "a name that looks blank is refused, whatever is hidden in it" (extras: List<(u8, Hidden)>) {
+  list = hidden.slip_into(each("dog, ,pup", ",pup", "dog,"), extras)
+  expect parse(list) fails :bad_line(1, :blank_name)
 }
 
 expect parse("# Nothing yet\n") fails :no_subjects
