@@ -36,11 +36,13 @@
   stays as it is, and their turns are skipped. A guesser who leaves without winning counts as 0 in
   the painters' average. The round goes on, however few are left.
 - A server holds one party, and saves nothing. An eleventh player is turned away.
-- A name is one word of up to 16 characters, and is taken whatever its case. A connection that
-  gives none is closed after five silent minutes.
+- A name is one word of up to 16 characters, and is taken whatever its case and whatever hidden
+  characters are in it. A connection that gives none is closed after five silent minutes.
 - A line is at most 256 bytes of UTF-8, with no control characters but tabs. A line that's refused
   or isn't understood costs nothing, and the connection stays open.
 - A player who stops reading is disconnected, once a send has been stuck for a minute or 64 KB of
   messages are waiting.
+- The list is read as it looks. A subject or alternative with hidden characters in it, such as a
+  soft hyphen, can be guessed without them, and they don't stop a line being blank or a comment.
 - The list may have 10,000 subjects, 250 bytes on a subject's line, and 4 MiB in all. If it's
   faulty, the server says why and doesn't start.

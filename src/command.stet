@@ -10,7 +10,19 @@ pub const max_name_size = 16
 pub type Name = Text where is_name(it)
 
 fn is_name(text: Str) -> Bool {
-  1 <= text.char_count() <= max_name_size and text.char_list().all(c => not c.is_space())
+  not visible(text).is_empty()
+    and text.char_count() <= max_name_size
+    and text.char_list().all(c => not c.is_space())
+}
+
+pub fn is_same_name(one: Name, other: Name) -> Bool {
+  unicode.name_key(visible(one)) == unicode.name_key(visible(other))
+}
+
+// What a reader sees of a text. That leaves out space at its ends, and hidden characters such as a
+// soft hyphen or a byte order mark.
+pub fn visible(text: Str) -> Text {
+  unicode.trim(unicode.split_where(text, unicode.is_default_ignorable).join(""))
 }
 
 pub type Command = start | paint(Stroke) | pass | guess(Text) | closer | look | who | help

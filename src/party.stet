@@ -2,7 +2,6 @@
 part secrecy
 
 import random { Rng }
-import unicode
 import ./canvas { Layout, Stroke }
 import ./command { Command, Name }
 import ./mail { Mail, PlayerId }
@@ -89,8 +88,7 @@ pub fn Party.new(take deck: Deck, rng: Rng, turn_time: TurnTime) -> Party {
 
 pub fn Party.join(edit self, edit mail: Mail, name: Name) -> PlayerId fails JoinRefusal {
   if @players.size >= max_players { fail JoinRefusal.full }
-  key = unicode.name_key(name)
-  if @players.any(player => unicode.name_key(player.name) == key) { fail JoinRefusal.name_taken }
+  if @players.any(player => command.is_same_name(player.name, name)) { fail JoinRefusal.name_taken }
 
   id = PlayerId(@next_id)
   @next_id += 1

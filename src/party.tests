@@ -1,3 +1,4 @@
+import unicode
 import ./canvas { Spot }
 import ./hidden { Hidden }
 

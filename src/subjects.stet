@@ -89,7 +89,8 @@ pub fn parse(file: [u8]) -> Deck fails ListError {
   var subjects = List<Subject>()
   for index, bytes in (file.strip_prefix("\u{feff}") else file).split('\n').list() {
     line = bytes.trim()
-    if line.is_empty() or line.starts_with("#") { continue }
+    seen = command.visible(line.utf8_lossy())
+    if seen.is_empty() or seen.starts_with("#") { continue }
     if subjects.size == max_subjects { fail ListError.too_many }
     subjects.push(parse_line(line) catch fault { fail ListError.bad_line(index + 1, fault) })
   }
@@ -103,7 +104,13 @@ fn parse_line(line: [u8]) -> Subject fails LineFault {
   if line.size > max_guess_size { fail LineFault.too_long }
   text = command.printable_text(line) else fail LineFault.not_plain_text
   var names = text.split(',').map(name => Text(unicode.trim(name)))
-  if names.any(name => name.is_empty()) { fail LineFault.blank_name }
+  for seen in names.map(name => command.visible(name)) {
+    if seen.is_empty() { fail LineFault.blank_name }
+
+    // Some scripts and emoji are typed with hidden characters, so the listed form stays too.
+    names.push_unique(seen)
+  }
+
   name = names.remove(0)
   Subject { name, alternatives: names }
 }
