@@ -134,6 +134,7 @@ test "a name that looks blank is refused, whatever is hidden in it" (extras: Lis
 expect parse("# Nothing yet\n") fails :no_subjects
 expect parse("cat\ndog,,pup") fails :bad_line(2, :blank_name)
 expect parse(", pup") fails :bad_line(1, :blank_name)
+expect parse("cat, kitten\nsun\ncat, kitty") fails :bad_line(3, _)
 expect parse("\ncat\u{1b}") fails :bad_line(2, :not_plain_text)
 expect parse([0xe9]) fails :bad_line(1, :not_plain_text)
 expect parse("a".repeat(251)) fails :bad_line(1, :too_long)
