@@ -148,6 +148,27 @@ test "no subject comes up again until all have" (seed: Int) {
   }
 }
 
+test "a list is accepted just when its subjects differ, and then each is dealt once" (
+  phrases: (List<Letter>, List<Letter>, List<Letter>),
+  extras: List<(u8, Hidden)>,
+  seed: Int,
+) {
+  var rng = random.new(seed)
+  listed = [phrases.0, phrases.1, phrases.2].map(phrase => phrase.first_items(2) + [Letter.a])
+  list = listed.map(phrase => "{typed(phrase, edit rng)}, thing").join("\n")
+  are_different = Set.of(listed.map(phrase => words_of(phrase))).size == 3
+  var deck = parse(hidden.slip_into(list, extras)) catch _ {
+    expect not are_different
+    return
+  }
+
+  dealt = List.filled_by(3, _ => deck.deal(edit rng))
+  for phrase in listed {
+    guess = typed(phrase, edit rng)
+    expect dealt.count(subject => subject.matches(guess)) == 1
+  }
+}
+
 const example_list: [u8] = embed "../subjects.txt"
 
 expect parse(example_list).subjects.size >= 30
