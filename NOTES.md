@@ -44,5 +44,6 @@
   messages are waiting.
 - The list is read as it looks. A subject or alternative with hidden characters in it, such as a
   soft hyphen, can be guessed without them, and they don't stop a line being blank or a comment.
-- The list may have 10,000 subjects, 250 bytes on a subject's line, and 4 MiB in all. If it's
-  faulty, the server says why and doesn't start.
+- The list may have 10,000 subjects, 250 bytes on a subject's line, and 4 MiB in all. Two lines may
+  share an alternative, but not a subject. If the list is faulty, the server says why and doesn't
+  start.

@@ -67,6 +67,7 @@ pub table LineFault | complaint: Literal {
   not_plain_text    | "isn't plain UTF-8 text"
   too_long          | "is too long"
   blank_name        | "has a comma with no name beside it"
+  repeated          | "has the same subject as an earlier line"
 }
 
 ListError is Shown {
@@ -86,13 +87,16 @@ pub type Deck { subjects: Frozen<List<Subject>>, undealt: List<Int> = [] }
 // Each line is a subject and then its alternatives, with commas between them. A line that's blank
 // or begins with # is skipped.
 pub fn parse(file: [u8]) -> Deck fails ListError {
-  var subjects = List<Subject>()
+  var subjects = List<Subject>(), keys = Set<Text>()
   for index, bytes in (file.strip_prefix("\u{feff}") else file).split('\n').list() {
     line = bytes.trim()
     seen = command.visible(line.utf8_lossy())
     if seen.is_empty() or seen.starts_with("#") { continue }
     if subjects.size == max_subjects { fail ListError.too_many }
-    subjects.push(parse_line(line) catch fault { fail ListError.bad_line(index + 1, fault) })
+    subject = parse_line(line) catch fault { fail ListError.bad_line(index + 1, fault) }
+    is_new = keys.add(key(command.visible(subject.name)))
+    if not is_new { fail ListError.bad_line(index + 1, :repeated) }
+    subjects.push(subject)
   }
 
   if subjects.is_empty() { fail ListError.no_subjects }

@@ -134,12 +134,14 @@ test "a name that looks blank is refused, whatever is hidden in it" (extras: Lis
 expect parse("# Nothing yet\n") fails :no_subjects
 expect parse("cat\ndog,,pup") fails :bad_line(2, :blank_name)
 expect parse(", pup") fails :bad_line(1, :blank_name)
-expect parse("cat, kitten\nsun\ncat, kitty") fails :bad_line(3, _)
+expect parse("cat, kitten\nsun\ncat, kitty") fails :bad_line(3, :repeated)
 expect parse("\ncat\u{1b}") fails :bad_line(2, :not_plain_text)
 expect parse([0xe9]) fails :bad_line(1, :not_plain_text)
 expect parse("a".repeat(251)) fails :bad_line(1, :too_long)
-expect parse("a\n".repeat(10_001)) fails :too_many
-expect parse("a\n".repeat(10_000)).subjects.size == 10_000
+expect parse(numbered_list(10_001)) fails :too_many
+expect parse(numbered_list(10_000)).subjects.size == 10_000
+
+fn numbered_list(count: Int) -> Text { List.filled_by(count, n => "a{n}\n").join("") }
 
 test "no subject comes up again until all have" (seed: Int) {
   var deck = parse("a\nb\nc\nd"), rng = random.new(seed)
