@@ -9,7 +9,7 @@ The host builds the server, and starts it with a list of subjects:
     stet build
     tmp/main --listen 127.0.0.1:4000 --subjects subjects.txt
 
-Each player connects with any line-by-line client, in a terminal of at least 80 by 30, and gives a
+Each player connects with any line-by-line client, in a terminal of at least 80 by 40, and gives a
 name:
 
     nc 127.0.0.1 4000

@@ -352,6 +352,25 @@ test "whatever happens, no score falls, and the clock alone leads back to the lo
   expect evening.party.phase is :lobby
 }
 
+test "what a player is told at one time fits the README's screen of 80 by 40" {
+  var evening = Evening.new(each(4, 6, 10))
+  dot = Stroke { ink: :dark, shape: :line, from: Spot { x: 0, y: 0 }, to: Spot { x: 0, y: 0 } }
+  events = [Event.command(0, :help), :command(0, :start)]
+    + List.filled(72, Event.stroke(dot))
+    + List.filled_by(10, n => Event.right_guess(u8(n)))
+    + List.filled(5, Event.silence(3))
+  for event in events {
+    evening.heard.clear()
+    evening.apply(event, "walrus")
+    for _, text in evening.heard {
+      expect text.lines().size < 40  // The cursor needs a line too.
+      expect text.lines().all(line => line.size <= 80)
+    }
+  }
+
+  expect evening.party.phase is :lobby
+}
+
 test "until the round is over, only the painters hear anything that depends on the subject" (
   count: PlayerCount,
   events: List<Event>,
