@@ -68,7 +68,9 @@ Proved:
 - **Views.** A painter's view holds just the round's subject, their patch and its border. A
   guesser's holds just the blur at their own distance, which they've paid for and which is never
   single cells. The round's subject and picture are released for the replay only when nobody is
-  left guessing, and the replay goes through each distance in turn.
+  left guessing. Every round is replayed, through each distance in turn, whatever anyone does.
+- **Other players.** Nobody's command, arrival or departure changes another's patch, points or
+  distance, cuts another's turn short, or ends the round while another is still guessing.
 - **Secrets.** Until a round ends, nothing that the game writes to a player, even a refusal, depends
   on the subject or the paint, except through that player's own view and whether each guess was
   right. Only painters learn the words of a guess. The proof stops at the messages and who they're

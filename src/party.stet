@@ -43,6 +43,13 @@ pub type Party {
         and (@deadline == old @deadline or @deadlines_left() < (old self).deadlines_left())
     }
   }
+  // Every round is replayed from the street, and no player can cut that short.
+  claim every pub method {
+    if old @phase is :playing(_) { @phase is :playing(_) | :replay(_, :street) }
+  }
+  claim every pub method except [tick] {
+    if old @phase is :replay(_, _) { identical(@phase, old @phase) }
+  }
   // Scores change only as a round ends, so each prize is paid once.
   claim every pub method {
     (old @phase is :playing(_) and @phase is :replay(_, _)) or every player in @players {
@@ -78,6 +85,17 @@ spec fn Party.has_near_deadline(self, before: Party, now: MonotonicTime) -> Bool
   }
 }
 
+// What this player did has cost nobody else anything. If it ended the round, nobody else was still
+// guessing.
+spec fn Party.spares_all_but(self, id: PlayerId, before: Party) -> Bool {
+  :playing(was) = before.phase else return true
+  if @phase is :playing(round) {
+    round.spares_all_but(id, was)
+  } else {
+    every guesser in was.guessers { guesser.id == id or guesser.standing is not :guessing }
+  }
+}
+
 pub type JoinRefusal = full | name_taken
 
 pub fn Party.new(take deck: Deck, rng: Rng, turn_time: TurnTime) -> Party {
@@ -87,6 +105,8 @@ pub fn Party.new(take deck: Deck, rng: Rng, turn_time: TurnTime) -> Party {
 }
 
 pub fn Party.join(edit self, edit mail: Mail, name: Name) -> PlayerId fails JoinRefusal {
+  claim identical(@phase, old @phase)
+
   if @players.size >= max_players { fail JoinRefusal.full }
   if @players.any(player => command.is_same_name(player.name, name)) { fail JoinRefusal.name_taken }
 
@@ -110,6 +130,7 @@ pub fn Party.join(edit self, edit mail: Mail, name: Name) -> PlayerId fails Join
 pub fn Party.leave(edit self, edit mail: Mail, id: PlayerId, now: MonotonicTime) {
   claim @has_near_deadline(old self, now)
   claim if @phase is :playing(round) { not round.waits_for(id) }
+  claim @spares_all_but(id, old self)
 
   name = name_of(@players, id)
   @players.retain(player => player.id != id)
@@ -124,9 +145,7 @@ pub fn Party.leave(edit self, edit mail: Mail, id: PlayerId, now: MonotonicTime)
 
 pub fn Party.play(edit self, edit mail: Mail, id: PlayerId, action: Command, now: MonotonicTime) {
   claim @has_near_deadline(old self, now)
-  claim if old @phase is :playing(before) and @phase is :playing(round) {
-    round.spares_all_but(id, before)
-  }
+  claim @spares_all_but(id, old self)
 
   match action {
     :start => @start(edit mail, id, now)

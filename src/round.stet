@@ -400,9 +400,13 @@ pub fn Round.outcome(self) -> Outcome? {
 }
 
 // It's the same round as `before`, and nobody but this player has a changed patch, purse or view.
+// If it was someone else's turn, it still is, and they have the same strokes left.
 pub spec fn Round.spares_all_but(self, player: PlayerId, before: Round) -> Bool {
   @subject == before.subject
     and @painters == before.painters
+    and (before.turns.size == 0
+      or before.is_turn_of(player)
+      or (@turn() == before.turn() and @strokes_left == before.strokes_left))
     and @guessers.size == before.guessers.size
     and (every patch, owner in @painters {
       owner == player or @picture.has_same_patch(before.picture, patch)
