@@ -76,9 +76,10 @@ Proved:
   right. Only painters learn the words of a guess. The proof stops at the messages and who they're
   for. Delivering each to the right connection is only tested, and how long a reply takes is
   neither proved nor tested.
-- **No stalling.** A round always has a deadline, which is set one turn ahead, or three seconds in
-  the replay. Each one that passes brings the lobby a step nearer, and no player can move it without
-  doing so too. Nobody who has left is waited for. That the server wakes in time is only tested.
+- **No stalling.** A round always has a deadline. Each turn gets its whole time, as do the last
+  guesses, and each frame of the replay gets three seconds. Each deadline that passes brings the
+  lobby exactly one step nearer, and no player can move it without bringing that nearer too. Nobody
+  who has left is waited for. That the server wakes in time is only tested.
 
 The proofs are about calls that return, so it's only tested that the server doesn't crash.
 

@@ -76,9 +76,16 @@ spec fn Party.deadlines_left(self) -> Int {
   }
 }
 
-// Any new deadline is one turn away or, in the replay, three seconds.
+// Each turn gets its whole time from when it begins, and so do the last guesses. Each frame of the
+// replay gets three seconds.
 spec fn Party.has_near_deadline(self, before: Party, now: MonotonicTime) -> Bool {
-  @deadline == before.deadline or match @phase {
+  is_same_step = match @phase {
+    :lobby => before.phase is :lobby
+    :playing(round) => before.phase is :playing(was) and round.turn() == was.turn()
+    :replay(_, shown) => before.phase is :replay(_, was) and shown == was
+  }
+
+  (is_same_step and @deadline == before.deadline) or match @phase {
     :lobby => @deadline is none
     :playing(_) => @deadline == now + before.turn_time
     :replay(_, _) => @deadline == now + 3s
@@ -165,7 +172,7 @@ pub fn Party.play(edit self, edit mail: Mail, id: PlayerId, action: Command, now
 pub fn Party.tick(edit self, edit mail: Mail, now: MonotonicTime) {
   claim @has_near_deadline(old self, now)
   claim if old @deadline is some(due) and now >= due {
-    @deadlines_left() < (old self).deadlines_left()
+    @deadlines_left() == (old self).deadlines_left() - 1
   } else {
     identical(self, old self)
   }
