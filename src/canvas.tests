@@ -23,6 +23,15 @@ test "a stroke is the same backward and mirrored" (stroke: Stroke, spot: Spot) {
 
 fn mirror(spot: Spot) -> Spot { Spot { x: 11 - spot.x, y: spot.y } }
 
+test "a steep stroke is a shallow one with its rows and columns swapped" (stroke: Stroke) {
+  swapped = Stroke { ..stroke, from: transpose(stroke.from), to: transpose(stroke.to) }
+  for spot in List.filled_by(144, at => Spot { x: at % 12, y: at / 12 }) {
+    expect stroke.covers(spot) == swapped.covers(transpose(spot))
+  }
+}
+
+fn transpose(spot: Spot) -> Spot { Spot { x: spot.y, y: spot.x } }
+
 test "a stroke reaches both of its ends, and skips no column" (stroke: Stroke) {
   expect stroke.covers(stroke.from) and stroke.covers(stroke.to)
   for x in min(stroke.from.x, stroke.to.x)..=max(stroke.from.x, stroke.to.x) {

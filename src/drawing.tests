@@ -33,6 +33,18 @@ test "a close-up has its patch inside the frame, and its neighbors outside" {
   ]
 }
 
+test "each cell of a close-up, or of its border, is drawn in its own place" {
+  (column, row) = (each(0..14), each(0..14))
+  var rows: List<List<Darkness?>> = List.filled(14, List.filled(14, some(Darkness(0))))
+  rows[row][column] = 8
+  text = of_closeup(Closeup { rows })
+
+  // The frame comes after the first row and column, and before the last.
+  line = 1 + row + [1, 13].count(edge => row >= edge)
+  at = 3 + 2 * column + [1, 13].count(edge => column >= edge)
+  expect text.count("@") == 2 and text.lines()[line][at..at + 2] == "@@"
+}
+
 // Works out the shade at one cell in another way, with floats and a scan of the whole canvas.
 fn expected_shade(picture: Canvas, block: Int, x: Int, y: Int) -> Char {
   var covered = List<F64>()
