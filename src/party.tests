@@ -190,6 +190,15 @@ test "a newcomer isn't made to paint round after round, and has no score" {
   expect List.filled_by(2, _ => evening.play_round()).count(painters => painters.has(newcomer)) == 1
 }
 
+test "a newcomer paints along with whoever has painted least" {
+  var evening = Evening.new(5, seed: each(1..6))
+  _ = evening.play_round()
+  painters = evening.play_round()
+  evening.leave(painters[0])
+  newcomer = evening.join()
+  expect evening.play_round().has(newcomer)
+}
+
 test "chance settles who paints first" {
   first_painters = List.filled_by(40, seed => {
     var evening = Evening.new(4, seed)
@@ -240,6 +249,21 @@ test "a turn gets no longer when someone else comes or goes" {
   _ = evening.join()
   evening.wait(1)
   expect evening.round().turn() == round.Turn { patch: 1, number: 1 }
+}
+
+test "each painter is told which part of the picture is theirs" {
+  var evening = Evening.new(6)
+  (painters, _) = evening.start()
+  for patch, place in ["top left", "top right", "bottom left", "bottom right"] {
+    expect evening.hear(painters[patch]).contains("You paint the {place} of one big picture")
+    expect evening.say(painters[patch], "look").starts_with("\nYour patch, the {place} of: walrus")
+  }
+}
+
+test "help lists every command" {
+  var evening = Evening.new(1)
+  word = each("start", "dark", "pass", "guess", "closer", "look", "who", "help", "quit")
+  expect evening.say(PlayerId(0), "help").contains("\n  {word} ")
 }
 
 test "everyone else is told who is painting where" {
