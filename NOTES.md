@@ -6,6 +6,16 @@
 - **What is a light stroke?** Taken to be gray paint on blank paper, and not an eraser.
 - **Which points does a guesser spend?** Taken to be points that are dealt for each round, so that
   a newcomer can step closer too. What's left of them is the prize for a right guess.
+- **Which spellings are the same word?** Taken to be Unicode's rules for case. So "fussball" matches
+  "Fußball", but "Masse" also wins for "Maße", which is another word. Turkish "IŞIK" doesn't match
+  "Işık", and a straight apostrophe doesn't match a curly one, unless the host lists both. The
+  alternatives are to keep ß apart from ss, and to even out punctuation.
+- **Should a quiet player keep their seat?** Taken to be yes, for as long as they're connected. They
+  are still given a role, so the others wait out their turns, and ten idle connections fill the
+  party. The alternative is to drop someone after a silent round.
+- **Should a guess count before anything is painted?** Taken to be yes. Someone who knows the list
+  can try ten subjects blind, and knows the last one that's left. The alternative is to open the
+  guessing after everyone's first turn.
 
 ## Rules that must always hold
 1. Each cell of a distant view is the average darkness of exactly the cells that it covers, rounded
@@ -38,8 +48,10 @@
 - A server holds one party, and saves nothing. An eleventh player is turned away.
 - A name is one word of up to 16 characters, and is taken whatever its case and whatever hidden
   characters are in it. A connection that gives none is closed after five silent minutes.
+- Commands begin only after the name, so `quit` or `help` at that prompt is taken as a name.
 - A line is at most 256 bytes of UTF-8, with no control characters but tabs. A line that's refused
-  or isn't understood costs nothing, and the connection stays open.
+  or isn't understood costs nothing, and the connection stays open. Someone who's partway through
+  sending a line that's too long is sent nothing until they end it.
 - A player who stops reading is disconnected, once a send has been stuck for a minute or 64 KB of
   messages are waiting.
 - The list is read as it looks. A subject or alternative with hidden characters in it, such as a

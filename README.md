@@ -22,7 +22,7 @@ that begins with `#` is a comment.
 
 ## Playing
 Once four are there, anyone types `start`. Four or five players make two painters, six to eight make
-four, and nine or ten make six. The rest guess, and the roles change from round to round.
+four, and nine or ten make six. The rest guess, and over the rounds everyone takes a share of painting.
 
 **Painters** each have a patch of 12 by 12 cells, and see one cell beyond it on every side. They
 paint one after another, with three turns of four strokes each.
@@ -69,13 +69,15 @@ Proved:
   guesser's holds just the blur at their own distance, which they've paid for and which is never
   single cells. The round's subject and picture are released for the replay only when nobody is
   left guessing. Every round is replayed, through each distance in turn, whatever anyone does.
-- **Other players.** Nobody's command, arrival or departure changes another's patch, points or
-  distance, cuts another's turn short, or ends the round while another is still guessing.
+- **Other players.** Nobody's command, arrival or departure ends a round while another is still
+  guessing. As long as the round goes on, it also leaves another's patch, points and distance as
+  they were, and doesn't cut short the turn that another is taking.
 - **Secrets.** Until a round ends, nothing that the game writes to a player, even a refusal, depends
   on the subject or the paint, except through that player's own view and whether each guess was
-  right. Only painters learn the words of a guess. The proof stops at the messages and who they're
-  for. Delivering each to the right connection is only tested, and how long a reply takes is
-  neither proved nor tested.
+  right. Only painters learn the words of a guess, though the proof leaves out one that ends the
+  round. It stops at the messages and who they're for. Delivering each to the right connection is
+  only tested. How long a reply takes isn't hidden: a wrong guess takes some microseconds longer if
+  the subject has many alternatives.
 - **No stalling.** A round always has a deadline. Each turn gets its whole time, as do the last
   guesses, and each frame of the replay gets three seconds. Each deadline that passes brings the
   lobby exactly one step nearer, and no player can move it without bringing that nearer too. Nobody
