@@ -22,7 +22,7 @@ that begins with `#` is a comment.
 
 ## Playing
 Once four are there, anyone types `start`. Four or five players make two painters, six to eight make
-four, and nine or ten make six. The rest guess, and over the rounds everyone takes a share of painting.
+four, and nine or ten make six. The rest guess, and those who have painted least paint next.
 
 **Painters** each have a patch of 12 by 12 cells, and see one cell beyond it on every side. They
 paint one after another, with three turns of four strokes each.
