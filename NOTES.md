@@ -1,21 +1,7 @@
 # Notes
 
 ## Open questions
-- **Who is the host?** Taken to be whoever runs the server and gives it the list of subjects. The
-  host has no special powers in the game, and any player may start a round.
-- **What is a light stroke?** Taken to be gray paint on blank paper, and not an eraser.
-- **Which points does a guesser spend?** Taken to be points that are dealt for each round, so that
-  a newcomer can step closer too. What's left of them is the prize for a right guess.
-- **Which spellings are the same word?** Taken to be Unicode's rules for case. So "fussball" matches
-  "Fußball", but "Masse" also wins for "Maße", which is another word. Turkish "IŞIK" doesn't match
-  "Işık", and a straight apostrophe doesn't match a curly one, unless the host lists both. The
-  alternatives are to keep ß apart from ss, and to even out punctuation.
-- **Should a quiet player keep their seat?** Taken to be yes, for as long as they're connected. They
-  are still given a role, so the others wait out their turns, and ten idle connections fill the
-  party. The alternative is to drop someone after a silent round.
-- **Should a guess count before anything is painted?** Taken to be yes. Someone who knows the list
-  can try ten subjects blind, and knows the last one that's left. The alternative is to open the
-  guessing after everyone's first turn.
+None.
 
 ## Rules that must always hold
 1. Each cell of a distant view is the average darkness of exactly the cells that it covers, rounded
@@ -30,9 +16,13 @@
 8. A round starts on a blank canvas, and everyone who's there has exactly one role in it.
 
 ## Other rules that a player would notice
+- The host is whoever runs the server and gives it the list. They have no special powers in the
+  game, and any player may start a round.
 - Darkness runs from 0 to 8. Paper is 0, light ink is 4 and dark ink is 8, and a stroke replaces
-  whatever was under it.
+  whatever was under it. So light ink is gray paint, and not an eraser.
 - A stroke that names a cell outside the patch is refused whole, and isn't used up.
+- A guesser spends only the points that are dealt for the round, and never their score.
+- A guess counts from the start of a round, even before anything is painted.
 - A guess ignores case, extra spaces and how an accent was typed, and nothing else. "a cat" and
   "cats" are wrong unless they're listed. Case goes by Unicode's rules, so ß counts as ss. The same
   wrong guess costs a point each time.
@@ -42,6 +32,7 @@
   painted as often as whoever has painted least.
 - No subject comes up again until the whole list has been used.
 - Someone who joins during a round sees only the replay, and plays from the next round.
+- A quiet player keeps their seat for as long as they're connected.
 - Leaving or losing the connection gives up the seat, the name and the score. A painter's patch
   stays as it is, and their turns are skipped. A guesser who leaves without winning counts as 0 in
   the painters' average. The round goes on, however few are left.

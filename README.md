@@ -20,6 +20,10 @@ reach the port can join. `--turn-time 90s` changes the length of a turn, which i
 Each line of the list is a subject and then its alternatives, as in `cat, kitten, kitty`. A line
 that begins with `#` is a comment.
 
+A guess may be in either case, by Unicode's rules. So ß counts as ss: `fussball` wins for `Fußball`,
+and so does `Masse` for `Maße`. List any other spelling as an alternative, such as Turkish capitals
+in `Işık, IŞIK`.
+
 ## Playing
 Once four are there, anyone types `start`. Four or five players make two painters, six to eight make
 four, and nine or ten make six. The rest guess, and those who have painted least paint next.

@@ -8,6 +8,9 @@ test "a subject and its alternatives match, whatever their case and spacing" {
 
 expect Subject { name: "Fußball" }.matches("FUSSBALL")
 expect Subject { name: "Fußball" }.matches("fussball")
+expect Subject { name: "Maße" }.matches("Masse")
+expect not parse("Işık").subjects[0].matches("IŞIK")
+expect parse("Işık, IŞIK").subjects[0].matches("IŞIK")
 
 test "nothing else matches, however close it is" {
   expect not cone.matches(each("", " ", "ice", "icecream", "cones", "a cone", "creme glacee"))
