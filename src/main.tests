@@ -241,3 +241,32 @@ test "a player who falls 64 KB behind is told so, and dropped" with scenarios {
     expect say("bob", "who") == "ann left.\nScores:\n    0  bob\n"
   })
 }
+
+// Eve and the other four start a round, in which only she sends nothing. The clock ends it.
+fn play_round_that_eve_ignores() {
+  join("eve")
+  _ = start_round()
+  wait(7m + 15s)
+}
+
+test "someone who lets a round run out in silence sits out the next" with scenarios {
+  with_server(() => {
+    play_round_that_eve_ignores()
+    scores = "\nScores:\n    0  eve (away)\n    0  ann\n    0  bob\n    0  cy\n    0  dee\n"
+    lobby = "4 players are here. Type start to begin a round.\n"
+    expect hear("eve").ends_with("{scores}You're away. Press Enter to play again.\n{lobby}")
+    for name in names { expect hear(name).ends_with("{scores}{lobby}") }
+
+    [_, _, painters, guessers, ..] = say("ann", "start").lines() else panic("no round")
+    for (role, line) in [("Painters: ", painters), ("Guessers: ", guessers)] {
+      expect line.starts_with(role) and line.count(",") == 1 and not line.contains("eve")
+    }
+
+    wait(6m + 50s)
+    told = hear("eve")
+    expect told.contains("A round is under way.") and told.contains("Brushes down!")
+    expect not told.contains("walrus") and not told.contains("|")
+    wait(10s)
+    expect hear("eve").contains("The subject was: walrus\n")
+  })
+}
