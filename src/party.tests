@@ -49,9 +49,8 @@ fn Evening.hear(edit self, id: PlayerId) -> Text { replace(edit @heard.get_or_in
 
 // Returns the reply to one line.
 fn Evening.say(edit self, id: PlayerId, line: Str) -> Text {
-  :play(action) = command.parse(line) else panic("not a command")
   var mail = Mail.new()
-  @party.play(edit mail, id, action, @now)
+  if command.parse(line) is :play(action) { @party.play(edit mail, id, action, @now) }
   _ = @hear(id)
   @post(mail)
   @hear(id)
@@ -562,5 +561,125 @@ test "all that a painter is sent depends on no paint beyond their border" (
       if not is_watching { return }
       expect one.sent_to(viewer) == other.sent_to(viewer)
     }
+  }
+}
+
+// An evening, with a record of who is away that's kept apart from the party's own.
+type Register {
+  evening: Evening,
+  spoke: Set<PlayerId> = Set(),    // since the latest round began
+  ran_out: Set<PlayerId> = Set(),  // of time, in that round
+  away: Set<PlayerId> = Set(),
+  is_playing: Bool = false,
+}
+
+fn Register.seated(self) -> List<PlayerId> { ids_of(@evening.party.players) }
+fn Register.present(self) -> List<PlayerId> { @seated().filter(id => not @away.has(id)) }
+
+// Notes whether a round has just begun or ended, and compares the party with the record.
+fn Register.check(edit self) {
+  was_playing = @is_playing
+  @is_playing = @evening.party.phase is :playing(_)
+  if @is_playing and not was_playing {
+    round = @evening.round()
+    roles = round.painters + round.guessers.map(guesser => guesser.id)
+    expect roles.size == @present().size and Set.of(roles) == Set.of(@present())
+    expect round.painters.size == [2, 2, 4, 4, 4, 6, 6][roles.size - 4]
+    @spoke = Set()
+    @ran_out = Set()
+  } else if was_playing and not @is_playing {
+    @away.add_all(@ran_out.difference(@spoke))
+  }
+
+  for line in @evening.party.scoreboard().lines()[1..] {
+    number = line.words().get(1)?.trim_prefix("p").to_int() else panic("no name")
+    expect line.ends_with(" (away)") == @away.has(PlayerId(number))
+  }
+
+  @evening.heard.clear()
+}
+
+fn Register.say(edit self, id: PlayerId, line: Str) {
+  was_in_lobby = @evening.party.phase is :lobby
+  was_away = @away.has(id)
+  @away.swap_remove(id)
+  @spoke.add(id)
+  reply = @evening.say(id, line)
+  for listener in @seated() {
+    told = if listener == id { reply } else { @evening.hear(listener) }
+    expect told.starts_with("p{Int(id)} is back.\n") == was_away
+  }
+
+  if was_in_lobby and line == "start" {
+    expect (@evening.party.phase is :playing(_)) == (@present().size >= 4)
+  }
+
+  @check()
+}
+
+fn Register.wait_for_deadline(edit self) {
+  deadline = @evening.party.deadline else return
+  if @evening.party.phase is :playing(round) {
+    if round.turn() is some(turn) {
+      @ran_out.add(round.painters[turn.patch])
+    } else {
+      for guesser in round.guessers {
+        if guesser.standing is :guessing { @ran_out.add(guesser.id) }
+      }
+    }
+  }
+
+  @evening.now = deadline - 1s
+  @evening.wait(1)
+  if @evening.party.phase is :lobby {
+    for id in @seated() {
+      told = @evening.hear(id)
+      expect told.contains("\nYou're away. Press Enter to play again.\n") == @away.has(id)
+      expect told.contains("\n{@present().size} player")
+    }
+  }
+
+  @check()
+}
+
+table Line    | text: Str {
+  empty       | ""
+  start       | "start"
+  pass        | "pass"
+  stroke      | "dark a1"
+  right_guess | "guess walrus"
+  wrong_guess | "guess teapot"
+}
+
+// Each bit of `senders` stands for a seat.
+type Move = arrival | departure(u8) | lines(senders: u16, line: Line) | deadline | next_round(u8)
+
+fn Register.apply(edit self, move: Move) {
+  ids = @seated()
+  match move {
+    :arrival => if ids.size < 10 { _ = @evening.join() }
+    :deadline => @wait_for_deadline()
+    _ if ids.is_empty() => {}
+    :departure(n) => @evening.leave(ids[n % ids.size])
+    :lines(senders, line) => for seat, id in ids {
+      if (senders >> seat) % 2 == 1 { @say(id, line.text) }
+    }
+    :next_round(n) => {
+      while @evening.party.phase is not :lobby { @wait_for_deadline() }
+      @say(ids[n % ids.size], "start")
+    }
+  }
+
+  @check()
+}
+
+test "whatever happens, just those who let a round run out in silence sit out, until they speak" (
+  count: PlayerCount,
+  rounds: List<(u16, List<Move>)>,
+) {
+  var register = Register { evening: Evening.new(count) }
+  register.apply(:next_round(0))
+  for (quiet, moves) in rounds {
+    for move in moves + [Move.lines(~quiet, :empty), :next_round(0)] { register.apply(move) }
   }
 }
