@@ -13,7 +13,10 @@ None.
 5. The server tells nobody but the painters the subject until the round is over.
 6. Nobody spends points that they don't have, or wins twice in a round.
 7. A player who goes quiet or leaves can't stall the game.
-8. A round starts on a blank canvas, and everyone who's there has exactly one role in it.
+8. A round starts on a blank canvas. It gives exactly one role to everyone who's there and isn't
+   away, and none to anyone else.
+9. Going away or coming back changes nobody's score, shows nobody a secret, and neither lengthens
+   nor shortens the round in play.
 
 ## Other rules that a player would notice
 - The host is whoever runs the server and gives it the list. They have no special powers in the
@@ -32,7 +35,16 @@ None.
   painted as often as whoever has painted least.
 - No subject comes up again until the whole list has been used.
 - Someone who joins during a round sees only the replay, and plays from the next round.
-- A quiet player keeps their seat for as long as they're connected.
+- When a round ends, before its replay, a player becomes away if they sent no line after it began,
+  and the clock ran out on one of their turns, or on the last guesses while they were still
+  guessing. The `start` that began it doesn't count as a line. That round is scored as usual.
+- An away player keeps their name, score and seat for as long as they're connected. They don't count
+  toward the four that a round needs, the number of painters, or the lobby's "players are here".
+  They're told who has which role, and otherwise see a round as someone who joined during it does.
+- `who` and the closing scores end an away player's line with ` (away)`. Right under each round's
+  closing scores, they alone are told how to come back.
+- Any line brings an away player back, even an empty or refused one, or `quit`. Everyone is told,
+  and the line is then handled as usual. Someone who comes back during a round plays from the next.
 - Leaving or losing the connection gives up the seat, the name and the score. A painter's patch
   stays as it is, and their turns are skipped. A guesser who leaves without winning counts as 0 in
   the painters' average. The round goes on, however few are left.

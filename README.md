@@ -51,13 +51,17 @@ everyone is shown the picture at every distance, from the street to the single c
 
 Anyone may type `look`, `who` (for the scores), `help` or `quit`.
 
+Someone who types nothing for a whole round, and lets their time run out in it, is marked as away.
+They keep their seat and their score, but sit out until they press Enter.
+
 ## What's proved, and what's only tested
 Proved:
 - **The blur.** Each cell of a distant view is the average darkness of exactly the cells that it
   covers, rounded to the nearest shade with a half going darker, and those blocks cover the whole
   canvas. The blocks' sizes, and turning a view into text, are only tested.
 - **A new round** has a blank canvas and three turns for each painter, and each guesser is in the
-  street with 10 points. Everyone who's there gets exactly one role. Who gets which is only tested.
+  street with 10 points. Everyone who's there and isn't away gets exactly one role, and nobody else
+  gets any. Who gets which is only tested.
 - **Painting.** A stroke is accepted just when it's that painter's turn, and no turn has more than
   four. It changes no cell of anyone else's patch, and nothing but a stroke changes any cell. Which
   of the painter's own cells a stroke covers is only tested.

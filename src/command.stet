@@ -28,7 +28,7 @@ pub fn visible(text: Str) -> Text {
 pub type Command = start | paint(Stroke) | pass | guess(Text) | closer | look | who | help
 
 // What one line asks for.
-pub type Request = play(Command) | quit | nothing | bad_stroke | unknown
+pub type Request = play(Command) | quit | nothing | bad_stroke | unknown | not_plain_text | too_long
 
 // Returns none for a line that could garble another player's terminal.
 pub fn printable_text(line: [u8]) -> Text? {
@@ -78,6 +78,8 @@ fn parse_spot(word: Str) -> Spot? {
   canvas.spot_at(Int(letter) - Int('a'), Int(row) - 1)
 }
 
+pub const goodbye = "Goodbye!"
+pub const too_long = "That line is too long."
 pub const stroke_help = "Strokes look like: dark c3, light a1 l12, dark box c3 f8 (a-l, 1-12)."
 
 pub const help = """

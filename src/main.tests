@@ -270,3 +270,37 @@ test "someone who lets a round run out in silence sits out the next" with scenar
     expect hear("eve").contains("The subject was: walrus\n")
   })
 }
+
+test "any line brings a player back, and is then answered as usual" with scenarios {
+  with_server(() => {
+    play_round_that_eve_ignores()
+    for name in names + ["eve"] { _ = hear(name) }
+    (line, reply) = each(
+      (Text(""), Text("")),
+      ("look", "No round is being played.\n"),
+      ("dark m1", "Strokes look like: dark c3, light a1 l12, dark box c3 f8 (a-l, 1-12).\n"),
+      ("dance", "I didn't understand that. Type help for the commands.\n"),
+      ("who\u{7}", "Please type plain text.\n"),
+      ("x".repeat(5000), "That line is too long.\n"),
+      ("quit", "Goodbye!\n"),
+    )
+    expect say("eve", line) == "eve is back.\n{reply}"
+    for name in names {
+      expect hear(name) == "eve is back.\n{if line == "quit" { "eve left.\n" } else { "" }}"
+    }
+
+    expect not say("ann", "who").contains("away")
+  })
+}
+
+test "someone who comes back as another starts plays just if they were back first" with scenarios {
+  with_server(() => {
+    play_round_that_eve_ignores()
+    _ = hear("bob")
+    lines: List<(Str, Str)> = [("eve", ""), ("ann", "start"), ("cy", "start")]
+    _ = simulate(only: [], () => tasks.map(lines, ((name, line)) => say(name, line)))
+    told = hear("bob")
+    expect told.count("eve is back.\n") == 1 and told.count("=== A new round ===") == 1
+    expect say("eve", "look").contains("|") == told.starts_with("eve is back.\n")
+  })
+}

@@ -14,7 +14,18 @@ const min_players = 4
 const max_players = 10
 const frame_time = 3s  // How long the replay stays at each distance.
 
-data Player { id: PlayerId, name: Name, times_painted: Int, score: Int = 0, last_prize: Int = 0 }
+// A round's players begin it `silent`, and are `overdue` if the clock then runs out on them. Those
+// who are still overdue at its end are `away`. Any line makes a player `active` again.
+type Presence = active | silent | overdue | away
+
+data Player {
+  id: PlayerId,
+  name: Name,
+  times_painted: Int,
+  score: Int = 0,
+  last_prize: Int = 0,
+  presence: Presence = :active,
+}
 
 type Phase = lobby | playing(Round) | replay(outcome: Outcome, shown: Distance)
 
@@ -150,6 +161,13 @@ pub fn Party.leave(edit self, edit mail: Mail, id: PlayerId, now: MonotonicTime)
   }
 }
 
+// Call this for each line that a player sends, before whatever the line asks for.
+pub fn Party.notice_line(edit self, edit mail: Mail, id: PlayerId) {
+  at = @players.find_where(player => player.id == id) else panic("only players have ids")
+  if @players[at].presence is :away { @tell_everyone(edit mail, "{@players[at].name} is back.") }
+  @players[at].presence = :active
+}
+
 pub fn Party.play(edit self, edit mail: Mail, id: PlayerId, action: Command, now: MonotonicTime) {
   claim @has_near_deadline(old self, now)
   claim @spares_all_but(id, old self)
@@ -201,12 +219,19 @@ pub fn Party.tick(edit self, edit mail: Mail, now: MonotonicTime) {
 fn Party.run_out_of_time(edit self, edit mail: Mail, now: MonotonicTime) {
   :playing(round) = edit @phase else panic("only a round can run out of time")
   turn = round.turn()
+  mark_overdue(edit @players, round.on_the_clock())
   round.run_out_of_time()
   if turn is some(ended) {
     mail.send(round.painters[ended.patch], "Time's up!")
     @begin_turn(edit mail, now)
   } else {
     @finish_if_over(edit mail, now)
+  }
+}
+
+fn mark_overdue(edit players: [Player], out_of_time: [PlayerId]) {
+  for edit player in players {
+    if player.presence is :silent and out_of_time.has(player.id) { player.presence = :overdue }
   }
 }
 
@@ -219,18 +244,20 @@ table layout_for(player_count: Int) -> Layout? {
 }
 
 fn Party.start(edit self, edit mail: Mail, id: PlayerId, now: MonotonicTime) {
-  // Four in the lobby can always start, and then just those who are there have a role.
-  claim if old @phase is :lobby and old @players.size >= 4 {
+  // Four who aren't away can always start, and then just those who aren't away have a role.
+  claim if old @phase is :lobby
+      and (old @players).count(player => player.presence is not :away) >= 4 {
     @phase is :playing(round)
       and round.is_fresh()
-      and every someone: PlayerId { round.has_role(someone) == @is_here(someone) }
+      and every someone: PlayerId { round.has_role(someone) == (old self).is_present(someone) }
   }
 
   if @phase is not :lobby { return mail.send(id, "Wait for this round to finish.") }
-  layout = layout_for(@players.size) else return mail.send(id, @lobby_line())
-  lineup = line_up(@players, edit @rng)
+  present = present_among(@players)
+  layout = layout_for(present.size) else return mail.send(id, @lobby_line())
+  lineup = line_up(present, edit @rng)
   round = Round.new(@deck.deal(edit @rng), layout, lineup)
-  count_painting(edit @players, round.painters)
+  enter_round(edit @players, round.painters)
   painters = names_of(@players, round.painters)
   guessers = names_of(@players, round.guessers.map(guesser => guesser.id))
   heading = "\n=== A new round ===\nPainters: {painters}\nGuessers: {guessers}"
@@ -258,8 +285,9 @@ fn line_up(players: [Player], edit rng: Rng) -> List<PlayerId> {
   lineup.map(player => player.id)
 }
 
-fn count_painting(edit players: [Player], painters: [PlayerId]) {
+fn enter_round(edit players: [Player], painters: [PlayerId]) {
   for edit player in players {
+    if player.presence is not :away { player.presence = :silent }
     if painters.has(player.id) { player.times_painted += 1 }
   }
 }
@@ -347,6 +375,7 @@ fn Party.finish_if_over(edit self, edit mail: Mail, now: MonotonicTime) {
   for edit player in @players {
     player.last_prize = round.prize_of(player.id)
     player.score += player.last_prize
+    if player.presence is :overdue { player.presence = :away }
   }
 
   @show_frame(edit mail, outcome, :street, now)
@@ -367,29 +396,38 @@ fn Party.show_frame(
 fn Party.return_to_lobby(edit self, edit mail: Mail) {
   @phase = :lobby
   @deadline = none
-  @tell_everyone(edit mail, "\n{@scoreboard()}\n{@lobby_line()}")
+  @tell_everyone(edit mail, "\n{@scoreboard()}")
+  away = @players.filter(player => player.presence is :away)
+  mail.send_each(ids_of(away), _ => "You're away. Press Enter to play again.")
+  @tell_everyone(edit mail, @lobby_line())
 }
 
 fn Party.scoreboard(self) -> Text {
   lines = @players.sorted_by(player => -player.score).map(player => {
     gain = if player.last_prize > 0 { " (+{player.last_prize})" } else { "" }
-    "{"{player.score}".pad_start(5)}  {player.name}{gain}"
+    mark = if player.presence is :away { " (away)" } else { "" }
+    "{"{player.score}".pad_start(5)}  {player.name}{gain}{mark}"
   })
 
   "Scores:\n{lines.join("\n")}"
 }
 
 fn Party.lobby_line(self) -> Text {
-  here = "{@players.size.with_noun("player is", "players are")} here."
-  if @players.size < min_players {
+  count = present_among(@players).size
+  here = "{count.with_noun("player is", "players are")} here."
+  if count < min_players {
     "{here} A round needs {min_players}."
   } else {
     "{here} Type start to begin a round."
   }
 }
 
-spec fn Party.is_here(self, id: PlayerId) -> Bool {
-  any player in @players { player.id == id }
+spec fn Party.is_present(self, id: PlayerId) -> Bool {
+  any player in @players { player.id == id and player.presence is not :away }
+}
+
+fn present_among(players: [Player]) -> List<Player> {
+  players.filter(player => player.presence is not :away)
 }
 
 fn names_of(players: [Player], ids: [PlayerId]) -> Text {

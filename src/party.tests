@@ -47,12 +47,18 @@ fn Evening.wait(edit self, seconds: Int) {
 // Returns what the player has been told since this was last asked.
 fn Evening.hear(edit self, id: PlayerId) -> Text { replace(edit @heard.get_or_insert(id, ""), "") }
 
+// Takes one line as the room does. It has no action if it's empty or isn't understood.
+fn Evening.send(edit self, id: PlayerId, action: Command?) {
+  var mail = Mail.new()
+  @party.notice_line(edit mail, id)
+  if action is some(chosen) { @party.play(edit mail, id, chosen, @now) }
+  @post(mail)
+}
+
 // Returns the reply to one line.
 fn Evening.say(edit self, id: PlayerId, line: Str) -> Text {
-  var mail = Mail.new()
-  if command.parse(line) is :play(action) { @party.play(edit mail, id, action, @now) }
   _ = @hear(id)
-  @post(mail)
+  @send(id, if command.parse(line) is :play(action) { action } else { none })
   @hear(id)
 }
 
@@ -63,9 +69,7 @@ fn Evening.round(self) -> Round {
 
 // Starts a round, and returns its painters and its guessers.
 fn Evening.start(edit self) -> (List<PlayerId>, List<PlayerId>) {
-  var mail = Mail.new()
-  @party.play(edit mail, @party.players[0].id, :start, @now)
-  @post(mail)
+  @send(@party.players[0].id, :start)
   round = @round()
   (round.painters, round.guessers.map(guesser => guesser.id))
 }
@@ -326,6 +330,80 @@ test "everyone is shown the picture at every distance, three seconds apart, and 
   expect evening.party.deadline is none
 }
 
+const eve = PlayerId(3)
+
+// Plays a round to its closing scores. Everyone but eve sends a line, and the clock ends it.
+fn Evening.play_round_that_eve_ignores(edit self) {
+  _ = @start()
+  for id in ids_except(@party.players, eve) { _ = @say(id, "") }
+  while @party.phase is not :lobby { @wait(1) }
+}
+
+test "someone who comes back during a round leaves it as it was, and plays from the next" {
+  var evening = Evening.new(6, seed: each(1..4))
+  evening.party.players[3].score = 7
+  evening.play_round_that_eve_ignores()
+  expect evening.say(PlayerId(0), "who").starts_with("Scores:\n    7  p3 (away)\n")
+  (painters, guessers) = evening.start()
+  expect painters.size == 2 and guessers.size == 3
+
+  _ = evening.say(painters[0], "dark a1")
+  evening.wait(20)
+  evening.heard.clear()
+  deadline = evening.party.deadline
+  expect evening.say(eve, "") == "p3 is back.\n"
+  for id in painters + guessers { expect evening.hear(id) == "p3 is back.\n" }
+  expect evening.party.deadline == deadline
+  expect evening.say(painters[0], "dark a2").ends_with("2 strokes left.\n")
+  expect evening.say(eve, "guess cat") == "You aren't guessing in this round.\n"
+  expect evening.say(eve, "look") == "A round is under way. You'll play in the next one.\n"
+  expect evening.say(eve, "who").starts_with("Scores:\n    7  p3\n")
+
+  for id in guessers { _ = evening.say(id, "guess walrus") }
+  evening.wait(15)
+  (next_painters, next_guessers) = evening.start()
+  expect next_painters.size == 4 and next_guessers.size == 2
+  expect (next_painters + next_guessers).has(eve)
+}
+
+test "someone who's away doesn't count toward four, until their own start brings them back" {
+  var evening = Evening.new(4)
+  evening.play_round_that_eve_ignores()
+  expect evening.say(PlayerId(0), "start") == "3 players are here. A round needs 4.\n"
+  expect evening.say(eve, "start").starts_with("p3 is back.\n\n=== A new round ===\n")
+  expect evening.round().painters.size == 2 and evening.round().guessers.size == 2
+}
+
+test "silent painters aren't away if the round ends before their time does" {
+  var evening = Evening.new(4)
+  (_, guessers) = evening.start()
+  evening.wait(59)
+  for id in guessers { _ = evening.say(id, "guess walrus") }
+  evening.wait(15)
+  told = evening.hear(guessers[0])
+  expect not told.contains("away")
+  expect told.ends_with("4 players are here. Type start to begin a round.\n")
+}
+
+test "a painter who misses a turn in silence is paid for that round, and is away only after it" {
+  var evening = Evening.new(4)
+  (painters, guessers) = evening.start()
+  evening.wait(60)
+  expect not evening.say(guessers[0], "who").contains("away")
+  for id in guessers { _ = evening.say(id, "guess walrus") }
+  scores = evening.say(guessers[0], "who")
+  expect scores.contains("   12  p{Int(painters[0])} (+12) (away)\n") and scores.count("away") == 1
+}
+
+test "someone who's away keeps their name and their seat" {
+  var evening = Evening.new(9), mail = Mail.new()
+  evening.play_round_that_eve_ignores()
+  expect evening.party.join(edit mail, Name("P3")) fails :name_taken
+  expect evening.hear(evening.join())
+    .ends_with("9 players are here. Type start to begin a round.\n")
+  expect evening.party.join(edit mail, Name("zed")) fails :full
+}
+
 // Anything that can happen at a party. A number picks one of the players who are there.
 type Event =
   | arrival
@@ -336,7 +414,6 @@ type Event =
   | silence(seconds: u8)
 
 fn Evening.apply(edit self, event: Event, subject: Str) {
-  var mail = Mail.new()
   ids = @party.players.map(player => player.id)
   match event {
     :arrival => if ids.size < 10 { _ = @join() }
@@ -344,15 +421,13 @@ fn Evening.apply(edit self, event: Event, subject: Str) {
     :stroke(stroke) => {
       :playing(round) = @party.phase else return
       turn = round.turn() else return
-      @party.play(edit mail, round.painters[turn.patch], :paint(stroke), @now)
+      @send(round.painters[turn.patch], :paint(stroke))
     }
     _ if ids.is_empty() => {}
     :departure(n) => @leave(ids[n % ids.size])
-    :command(n, action) => @party.play(edit mail, ids[n % ids.size], action, @now)
-    :right_guess(n) => @party.play(edit mail, ids[n % ids.size], :guess(subject), @now)
+    :command(n, action) => @send(ids[n % ids.size], action)
+    :right_guess(n) => @send(ids[n % ids.size], :guess(subject))
   }
-
-  @post(mail)
 }
 
 type PlayerCount = Int where 4 <= it <= 10

@@ -2,7 +2,7 @@
 // own task writes to their socket, so a slow one delays nobody else.
 import shared_state { SharedState, Table, Tx, Visitor }
 import tasks
-import ./command { Command, Name }
+import ./command { Name, Request }
 import ./mail { Mail, PlayerId }
 import ./party { JoinRefusal, Party }
 
@@ -62,9 +62,21 @@ fn leave(id: PlayerId) {
   })
 }
 
-pub fn Seat.play(self, command: Command) {
+// Every line comes here, since even an empty or refused one shows that its player is there.
+pub fn Seat.answer(self, request: Request) {
   shared_state.change(Shared, (room, tx) => {
-    room.update(edit tx, (party, mail) => party.play(edit mail, @id, command, Clock.monotonic()))
+    room.update(edit tx, (party, mail) => {
+      party.notice_line(edit mail, @id)
+      match request {
+        :play(action) => party.play(edit mail, @id, action, Clock.monotonic())
+        :nothing => {}
+        :bad_stroke => mail.send(@id, command.stroke_help)
+        :unknown => mail.send(@id, "I didn't understand that. Type help for the commands.")
+        :not_plain_text => mail.send(@id, "Please type plain text.")
+        :too_long => mail.send(@id, command.too_long)
+        :quit => mail.send(@id, command.goodbye)
+      }
+    })
   })
 }
 

@@ -194,6 +194,12 @@ pub fn Round.guesser(self, player: PlayerId) -> Guesser? {
   @guessers.first_where(guesser => guesser.id == player)
 }
 
+// Those whose time is running: the painter whose turn it is, or else all who are still guessing.
+pub fn Round.on_the_clock(self) -> List<PlayerId> {
+  if @turn() is some(turn) { return [@painters[turn.patch]] }
+  @guessers.filter(guesser => guesser.standing is :guessing).map(guesser => guesser.id)
+}
+
 // Ends the current turn or, once the painting is finished, the guessing.
 pub fn Round.run_out_of_time(edit self) {
   // So the clock alone ends any round.

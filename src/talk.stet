@@ -2,7 +2,7 @@
 import net
 import tasks
 import server/listener
-import ./command { Name, max_line_size, max_name_size }
+import ./command { Name, Request, max_line_size, max_name_size }
 import ./party
 import ./room { Seat }
 
@@ -24,29 +24,27 @@ pub fn handle_connection(edit connection: listener.Connection) {
     if outbox.is_last { return }
 
     connection.mark_idle()
-    line = connection.read_line_or(
-      max_line_size,
-      seat.output_notify(),
-      () => seat.has_output(),
-    ) catch :too_long {
-      refuse_long_line(edit connection)
-      continue
-    }
-
-    text = command.printable_text(line else continue) else {
-      connection.send("Please type plain text.\n")
-      continue
-    }
+    request = read_request(edit connection, seat) else continue
+    seat.answer(request)
 
     // People make typing mistakes, so a line that isn't a command doesn't end the connection.
-    match command.parse(text) {
-      :play(action) => seat.play(action)
-      :nothing => {}
-      :bad_stroke => connection.send("{command.stroke_help}\n")
-      :unknown => connection.send("I didn't understand that. Type help for the commands.\n")
-      :quit => return connection.send("Goodbye!\n")
-    }
+    if request is :quit { return connection.send(seat.take_output().text) }
   }
+}
+
+// Returns none if the player has something to be told before a whole line has arrived.
+fn read_request(edit connection: listener.Connection, seat: Seat) -> Request? {
+  line = connection.read_line_or(
+    max_line_size,
+    seat.output_notify(),
+    () => seat.has_output(),
+  ) catch :too_long {
+    connection.skip_line()
+    return :too_long
+  }
+
+  text = command.printable_text(try line) else return :not_plain_text
+  command.parse(text)
 }
 
 // Asks until it gets a name that's free. Returns none if the party is full.
@@ -55,7 +53,8 @@ fn take_seat(edit connection: listener.Connection) -> Seat? {
     connection.send("What's your name?\n")
     connection.mark_idle()
     line = connection.read_line(max_line_size) catch :too_long {
-      refuse_long_line(edit connection)
+      connection.skip_line()
+      connection.send("{command.too_long}\n")
       continue
     }
 
@@ -80,11 +79,6 @@ fn take_seat(edit connection: listener.Connection) -> Seat? {
 }
 
 fn parse_name(line: [u8]) -> Name? { Name.of(try command.printable_text(line)) }
-
-fn refuse_long_line(edit connection: listener.Connection) {
-  connection.skip_line()
-  connection.send("That line is too long.\n")
-}
 
 // The listener calls this whenever a connection ends, unless handle_connection returned normally.
 pub fn send_goodbye(socket: net.Conn, reason: listener.EndReason) {
