@@ -1,7 +1,10 @@
 # Notes
 
 ## Open questions
-None.
+- **How often has someone painted who arrives or comes back while everyone else is away?** There's
+  then nobody to level them with. Taken to be never for a newcomer, and their own count for someone
+  who comes back. So if the others then return with higher counts, that player paints several rounds
+  in a row. The alternative is to level them with the away players in just that case.
 
 ## Rules that must always hold
 1. Each cell of a distant view is the average darkness of exactly the cells that it covers, rounded
@@ -32,7 +35,8 @@ None.
 - Only the painters are told a wrong guess. Everyone is told who got it right.
 - A guesser can't spend their last point on a step, and is out once they have no points.
 - Those who have painted least paint next, and chance settles a tie. A newcomer counts as having
-  painted as often as whoever has painted least.
+  painted as often as whoever has painted least among those who aren't away. Someone who comes back
+  counts as having painted at least that often.
 - No subject comes up again until the whole list has been used.
 - Someone who joins during a round sees only the replay, and plays from the next round.
 - When a round ends, before its replay, a player becomes away if they sent no line after it began,

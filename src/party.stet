@@ -132,9 +132,7 @@ pub fn Party.join(edit self, edit mail: Mail, name: Name) -> PlayerId fails Join
   @next_id += 1
   @tell_everyone(edit mail, "{name} joined.")
 
-  // A newcomer isn't made to paint round after round to catch up.
-  times_painted = @players.map(player => player.times_painted).min() else 0
-  @players.push(Player { id, name, times_painted })
+  @players.push(Player { id, name, times_painted: least_painted(@players) })
   mail.send(id, "Welcome, {name}! Type help for the commands.")
   if @phase is :lobby {
     @tell_everyone(edit mail, @lobby_line())
@@ -143,6 +141,12 @@ pub fn Party.join(edit self, edit mail: Mail, name: Name) -> PlayerId fails Join
   }
 
   id
+}
+
+// Someone who arrives or comes back counts as having painted at least this often, so that they
+// aren't made to paint round after round to catch up.
+fn least_painted(players: [Player]) -> Int {
+  present_among(players).map(player => player.times_painted).min() else 0
 }
 
 pub fn Party.leave(edit self, edit mail: Mail, id: PlayerId, now: MonotonicTime) {
@@ -164,7 +168,11 @@ pub fn Party.leave(edit self, edit mail: Mail, id: PlayerId, now: MonotonicTime)
 // Call this for each line that a player sends, before whatever the line asks for.
 pub fn Party.notice_line(edit self, edit mail: Mail, id: PlayerId) {
   at = @players.find_where(player => player.id == id) else panic("only players have ids")
-  if @players[at].presence is :away { @tell_everyone(edit mail, "{@players[at].name} is back.") }
+  if @players[at].presence is :away {
+    @players[at].times_painted = max(@players[at].times_painted, least_painted(@players))
+    @tell_everyone(edit mail, "{@players[at].name} is back.")
+  }
+
   @players[at].presence = :active
 }
 

@@ -404,6 +404,21 @@ test "someone who's away keeps their name and their seat" {
   expect evening.party.join(edit mail, Name("zed")) fails :full
 }
 
+fn Evening.times_painted(self) -> List<Int> { @party.players.map(player => player.times_painted) }
+
+test "someone who comes back or arrives doesn't have to catch up on the painting" {
+  var evening = Evening.new(5)
+  evening.party.players[3].times_painted = 1
+  evening.play_round_that_eve_ignores()
+  for _ in 0..5 { _ = evening.play_round() }
+  expect evening.times_painted() == [3, 3, 3, 1, 3]
+  _ = evening.join()
+  _ = evening.play_round()
+  expect evening.times_painted().sorted() == [1, 3, 3, 3, 4, 4]
+  _ = evening.say(eve, "")
+  expect evening.times_painted()[3] == 3
+}
+
 // Anything that can happen at a party. A number picks one of the players who are there.
 type Event =
   | arrival
@@ -639,17 +654,28 @@ test "all that a painter is sent depends on no paint beyond their border" (
   }
 }
 
-// An evening, with a record of who is away that's kept apart from the party's own.
+// An evening, with a record of who is away and who has painted that's kept apart from the party's.
 type Register {
   evening: Evening,
   spoke: Set<PlayerId> = Set(),    // since the latest round began
   ran_out: Set<PlayerId> = Set(),  // of time, in that round
   away: Set<PlayerId> = Set(),
+  painted: Map<PlayerId, Int> = Map(),
   is_playing: Bool = false,
 }
 
 fn Register.seated(self) -> List<PlayerId> { ids_of(@evening.party.players) }
 fn Register.present(self) -> List<PlayerId> { @seated().filter(id => not @away.has(id)) }
+
+fn Register.times_painted(self, id: PlayerId) -> Int { @painted.get(id) else 0 }
+
+// Raises this player's count to the lowest among the others who aren't away, if there are any.
+fn Register.level(edit self, id: PlayerId) {
+  counts = @present().filter(other => other != id).map(other => @times_painted(other))
+  if counts.all(count => count > @times_painted(id)) and counts.min() is some(least) {
+    @painted[id] = least
+  }
+}
 
 // Notes whether a round has just begun or ended, and compares the party with the record.
 fn Register.check(edit self) {
@@ -660,6 +686,11 @@ fn Register.check(edit self) {
     roles = round.painters + round.guessers.map(guesser => guesser.id)
     expect roles.size == @present().size and Set.of(roles) == Set.of(@present())
     expect round.painters.size == [2, 2, 4, 4, 4, 6, 6][roles.size - 4]
+    for painter in round.painters {
+      expect round.guessers.all(guesser => @times_painted(painter) <= @times_painted(guesser.id))
+    }
+
+    for painter in round.painters { @painted.increment(painter) }
     @spoke = Set()
     @ran_out = Set()
   } else if was_playing and not @is_playing {
@@ -671,12 +702,14 @@ fn Register.check(edit self) {
     expect line.ends_with(" (away)") == @away.has(PlayerId(number))
   }
 
+  expect @evening.times_painted() == @seated().map(id => @times_painted(id))
   @evening.heard.clear()
 }
 
 fn Register.say(edit self, id: PlayerId, line: Str) {
   was_in_lobby = @evening.party.phase is :lobby
   was_away = @away.has(id)
+  if was_away { @level(id) }
   @away.swap_remove(id)
   @spoke.add(id)
   reply = @evening.say(id, line)
@@ -732,7 +765,7 @@ type Move = arrival | departure(u8) | lines(senders: u16, line: Line) | deadline
 fn Register.apply(edit self, move: Move) {
   ids = @seated()
   match move {
-    :arrival => if ids.size < 10 { _ = @evening.join() }
+    :arrival => if ids.size < 10 { @level(@evening.join()) }
     :deadline => @wait_for_deadline()
     _ if ids.is_empty() => {}
     :departure(n) => @evening.leave(ids[n % ids.size])
