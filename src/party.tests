@@ -157,6 +157,21 @@ test "a guesser never hears what another guessed" {
   expect evening.hear(painters[1]).contains("p{Int(guessers[0])} guesses: walruss\n")
 }
 
+test "a guess wins whatever the shape of its apostrophe, and the subject is shown as listed" {
+  var evening = Evening.new(4, list: "bird’s nest")
+  (painters, guessers) = evening.start()
+  expect evening.hear(painters[0]).contains("The secret subject is: bird’s nest\n")
+  expect evening.say(guessers[0], "guess birds nest") == "No. You have 9 points left.\n"
+  expect evening.say(guessers[0], "guess BIRD'S NEST") == "Yes! You win 12 points.\n"
+  expect evening.say(guessers[1], "guess bird‘s nest").ends_with("The subject was: bird’s nest\n")
+}
+
+test "a curly apostrophe matches a straight one in an alternative" {
+  var evening = Evening.new(4, list: "nest, bird's nest")
+  (_, guessers) = evening.start()
+  expect evening.say(guessers[0], "guess bird’s nest") == "Yes! You win 13 points.\n"
+}
+
 // Every guesser guesses right, so the first wins 13 and the others 10.
 fn Evening.play_round(edit self) -> List<PlayerId> {
   (painters, guessers) = @start()

@@ -138,6 +138,7 @@ expect parse("# Nothing yet\n") fails :no_subjects
 expect parse("cat\ndog,,pup") fails :bad_line(2, :blank_name)
 expect parse(", pup") fails :bad_line(1, :blank_name)
 expect parse("cat, kitten\nsun\ncat, kitty") fails :bad_line(3, :repeated)
+expect parse("bird's nest\nbird’s nest") fails :bad_line(2, :repeated)
 expect parse("\ncat\u{1b}") fails :bad_line(2, :not_plain_text)
 expect parse([0xe9]) fails :bad_line(1, :not_plain_text)
 expect parse("a".repeat(251)) fails :bad_line(1, :too_long)

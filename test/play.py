@@ -81,6 +81,12 @@ with open("faulty.txt", "w") as file:
 refused = subprocess.run(command("faulty.txt"), capture_output=True, timeout=30)
 assert refused.returncode == 2 and b"line 2" in refused.stderr, refused
 
+with open("twice.txt", "w", encoding="utf-8") as file:
+    file.write("bird's nest\nbird’s nest\n")
+refused = subprocess.run(command("twice.txt"), capture_output=True, timeout=30)
+assert refused.returncode == 2, refused
+assert b"line 2 of the subjects has the same subject as an earlier line" in refused.stderr, refused
+
 with open("huge.txt", "w") as file:
     file.write("cat\n#".ljust(4 * 1024 * 1024 + 1))
 refused = subprocess.run(command("huge.txt"), capture_output=True, timeout=30)
