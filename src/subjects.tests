@@ -29,6 +29,8 @@ table Letter | ways_to_type: [Str] {
   cat        | ["猫"]
   two        | ["2"]
   hyphen     | ["-"]
+  apostrophe | ["'", "‘", "’"]
+  backtick   | ["`"]
   space      | [" ", "   ", "\u{a0}", " \u{3000}"]
 }
 
@@ -77,14 +79,18 @@ test "one word more or less, or another order, is a wrong guess" {
   expect not cone.matches("cream ice")
 }
 
-test "no character is ignored, or taken for another but by its case or the form of its accent" {
+test "no character is ignored, or taken for another but by its case, accent's form or curl" {
   var first_with_key = Map<Text, Text>()
   for code in 0..0x2_0000 {
     c = Char.of(u32(code)) else continue
     if c.is_space() { continue }
     word = "a{c}b"
     expect key(word) != "ab" and key(word) != "a b"
-    expect in_capitals(first_with_key.get_or_insert(key(word), word)) == in_capitals(word)
+    if c is '‘' | '’' {
+      expect key(word) == key("a'b")
+    } else {
+      expect in_capitals(first_with_key.get_or_insert(key(word), word)) == in_capitals(word)
+    }
   }
 }
 
