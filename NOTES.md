@@ -29,9 +29,12 @@
 - A stroke that names a cell outside the patch is refused whole, and isn't used up.
 - A guesser spends only the points that are dealt for the round, and never their score.
 - A guess counts from the start of a round, even before anything is painted.
-- A guess ignores case, extra spaces and how an accent was typed, and nothing else. "a cat" and
-  "cats" are wrong unless they're listed. Case goes by Unicode's rules, so ß counts as ss. The same
-  wrong guess costs a point each time.
+- A guess ignores case, extra spaces, how an accent was typed and the shape of an apostrophe, and
+  nothing else. "a cat" and "cats" are wrong unless they're listed. Case goes by Unicode's rules, so
+  ß counts as ss. The same wrong guess costs a point each time.
+- In guesses and in the list, ‘ (U+2018) and ’ (U+2019) count as the straight `'`, also in deciding
+  whether two lines have the same subject. All other punctuation matters, and a subject is shown as
+  it's listed.
 - Only the painters are told a wrong guess. Everyone is told who got it right.
 - A guesser can't spend their last point on a step, and is out once they have no points.
 - Those who have painted least paint next, and chance settles a tie. A newcomer counts as having

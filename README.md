@@ -22,7 +22,7 @@ that begins with `#` is a comment.
 
 A guess may be in either case, by Unicode's rules. So ß counts as ss: `fussball` wins for `Fußball`,
 and so does `Masse` for `Maße`. List any other spelling as an alternative, such as Turkish capitals
-in `Işık, IŞIK`.
+in `Işık, IŞIK`. Curly and straight apostrophes count as the same, but other punctuation matters.
 
 ## Playing
 Once four are there, anyone types `start`. Four or five players make two painters, six to eight make
@@ -65,10 +65,10 @@ Proved:
 - **Painting.** A stroke is accepted just when it's that painter's turn, and no turn has more than
   four. It changes no cell of anyone else's patch, and nothing but a stroke changes any cell. Which
   of the painter's own cells a stroke covers is only tested.
-- **Guessing.** A guess is right just when it's the subject or a listed alternative, once Stet's
-  Unicode library has evened out their case, spacing and accents. If all of those are single ASCII
-  words, a guess has to have the same characters as one of them, in either case. That different
-  phrases and accented words stay different is only tested.
+- **Guessing.** A guess is right just when it's the subject or a listed alternative, once curly
+  apostrophes are straightened and Stet's Unicode library has evened out case, spacing and accents.
+  If all of those are single ASCII words, a guess has to have the same characters as one of them, in
+  either case. That different phrases and accented words stay different is only tested.
 - **Points.** A step is accepted just when the guesser is still guessing, has more than 2 points and
   isn't at the rope. It costs 2, and a wrong guess costs 1. A right one wins what's left, and 3 more
   for the first. Each painter earns the average, rounded up. Nobody wins twice, and scores change

@@ -9,13 +9,21 @@ const max_subjects = 10_000
 pub data Subject { name: Text, alternatives: List<Text> = [] }
 
 // Two spellings have the same key if they differ only in case, in the amount of space between
-// words, or in how an accent was typed.
+// words, or in how an accent or an apostrophe was typed.
 fn key(text: Str) -> Text {
   // This is written out again, so that a slip in the code can't change the rule along with it.
-  claim result == unicode.name_key(unicode.words(text).join(" "))
+  claim result == unicode.name_key(
+    unicode.words(text.replace("\u{2018}", "'").replace("\u{2019}", "'")).join(" ")
+  )
   claim if is_plain_word(text) { result == text.lower_ascii() }
 
-  caseless(single_spaced(text))
+  caseless(single_spaced(with_straight_apostrophes(text)))
+}
+
+fn with_straight_apostrophes(text: Str) -> Text {
+  claim if is_plain_word(text) { result == text }
+
+  text.replace("‘", "'").replace("’", "'")
 }
 
 fn caseless(text: Str) -> Text {
