@@ -2,6 +2,7 @@
 // its player.
 import tasks
 import server/scenarios { checkpoint, close, send_sigterm, wait, write_bytes }
+import ./command
 
 const arguments: [Str] = ["--listen", "127.0.0.1:8090", "--subjects", "list.txt"]
 
@@ -302,5 +303,17 @@ test "someone who comes back as another starts plays just if they were back firs
     told = hear("bob")
     expect told.count("eve is back.\n") == 1 and told.count("=== A new round ===") == 1
     expect say("eve", "look").contains("|") == told.starts_with("eve is back.\n")
+  })
+}
+
+test "help and quit at the name prompt take no seat, and aren't announced" with scenarios {
+  with_server(() => {
+    join("ann")
+    _ = hear("bob")
+    expect say("bob", "HELP") == "{command.help}\nWhat's your name?\n"
+    reply = write_bytes("bob", "quit\n", 200ms)
+    expect reply.bytes() == "Goodbye!\n" and reply.is_closed()
+    expect hear("ann") == ""
+    join("quitter")
   })
 }
