@@ -3,6 +3,7 @@
 import tasks
 import server/scenarios { checkpoint, close, send_sigterm, wait, write_bytes }
 import ./command
+import ./hidden { Hidden }
 
 const arguments: [Str] = ["--listen", "127.0.0.1:8090", "--subjects", "list.txt"]
 
@@ -315,5 +316,46 @@ test "help and quit at the name prompt take no seat, and aren't announced" with 
     expect reply.bytes() == "Goodbye!\n" and reply.is_closed()
     expect hear("ann") == ""
     join("quitter")
+  })
+}
+
+// Words for the name prompt. The other commands are names there, as are words that only begin or
+// end like these two.
+type Word = help | quit | helper | quitter | requit | start | who
+
+// Each bit of `capitals` stands for a letter.
+type Typing { word: Word, capitals: u8, is_padded: Bool, extras: List<(u8, Hidden)> }
+
+fn Typing.line(self) -> Text {
+  var letters = ""
+  for at, letter in @word.name.bytes {
+    letters.push_char(Char(if (@capitals >> at) % 2 == 1 { letter.upper_ascii() } else { letter }))
+  }
+
+  text = hidden.slip_into(letters, @extras.first_items(2))
+  if @is_padded { " \t{text}\u{a0}\r" } else { text }
+}
+
+test "however it's typed, only a name takes a seat or is announced" (
+  typings: List<Typing>,
+  is_full: Bool,
+) with scenarios {
+  with_server(() => {
+    for n in 0..if is_full { 10 } else { 1 } { join("p{n}") }
+    _ = hear("p0")
+    _ = hear("guest")
+    for typing in typings {
+      reply = write_bytes("guest", "{typing.line()}\n", 200ms)
+      told = reply.bytes().utf8_lossy()
+      match typing.word {
+        :help => expect told == "{command.help}\nWhat's your name?\n" and not reply.is_closed()
+        :quit => expect told == "Goodbye!\n" and reply.is_closed()
+        _ if is_full => expect told == "Sorry, the party is full.\n"
+        else => expect told.starts_with("Welcome, ")
+      }
+
+      expect (hear("p0") != "") == told.starts_with("Welcome, ")
+      if typing.word is not :help { break }
+    }
   })
 }
