@@ -58,7 +58,9 @@
 - A server holds one party, and saves nothing. An eleventh player is turned away.
 - A name is one word of up to 16 characters, and is taken whatever its case and whatever hidden
   characters are in it. A connection that gives none is closed after five silent minutes.
-- Commands begin only after the name, so `quit` or `help` at that prompt is taken as a name.
+- At the name prompt, `quit` says goodbye and closes the connection, and `help` shows the commands
+  and asks again, whatever their case or hidden characters. Neither takes a seat or is announced.
+  Any other command there is taken as a name.
 - A line is at most 256 bytes of UTF-8, with no control characters but tabs. A line that's refused
   or isn't understood costs nothing, and the connection stays open. Someone who's partway through
   sending a line that's too long is sent nothing until they end it.

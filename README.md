@@ -49,7 +49,8 @@ They're shown the picture after each turn, and have one more turn's time after t
 Each painter earns the average of what the guessers won, rounded up. When nobody is left guessing,
 everyone is shown the picture at every distance, from the street to the single cells.
 
-Anyone may type `look`, `who` (for the scores), `help` or `quit`.
+Anyone may type `look`, `who` (for the scores), `help` or `quit`. The last two also work at the
+name prompt.
 
 Someone who types nothing for a whole round, and lets their time run out in it, is marked as away.
 They keep their seat and their score, but sit out until they press Enter.

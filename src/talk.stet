@@ -47,7 +47,7 @@ fn read_request(edit connection: listener.Connection, seat: Seat) -> Request? {
   command.parse(text)
 }
 
-// Asks until it gets a name that's free. Returns none if the party is full.
+// Asks until it gets a name that's free. Returns none if they quit, or the party is full.
 fn take_seat(edit connection: listener.Connection) -> Seat? {
   loop {
     connection.send("What's your name?\n")
@@ -61,6 +61,19 @@ fn take_seat(edit connection: listener.Connection) -> Seat? {
     name = parse_name(line) else {
       connection.send("A name is one word of up to {max_name_size} characters.\n")
       continue
+    }
+
+    // These two words are commands even here. They count as they look, as a name does.
+    match command.parse(command.visible(name)) {
+      :play(:help) => {
+        connection.send("{command.help}\n")
+        continue
+      }
+      :quit => {
+        connection.send("{command.goodbye}\n")
+        return none
+      }
+      else => {}
     }
 
     return room.join(name) catch party.JoinRefusal(refusal) {
