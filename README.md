@@ -63,6 +63,9 @@ Proved:
 - **A new round** has a blank canvas and three turns for each painter, and each guesser is in the
   street with 10 points. Everyone who's there and isn't away gets exactly one role, and nobody else
   gets any. Who gets which is only tested.
+- **Being away.** Someone becomes away only as a round ends, and still gets that round's prize.
+  Coming back leaves the round, its deadline and every score as they were. Exactly who becomes away,
+  that every line brings them back, and how often they then count as having painted are only tested.
 - **Painting.** A stroke is accepted just when it's that painter's turn, and no turn has more than
   four. It changes no cell of anyone else's patch, and nothing but a stroke changes any cell. Which
   of the painter's own cells a stroke covers is only tested.
@@ -96,8 +99,9 @@ The proofs are about calls that return, so it's only tested that the server does
 
 Checked at run time: a guesser's points never go below 0.
 
-Also only tested: reading commands and the list, that each command reaches its rule and gets a
-reply, the words of the messages, dealing the subjects, and players who flood or act at once.
+Also only tested: the name prompt, reading commands and the list, that each command reaches its rule
+and gets a reply, the words of the messages, dealing the subjects, and players who flood or act at
+once.
 
 ## The code
 In src/, canvas.stet and view.stet are the picture and its views, and round.stet has a round's

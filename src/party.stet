@@ -67,6 +67,16 @@ pub type Party {
       every was in old @players { was.id != player.id or was.score == player.score }
     }
   }
+  // Someone becomes away only as a round ends, and never if they've sent a line since it began.
+  claim every pub method {
+    every player in @players {
+      every was in old @players {
+        if was.id == player.id and player.presence is :away and was.presence is not :away {
+          was.presence is not :active and old @phase is :playing(_) and @phase is :replay(_, _)
+        }
+      }
+    }
+  }
 
 // There's a deadline just when a round is under way, and no round waits once nobody is guessing.
 spec fn Party.is_on_the_clock(self) -> Bool {
@@ -167,6 +177,16 @@ pub fn Party.leave(edit self, edit mail: Mail, id: PlayerId, now: MonotonicTime)
 
 // Call this for each line that a player sends, before whatever the line asks for.
 pub fn Party.notice_line(edit self, edit mail: Mail, id: PlayerId) {
+  // The round and its clock go on as they were, and nobody else is affected.
+  claim identical(self, Party { ..old self, players: @players })
+  claim @players.size == (old @players).size and every at, was in old @players {
+    if was.id == id {
+      @players[at] == Player { ..was, presence: :active, times_painted: @players[at].times_painted }
+    } else {
+      @players[at] == was
+    }
+  }
+
   at = @players.find_where(player => player.id == id) else panic("only players have ids")
   if @players[at].presence is :away {
     @players[at].times_painted = max(@players[at].times_painted, least_painted(@players))
@@ -258,42 +278,60 @@ fn Party.start(edit self, edit mail: Mail, id: PlayerId, now: MonotonicTime) {
     @phase is :playing(round)
       and round.is_fresh()
       and every someone: PlayerId { round.has_role(someone) == (old self).is_present(someone) }
+  } else {
+    identical(self, old self)
   }
 
   if @phase is not :lobby { return mail.send(id, "Wait for this round to finish.") }
-  present = present_among(@players)
-  layout = layout_for(present.size) else return mail.send(id, @lobby_line())
-  lineup = line_up(present, edit @rng)
-  round = Round.new(@deck.deal(edit @rng), layout, lineup)
+  round = @deal_round() else return mail.send(id, @lobby_line())
+  @begin_round(edit mail, round, now)
+}
+
+// Returns none if too few are there.
+fn Party.deal_round(edit self) -> Round? {
+  layout = try layout_for(count_present(@players))
+  lineup = line_up(@players, edit @rng)
+  Round.new(@deck.deal(edit @rng), layout, lineup)
+}
+
+fn Party.begin_round(edit self, edit mail: Mail, take round: Round, now: MonotonicTime) {
   enter_round(edit @players, round.painters)
   painters = names_of(@players, round.painters)
   guessers = names_of(@players, round.guessers.map(guesser => guesser.id))
   heading = "\n=== A new round ===\nPainters: {painters}\nGuessers: {guessers}"
   mail.send_each(ids_of(@players), player => {
-    "{heading}\n{narration.briefing(round.sight_of(player), layout)}"
+    "{heading}\n{narration.briefing(round.sight_of(player), round.layout())}"
   })
 
   @phase = :playing(round)
   @begin_turn(edit mail, now)
 }
 
-// Those who have painted least paint next, and chance settles a tie.
+// Orders all who aren't away. Those who have painted least paint next, and chance settles a tie.
 fn line_up(players: [Player], edit rng: Rng) -> List<PlayerId> {
   proved require players.all_distinct(player => player.id)
-  claim result.size == players.size and result.all_distinct(id => id)
+  claim result.size == count_present(players) and result.all_distinct(id => id)
   claim every id: PlayerId {
-    result.has(id) == any player in players { player.id == id }
+    result.has(id) == any player in players { player.id == id and player.presence is not :away }
   }
 
-  var lineup = copy players
+  var lineup = present_among(players)
   rng.shuffle(edit lineup)
   spec shuffled = lineup
   lineup.sort_by(player => player.times_painted)
-  proof permutation_distinct(shuffled, players, player => player.id)
+  proof permutation_distinct(shuffled, present_among(players), player => player.id)
   lineup.map(player => player.id)
 }
 
 fn enter_round(edit players: [Player], painters: [PlayerId]) {
+  claim every at, was in old players {
+    players[at] == Player {
+      ..was,
+      presence: if was.presence is :away { :away } else { :silent },
+      times_painted: players[at].times_painted,
+    } and players[at].times_painted == was.times_painted + if painters.has(was.id) { 1 } else { 0 }
+  }
+
   for edit player in players {
     if player.presence is not :away { player.presence = :silent }
     if painters.has(player.id) { player.times_painted += 1 }
@@ -371,10 +409,12 @@ fn Party.finish_if_over(edit self, edit mail: Mail, now: MonotonicTime) {
       and round.has_outcome(outcome)
       and @players.size == (old @players).size
       and every at, was in old @players {
-        @players[at].id == was.id and @players[at].score == was.score + round.prize_of(was.id)
+        @players[at].id == was.id
+          and @players[at].score == was.score + round.prize_of(was.id)
+          and (@players[at].presence is :away) == (was.presence is :overdue | :away)
       }
   } else {
-    identical(self, old self)
+    identical(self, old self) and identical(mail, old mail)
   }
 
   :playing(round) = @phase else return
@@ -421,7 +461,7 @@ fn Party.scoreboard(self) -> Text {
 }
 
 fn Party.lobby_line(self) -> Text {
-  count = present_among(@players).size
+  count = count_present(@players)
   here = "{count.with_noun("player is", "players are")} here."
   if count < min_players {
     "{here} A round needs {min_players}."
@@ -433,6 +473,8 @@ fn Party.lobby_line(self) -> Text {
 spec fn Party.is_present(self, id: PlayerId) -> Bool {
   any player in @players { player.id == id and player.presence is not :away }
 }
+
+fn count_present(players: [Player]) -> Int { players.count(player => player.presence is not :away) }
 
 fn present_among(players: [Player]) -> List<Player> {
   players.filter(player => player.presence is not :away)

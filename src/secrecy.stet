@@ -1,7 +1,7 @@
 // Proves that until a round is over, its subject and its picture reach a player only through that
 // player's own sight. Each function here does one thing to two parties that differ only in their
-// secrets, and compares all that comes out. Nothing calls them. Add one for each new `pub` method
-// that changes a party.
+// secrets, and compares all that comes out. The server never calls them. Add one for each new `pub`
+// method that changes a party.
 //
 // The prover can't compare two runs of a loop that reads a round. So party.stet writes to many
 // players with `Mail.send_each`, and gives its helpers the players without the rest of the party.
@@ -9,15 +9,15 @@ part of party
 
 // The parties may have different lists, subjects and pictures, but are otherwise the same.
 spec fn are_twins(one: Party, other: Party) -> Bool {
-  one.players == other.players
-    and one.next_id == other.next_id
-    and one.turn_time == other.turn_time
-    and one.deadline == other.deadline
-    and match one.phase {
-      :lobby => other.phase is :lobby and identical(one.rng, other.rng)
-      :playing(round) => other.phase is :playing(twin) and round.is_twin_of(twin)
-      :replay(_, _) => false
-    }
+  have_same_setup(one, other) and one.deadline == other.deadline and match one.phase {
+    :lobby => other.phase is :lobby and identical(one.rng, other.rng)
+    :playing(round) => other.phase is :playing(twin) and round.is_twin_of(twin)
+    :replay(_, _) => false
+  }
+}
+
+spec fn have_same_setup(one: Party, other: Party) -> Bool {
+  one.players == other.players and one.next_id == other.next_id and one.turn_time == other.turn_time
 }
 
 // Either both rounds have ended, or the parties are still twins. Then they've written to the same
@@ -90,6 +90,21 @@ pub fn leaving_keeps_secrets(
   kept_secrets(one, mail, other, other_mail, viewer)
 }
 
+pub fn coming_back_keeps_secrets(
+  edit one: Party,
+  edit other: Party,
+  id: PlayerId,
+  viewer: PlayerId,
+) -> ProofOnly<Bool> fails nothing {
+  proved require are_twins(one, other)
+  claim result
+
+  var mail = Mail.new(), other_mail = Mail.new()
+  one.notice_line(edit mail, id)
+  other.notice_line(edit other_mail, id)
+  kept_secrets(one, mail, other, other_mail, viewer)
+}
+
 pub fn the_clock_keeps_secrets(
   edit one: Party,
   edit other: Party,
@@ -120,14 +135,48 @@ pub fn starting_keeps_secrets(
   proved require are_twins(one, other)
   claim result
 
+  // Copies of the parties take a start's two steps, so that the second can have its own proof.
+  var one_copy = copy one, other_copy = copy other
+  dealt = one_copy.deal_round()
+  other_dealt = other_copy.deal_round()
+  if one.phase is :lobby {
+    prove (dealt is none) == (other_dealt is none)
+    if dealt is some(round) and other_dealt is some(twin) {
+      _ = beginning_keeps_secrets(edit one_copy, edit other_copy, round, twin, now, viewer)
+    }
+  }
+
   var mail = Mail.new(), other_mail = Mail.new()
   one.play(edit mail, id, :start, now)
   other.play(edit other_mail, id, :start, now)
-  prove (one.phase is :replay(_, _)) == (other.phase is :replay(_, _))
-  prove one.phase is :replay(_, _) or are_twins(one, other)
-  prove one.phase is :replay(_, _) or mail.messages.size == other_mail.messages.size
-  prove one.phase is :replay(_, _)
-    or every at, message in mail.messages { message.to == other_mail.messages[at].to }
+
+  // Either both parties did as their copies did, or both refused in the same words.
+  prove if old one.phase is :lobby and dealt is not none {
+    identical(one, one_copy) and identical(other, other_copy)
+  } else {
+    are_twins(one, other) and mail.messages == other_mail.messages
+  }
+
+  kept_secrets(one, mail, other, other_mail, viewer)
+}
+
+fn beginning_keeps_secrets(
+  edit one: Party,
+  edit other: Party,
+  round: Round,
+  twin: Round,
+  now: MonotonicTime,
+  viewer: PlayerId,
+) -> ProofOnly<Bool> fails nothing {
+  proved require have_same_setup(one, other) and round.is_twin_of(twin)
+  claim result
+
+  var mail = Mail.new(), other_mail = Mail.new()
+  one.begin_round(edit mail, round, now)
+  other.begin_round(edit other_mail, twin, now)
+  prove are_twins(one, other)
+  prove mail.messages.size == other_mail.messages.size
+  prove every at, message in mail.messages { message.to == other_mail.messages[at].to }
   kept_secrets(one, mail, other, other_mail, viewer)
 }
 
