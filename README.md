@@ -63,9 +63,10 @@ Proved:
 - **A new round** has a blank canvas and three turns for each painter, and each guesser is in the
   street with 10 points. Everyone who's there and isn't away gets exactly one role, and nobody else
   gets any. Who gets which is only tested.
-- **Being away.** Someone becomes away only as a round ends, and still gets that round's prize.
-  Coming back leaves the round, its deadline and every score as they were. Exactly who becomes away,
-  that every line brings them back, and how often they then count as having painted are only tested.
+- **Being away.** Someone becomes away only as a round ends, and never if the game has had a line
+  from them since it began. They still get that round's prize. Coming back leaves the round, its
+  deadline and every score as they were. Which silent players become away, that every line reaches
+  the game, and how often someone counts as having painted once they're back are only tested.
 - **Painting.** A stroke is accepted just when it's that painter's turn, and no turn has more than
   four. It changes no cell of anyone else's patch, and nothing but a stroke changes any cell. Which
   of the painter's own cells a stroke covers is only tested.

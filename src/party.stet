@@ -71,8 +71,11 @@ pub type Party {
   claim every pub method {
     every player in @players {
       every was in old @players {
-        if was.id == player.id and player.presence is :away and was.presence is not :away {
-          was.presence is not :active and old @phase is :playing(_) and @phase is :replay(_, _)
+        if was.id == player.id and was.presence != player.presence {
+          (if was.presence is :active { old @phase is :lobby and @phase is :playing(_) })
+            and if player.presence is :away {
+              old @phase is :playing(_) and @phase is :replay(_, _)
+            }
         }
       }
     }
