@@ -1,10 +1,7 @@
 # Notes
 
 ## Open questions
-- **How often has someone painted who arrives or comes back while everyone else is away?** There's
-  then nobody to level them with. Taken to be never for a newcomer, and their own count for someone
-  who comes back. So if the others then return with higher counts, that player paints several rounds
-  in a row. The alternative is to level them with the away players in just that case.
+None.
 
 ## Rules that must always hold
 1. Each cell of a distant view is the average darkness of exactly the cells that it covers, rounded
@@ -20,6 +17,12 @@
    away, and none to anyone else.
 9. Going away or coming back changes nobody's score, shows nobody a secret, and neither lengthens
    nor shortens the round in play.
+10. Until a round is over, nothing that a painter says in it reaches anyone but its painters, and
+    nothing that a winner says reaches anyone but its painters and winners. The others can't even
+    tell that it was said.
+11. Talking and recapping change no cell, turn, deadline, point or score.
+12. Nothing is painted during planning, and nobody can make it outlast its time, or end it while
+    another painter still has time and isn't ready, except by ending the round.
 
 ## Other rules that a player would notice
 - The host is whoever runs the server and gives it the list. They have no special powers in the
@@ -27,6 +30,17 @@
 - Darkness runs from 0 to 8. Paper is 0, light ink is 4 and dark ink is 8, and a stroke replaces
   whatever was under it. So light ink is gray paint, and not an eraser.
 - A stroke that names a cell outside the patch is refused whole, and isn't used up.
+- Planning is part of the round, so guessing, stepping closer, looking, joining and leaving work as
+  in a turn. It ends when every painter who's still there is ready, or its time runs out. If no
+  painter is left, the last guesses begin. Its running out doesn't count toward anyone's being away.
+- Everyone is told when a painter is ready. That can't be taken back, but they can still talk.
+- `say` costs nothing, and is never a guess, even if it names the subject. Its text keeps its case,
+  with each run of spaces made one. The speaker gets the same line as the hearers. A guesser who's
+  out of points, or someone with no role, is heard by everyone, even by those who are away.
+- A `say` is refused if five of that player's were accepted less than five seconds ago, whoever
+  heard them and whatever round they were in. A refused or empty one isn't heard, counted or kept.
+- A recap is oldest first and as first shown. It has the lines of painters who have left, and no
+  whispers. It's kept until the next round begins, even for someone who joins after it was said.
 - A guesser spends only the points that are dealt for the round, and never their score.
 - A guess counts from the start of a round, even before anything is painted.
 - A guess ignores case, extra spaces, how an accent was typed and the shape of an apostrophe, and
@@ -39,7 +53,8 @@
 - A guesser can't spend their last point on a step, and is out once they have no points.
 - Those who have painted least paint next, and chance settles a tie. A newcomer counts as having
   painted as often as whoever has painted least among those who aren't away. Someone who comes back
-  counts as having painted at least that often.
+  counts as having painted at least that often. When everyone else is away, both go by whichever of
+  those others has painted least.
 - No subject comes up again until the whole list has been used.
 - Someone who joins during a round sees only the replay, and plays from the next round.
 - When a round ends, before its replay, a player becomes away if they sent no line after it began,
