@@ -145,7 +145,7 @@ pub fn Party.join(edit self, edit mail: Mail, name: Name) -> PlayerId fails Join
   @next_id += 1
   @tell_everyone(edit mail, "{name} joined.")
 
-  @players.push(Player { id, name, times_painted: least_painted(@players) })
+  @players.push(Player { id, name, times_painted: least_painted(@players, id) })
   mail.send(id, "Welcome, {name}! Type help for the commands.")
   if @phase is :lobby {
     @tell_everyone(edit mail, @lobby_line())
@@ -157,9 +157,12 @@ pub fn Party.join(edit self, edit mail: Mail, name: Name) -> PlayerId fails Join
 }
 
 // Someone who arrives or comes back counts as having painted at least this often, so that they
-// aren't made to paint round after round to catch up.
-fn least_painted(players: [Player]) -> Int {
-  present_among(players).map(player => player.times_painted).min() else 0
+// aren't made to paint round after round to catch up. Those who are away count only if all are.
+fn least_painted(players: [Player], arrival: PlayerId) -> Int {
+  others = players.filter(player => player.id != arrival)
+  present = present_among(others)
+  peers = if present.is_empty() { others } else { present }
+  peers.map(player => player.times_painted).min() else 0
 }
 
 pub fn Party.leave(edit self, edit mail: Mail, id: PlayerId, now: MonotonicTime) {
@@ -192,7 +195,7 @@ pub fn Party.notice_line(edit self, edit mail: Mail, id: PlayerId) {
 
   at = @players.find_where(player => player.id == id) else panic("only players have ids")
   if @players[at].presence is :away {
-    @players[at].times_painted = max(@players[at].times_painted, least_painted(@players))
+    @players[at].times_painted = max(@players[at].times_painted, least_painted(@players, id))
     @tell_everyone(edit mail, "{@players[at].name} is back.")
   }
 

@@ -434,6 +434,30 @@ test "someone who comes back or arrives doesn't have to catch up on the painting
   expect evening.times_painted()[3] == 3
 }
 
+// Plays a round in which nobody sends a line, so that they're all away after it.
+fn Evening.play_round_that_all_ignore(edit self) {
+  _ = @start()
+  while @party.phase is not :lobby { @wait(1) }
+  expect @party.players.all(player => player.presence is :away)
+}
+
+test "someone who arrives while everyone is away is leveled with them" {
+  var evening = Evening.new(4)
+  for _ in 0..3 { _ = evening.play_round() }
+  evening.play_round_that_all_ignore()
+  _ = evening.join()
+  expect evening.times_painted() == [2, 2, 2, 2, 2]
+}
+
+test "the first to come back is raised to the least of the others' counts, and never lowered" {
+  var evening = Evening.new(4)
+  evening.play_round_that_all_ignore()
+  (before, after) = each((1, 3), (4, 4))
+  for at, count in [5, 3, 6, before] { evening.party.players[at].times_painted = count }
+  _ = evening.say(eve, "")
+  expect evening.times_painted() == [5, 3, 6, after]
+}
+
 // Anything that can happen at a party. A number picks one of the players who are there.
 type Event =
   | arrival
@@ -684,9 +708,13 @@ fn Register.present(self) -> List<PlayerId> { @seated().filter(id => not @away.h
 
 fn Register.times_painted(self, id: PlayerId) -> Int { @painted.get(id) else 0 }
 
-// Raises this player's count to the lowest among the others who aren't away, if there are any.
+// Raises this player's count to the lowest among the others who aren't away, or among all the
+// others if every one of them is.
 fn Register.level(edit self, id: PlayerId) {
-  counts = @present().filter(other => other != id).map(other => @times_painted(other))
+  is_alone = @present().all(other => other == id)
+  counts = @seated()
+    .filter(other => other != id and (is_alone or not @away.has(other)))
+    .map(other => @times_painted(other))
   if counts.all(count => count > @times_painted(id)) and counts.min() is some(least) {
     @painted[id] = least
   }
