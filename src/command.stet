@@ -25,7 +25,16 @@ pub fn visible(text: Str) -> Text {
   unicode.trim(unicode.split_where(text, unicode.is_default_ignorable).join(""))
 }
 
-pub type Command = start | paint(Stroke) | pass | guess(Text) | closer | look | who | help
+pub type Command =
+  | start
+  | paint(Stroke)
+  | pass
+  | guess(Text)
+  | closer
+  | look
+  | say(Text)
+  | who
+  | help
 
 // What one line asks for.
 pub type Request = play(Command) | quit | nothing | bad_stroke | unknown | not_plain_text | too_long
@@ -46,15 +55,19 @@ pub fn parse(line: Str) -> Request {
     ["light", ..] => parse_stroke(:light, words[1..])
     ["dark", ..] => parse_stroke(:dark, words[1..])
     ["pass"] => :play(:pass)
-    ["guess", _, ..] => :play(:guess(line.words().list()[1..].join(" ")))
+    ["guess", _, ..] => :play(:guess(after_first_word(line)))
     ["closer"] => :play(:closer)
     ["look"] => :play(:look)
+    ["say", ..] => :play(:say(after_first_word(line)))
     ["who"] => :play(:who)
     ["help"] => :play(:help)
     ["quit"] => :quit
     else => :unknown
   }
 }
+
+// Keeps the case, and makes each run of spaces one.
+fn after_first_word(line: Str) -> Text { line.words().list()[1..].join(" ") }
 
 fn parse_stroke(ink: Ink, words: [Str]) -> Request {
   stroke = match words {
@@ -92,6 +105,7 @@ pub const help = """
     guess ice cream   name the subject, with no "a" or "the"
     closer            spend points on a sharper view
     look              show your view again
+    say hello         talk (those still guessing can't hear painters or winners)
     who               list the players and their scores
     help              show this list
     quit              leave the game

@@ -2,6 +2,10 @@ expect parse("who") == :play(:who)
 expect parse("  HeLp ") == :play(:help)
 expect parse("GUESS  Ice  cream") == :play(:guess("Ice cream"))
 expect parse("guess") == :unknown
+expect parse("SAY Hello   all") == :play(:say("Hello all"))
+expect parse("say guess cat") == :play(:say("guess cat"))
+expect parse("say ") == :play(:say(""))
+expect parse("sayonara") == :unknown
 expect parse("") == :nothing
 expect parse("who else") == :unknown
 

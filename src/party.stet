@@ -213,6 +213,7 @@ pub fn Party.play(edit self, edit mail: Mail, id: PlayerId, action: Command, now
     :guess(text) => @guess(edit mail, id, text, now)
     :closer => @step_closer(edit mail, id)
     :look => @look(edit mail, id)
+    :say(text) => @say(edit mail, id, text)
     :who => mail.send(id, @scoreboard())
     :help => mail.send(id, command.help)
   } catch refusal {
@@ -387,6 +388,24 @@ fn Party.step_closer(edit self, edit mail: Mail, id: PlayerId) fails Refusal {
 fn Party.look(self, edit mail: Mail, id: PlayerId) fails Refusal {
   :playing(round) = @phase else fail Refusal.no_round
   mail.send(id, narration.of_sight(round, id))
+}
+
+// Until the round is over, those who know the subject are heard only by others who know it.
+fn Party.say(self, edit mail: Mail, id: PlayerId, text: Str) {
+  if text.is_empty() { return mail.send(id, "Say what?") }
+
+  name = name_of(@players, id)
+  match @phase {
+    :playing(round) if round.painters.has(id) => {
+      line = "{name} says to the painters: {text}"
+      mail.send_each(ids_among(@players, round.painters), _ => line)
+    }
+    :playing(round) if round.winners().has(id) => {
+      hearers = ids_among(@players, round.painters + round.winners())
+      mail.send_each(hearers, _ => "{name} whispers: {text}")
+    }
+    else => @tell_everyone(edit mail, "{name} says: {text}")
+  }
 }
 
 // Starts the clock, and shows the guessers the picture so far and the next painter their patch.

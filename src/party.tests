@@ -22,9 +22,11 @@ fn Evening.post(edit self, mail: Mail) {
   }
 }
 
-fn Evening.join(edit self) -> PlayerId {
+fn Evening.join(edit self) -> PlayerId { @join_as("p{@party.next_id}") }
+
+fn Evening.join_as(edit self, name: Str) -> PlayerId {
   var mail = Mail.new()
-  id = @party.join(edit mail, Name.of("p{@party.next_id}") else panic("a bad name"))
+  id = @party.join(edit mail, Name.of(name) else panic("a bad name"))
   @post(mail)
   id
 }
@@ -280,7 +282,7 @@ test "each painter is told which part of the picture is theirs" {
 
 test "help lists every command" {
   var evening = Evening.new(1)
-  word = each("start", "dark", "pass", "guess", "closer", "look", "who", "help", "quit")
+  word = each("start", "dark", "pass", "guess", "closer", "look", "say", "who", "help", "quit")
   expect evening.say(PlayerId(0), "help").contains("\n  {word} ")
 }
 
@@ -456,6 +458,82 @@ test "the first to come back is raised to the least of the others' counts, and n
   for at, count in [5, 3, 6, before] { evening.party.players[at].times_painted = count }
   _ = evening.say(eve, "")
   expect evening.times_painted() == [5, 3, 6, after]
+}
+
+const ann = PlayerId(0)
+const bob = PlayerId(1)
+const cy = PlayerId(2)
+const di = PlayerId(3)
+
+// Four friends in the lobby. Their painting counts make ann and bob paint next, in that order.
+fn Evening.of_friends() -> Evening {
+  var evening = Evening.new(0, list: "house")
+  for at, name in ["ann", "bob", "cy", "di"] {
+    _ = evening.join_as(name)
+    evening.party.players[at].times_painted = at
+  }
+
+  evening
+}
+
+// Returns what each player is told because of one line, in the order that they joined.
+fn Evening.replies_to(edit self, id: PlayerId, line: Str) -> List<Text> {
+  @heard.clear()
+  reply = @say(id, line)
+  ids_of(@party.players).map(listener => if listener == id { reply } else { @hear(listener) })
+}
+
+test "everyone hears talk in the lobby, but only the painters hear a painter" {
+  var evening = Evening.of_friends()
+  hello = "cy says: Hello all\n"
+  expect evening.replies_to(cy, "SAY Hello   all") == [hello, hello, hello, hello]
+  _ = evening.start()
+  plan = "ann says to the painters: roof meets at row 2\n"
+  expect evening.replies_to(ann, "say roof meets at row 2") == [plan, plan, "", ""]
+  expect evening.replies_to(ann, "say") == ["Say what?\n", "", "", ""]
+}
+
+test "talk is never a guess, a winner whispers, and everyone is heard in the replay" {
+  var evening = Evening.of_friends()
+  _ = evening.start()
+  _ = evening.join_as("eve")
+  expect evening.replies_to(di, "say house") == List.filled(5, Text("di says: house\n"))
+  expect evening.say(di, "look").ends_with("You have 10 points.\n")
+  expect evening.say(cy, "guess house") == "Yes! You win 13 points.\n"
+  whisper = "cy whispers: easy one\n"
+  expect evening.replies_to(cy, "say easy one") == [whisper, whisper, whisper, "", ""]
+  plan = "bob says to the painters: hush\n"
+  expect evening.replies_to(bob, "say hush") == [plan, plan, "", "", ""]
+
+  expect evening.say(di, "guess house").starts_with("Yes! You win 10 points.\n\nThe round is over.")
+  expect evening.party.players.map(player => player.score) == [12, 12, 13, 10, 0]
+  expect evening.replies_to(ann, "say too quick") == List.filled(5, Text("ann says: too quick\n"))
+}
+
+test "winners hear each other, and a guesser who's out is no winner" {
+  var evening = Evening.of_friends()
+  fay = evening.join_as("fay")
+  evening.party.players[4].times_painted = 4
+  _ = evening.start()
+  _ = evening.say(cy, "guess house")
+  has_won = each(true, false)
+  for _ in 0..10 {
+    _ = evening.say(fay, if has_won { "guess house" } else { "guess hut" })
+  }
+
+  whisper = "cy whispers: hi\n"
+  expect evening.replies_to(cy, "say hi")
+    == [whisper, whisper, whisper, "", if has_won { whisper } else { "" }]
+  expect evening.replies_to(fay, "say oh")[3] == if has_won { "" } else { "fay says: oh\n" }
+}
+
+test "someone who's away hears open talk, and their own brings them back" {
+  var evening = Evening.new(5)
+  evening.play_round_that_eve_ignores()
+  (painters, guessers) = evening.start()
+  expect evening.replies_to(painters[0], "say hi")[3] == ""
+  expect evening.replies_to(guessers[0], "say hi")[3] == "p{Int(guessers[0])} says: hi\n"
+  expect evening.replies_to(eve, "say oh") == List.filled(5, Text("p3 is back.\np3 says: oh\n"))
 }
 
 // Anything that can happen at a party. A number picks one of the players who are there.

@@ -194,6 +194,11 @@ pub fn Round.guesser(self, player: PlayerId) -> Guesser? {
   @guessers.first_where(guesser => guesser.id == player)
 }
 
+// The guessers who have got it, including any who have left.
+pub fn Round.winners(self) -> List<PlayerId> {
+  @guessers.filter(guesser => guesser.standing is :won(_)).map(guesser => guesser.id)
+}
+
 // Those whose time is running: the painter whose turn it is, or else all who are still guessing.
 pub fn Round.on_the_clock(self) -> List<PlayerId> {
   if @turn() is some(turn) { return [@painters[turn.patch]] }
