@@ -359,3 +359,21 @@ test "however it's typed, only a name takes a seat or is announced" (
     }
   })
 }
+
+test "when all talk at once, five lines of each are heard, in the same order by all"
+    with scenarios {
+  with_server(() => {
+    for name in names { join(name) }
+    for name in names { _ = hear(name) }
+    burst = List.filled_by(7, n => "say n{n}").join("\n")
+    replies = simulate(only: [], () => tasks.map(names, name => say(name, burst)))
+    var transcripts = Set<Text>()
+    for at, name in names {
+      told = replies[at] + hear(name)
+      expect told.count("Not so fast.\n") == 2 and told.count("{name} says: ") == 5
+      transcripts.add(told.replace("Not so fast.\n", ""))
+    }
+
+    expect transcripts.size == 1
+  })
+}

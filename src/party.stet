@@ -3,6 +3,7 @@ part secrecy
 
 import random { Rng }
 import ./canvas { Layout, Stroke }
+import ./chat { Chat }
 import ./command { Command, Name }
 import ./mail { Mail, PlayerId }
 import ./narration
@@ -39,6 +40,7 @@ pub type Party {
   players: List<Player> = [],
   next_id: Int = 0,
   phase: Phase = :lobby,
+  chat: Chat = Chat.new(),
   pub readonly deadline: MonotonicTime? = none,  // when `tick` next has something to do
 }
   claim @players.size <= max_players
@@ -172,6 +174,7 @@ pub fn Party.leave(edit self, edit mail: Mail, id: PlayerId, now: MonotonicTime)
 
   name = name_of(@players, id)
   @players.retain(player => player.id != id)
+  @chat.forget_pace(id)
   @tell_everyone(edit mail, "{name} left.")
   if edit @phase is :playing(round) {
     turn = round.turn()
@@ -213,7 +216,7 @@ pub fn Party.play(edit self, edit mail: Mail, id: PlayerId, action: Command, now
     :guess(text) => @guess(edit mail, id, text, now)
     :closer => @step_closer(edit mail, id)
     :look => @look(edit mail, id)
-    :say(text) => @say(edit mail, id, text)
+    :say(text) => @say(edit mail, id, text, now)
     :who => mail.send(id, @scoreboard())
     :help => mail.send(id, command.help)
   } catch refusal {
@@ -391,8 +394,9 @@ fn Party.look(self, edit mail: Mail, id: PlayerId) fails Refusal {
 }
 
 // Until the round is over, those who know the subject are heard only by others who know it.
-fn Party.say(self, edit mail: Mail, id: PlayerId, text: Str) {
+fn Party.say(edit self, edit mail: Mail, id: PlayerId, text: Str, now: MonotonicTime) {
   if text.is_empty() { return mail.send(id, "Say what?") }
+  if not @chat.admit(id, now) { return mail.send(id, "Not so fast.") }
 
   name = name_of(@players, id)
   match @phase {

@@ -536,6 +536,42 @@ test "someone who's away hears open talk, and their own brings them back" {
   expect evening.replies_to(eve, "say oh") == List.filled(5, Text("p3 is back.\np3 says: oh\n"))
 }
 
+test "a sixth line in five seconds is refused, and holds up nothing else" {
+  var evening = Evening.of_friends()
+  _ = evening.start()
+  for n in 1..=7 {
+    line = "ann says to the painters: n{n}\n"
+    expect evening.replies_to(ann, "say n{n}")
+      == if n <= 5 { [line, line, "", ""] } else { ["Not so fast.\n", "", "", ""] }
+  }
+
+  expect evening.say(bob, "say hi") == "bob says to the painters: hi\n"
+  expect evening.say(ann, "look").starts_with("\nYour patch")
+  evening.wait(3)
+  expect evening.say(ann, "say again") == "Not so fast.\n"
+  evening.wait(3)
+  expect evening.say(ann, "say again") == "ann says to the painters: again\n"
+}
+
+type Pause = Int where 0 <= it <= 6
+type BurstSize = Int where 1 <= it <= 6
+
+test "a line is refused just when five were accepted in the last five seconds" (
+  bursts: List<(Pause, Bool, BurstSize)>,
+) {
+  var evening = Evening.of_friends(), accepted = List<(PlayerId, MonotonicTime)>()
+  for (pause, is_ann, size) in bursts {
+    evening.wait(pause)
+    id = if is_ann { ann } else { bob }
+    for _ in 0..size {
+      expect evening.say(id, "say") == "Say what?\n"
+      recent = accepted.count(((speaker, time)) => speaker == id and evening.now - time < 5s)
+      expect (evening.say(id, "say hi") == "Not so fast.\n") == (recent == 5)
+      if recent < 5 { accepted.push((id, evening.now)) }
+    }
+  }
+}
+
 // Anything that can happen at a party. A number picks one of the players who are there.
 type Event =
   | arrival

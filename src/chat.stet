@@ -1,0 +1,16 @@
+// What the party remembers of its talk.
+import rate_limit { Window, WindowLimit }
+import ./mail { PlayerId }
+
+const max_pace = WindowLimit { n: 5, per: 5s }
+
+pub type Chat { paces: Map<PlayerId, Window> = Map() }
+
+pub fn Chat.new() -> Chat { Chat {} }
+
+// Counts one line, or returns false if its speaker is talking too fast.
+pub fn Chat.admit(edit self, speaker: PlayerId, now: MonotonicTime) -> Bool {
+  @paces.get_or_insert(speaker, Window.new()).try_take(max_pace, now) is :allowed
+}
+
+pub fn Chat.forget_pace(edit self, leaver: PlayerId) { _ = @paces.swap_remove(leaver) }
