@@ -3,8 +3,12 @@ import rate_limit { Window, WindowLimit }
 import ./mail { PlayerId }
 
 const max_pace = WindowLimit { n: 5, per: 5s }
+const max_plan_size = 10
 
-pub type Chat { paces: Map<PlayerId, Window> = Map() }
+pub type Chat {
+  paces: Map<PlayerId, Window> = Map(),
+  pub readonly plan: List<Text> = [],  // the last lines said to the painters, oldest first
+}
 
 pub fn Chat.new() -> Chat { Chat {} }
 
@@ -14,3 +18,10 @@ pub fn Chat.admit(edit self, speaker: PlayerId, now: MonotonicTime) -> Bool {
 }
 
 pub fn Chat.forget_pace(edit self, leaver: PlayerId) { _ = @paces.swap_remove(leaver) }
+
+pub fn Chat.add_to_plan(edit self, line: Str) {
+  @plan.push(line)
+  if @plan.size > max_plan_size { _ = @plan.remove(0) }
+}
+
+pub fn Chat.forget_plan(edit self) { @plan.clear() }

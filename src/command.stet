@@ -33,6 +33,7 @@ pub type Command =
   | closer
   | look
   | say(Text)
+  | recap
   | who
   | help
 
@@ -59,6 +60,7 @@ pub fn parse(line: Str) -> Request {
     ["closer"] => :play(:closer)
     ["look"] => :play(:look)
     ["say", ..] => :play(:say(after_first_word(line)))
+    ["recap"] => :play(:recap)
     ["who"] => :play(:who)
     ["help"] => :play(:help)
     ["quit"] => :quit
@@ -106,6 +108,7 @@ pub const help = """
     closer            spend points on a sharper view
     look              show your view again
     say hello         talk (those still guessing can't hear painters or winners)
+    recap             show the last ten lines said to the painters
     who               list the players and their scores
     help              show this list
     quit              leave the game

@@ -73,6 +73,10 @@ pub fn of_verdict(verdict: Verdict) -> Text {
 
 fn points(count: Int) -> Text { count.with_noun("point", "points") }
 
+pub fn of_plan(lines: [Text]) -> Text {
+  if lines.is_empty() { "The painters haven't said anything." } else { lines.join("\n") }
+}
+
 pub fn your_turn(turn: Turn, time: Duration) -> Text {
   """
     Your turn ({turn.number} of {turns_each})! Lay up to {strokes_per_turn} strokes in {time}, or pass.

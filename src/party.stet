@@ -217,6 +217,7 @@ pub fn Party.play(edit self, edit mail: Mail, id: PlayerId, action: Command, now
     :closer => @step_closer(edit mail, id)
     :look => @look(edit mail, id)
     :say(text) => @say(edit mail, id, text, now)
+    :recap => @recap(edit mail, id)
     :who => mail.send(id, @scoreboard())
     :help => mail.send(id, command.help)
   } catch refusal {
@@ -306,6 +307,7 @@ fn Party.deal_round(edit self) -> Round? {
 
 fn Party.begin_round(edit self, edit mail: Mail, take round: Round, now: MonotonicTime) {
   enter_round(edit @players, round.painters)
+  @chat.forget_plan()
   painters = names_of(@players, round.painters)
   guessers = names_of(@players, round.guessers.map(guesser => guesser.id))
   heading = "\n=== A new round ===\nPainters: {painters}\nGuessers: {guessers}"
@@ -403,6 +405,7 @@ fn Party.say(edit self, edit mail: Mail, id: PlayerId, text: Str, now: Monotonic
     :playing(round) if round.painters.has(id) => {
       line = "{name} says to the painters: {text}"
       mail.send_each(ids_among(@players, round.painters), _ => line)
+      @chat.add_to_plan(line)
     }
     :playing(round) if round.winners().has(id) => {
       hearers = ids_among(@players, round.painters + round.winners())
@@ -410,6 +413,11 @@ fn Party.say(edit self, edit mail: Mail, id: PlayerId, text: Str, now: Monotonic
     }
     else => @tell_everyone(edit mail, "{name} says: {text}")
   }
+}
+
+fn Party.recap(self, edit mail: Mail, id: PlayerId) fails Refusal {
+  if @phase is :playing(round) and not round.painters.has(id) { fail Refusal.not_a_painter }
+  mail.send(id, narration.of_plan(@chat.plan))
 }
 
 // Starts the clock, and shows the guessers the picture so far and the next painter their patch.

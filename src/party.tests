@@ -282,7 +282,8 @@ test "each painter is told which part of the picture is theirs" {
 
 test "help lists every command" {
   var evening = Evening.new(1)
-  word = each("start", "dark", "pass", "guess", "closer", "look", "say", "who", "help", "quit")
+  word =
+    each("start", "dark", "pass", "guess", "closer", "look", "say", "recap", "who", "help", "quit")
   expect evening.say(PlayerId(0), "help").contains("\n  {word} ")
 }
 
@@ -545,6 +546,8 @@ test "a sixth line in five seconds is refused, and holds up nothing else" {
       == if n <= 5 { [line, line, "", ""] } else { ["Not so fast.\n", "", "", ""] }
   }
 
+  expect evening.say(ann, "recap")
+    == List.filled_by(5, at => "ann says to the painters: n{at + 1}\n").join("")
   expect evening.say(bob, "say hi") == "bob says to the painters: hi\n"
   expect evening.say(ann, "look").starts_with("\nYour patch")
   evening.wait(3)
@@ -570,6 +573,46 @@ test "a line is refused just when five were accepted in the last five seconds" (
       if recent < 5 { accepted.push((id, evening.now)) }
     }
   }
+}
+
+test "a recap has the painters' last ten lines, and is theirs alone until the round is over" {
+  var evening = Evening.of_friends(), recap = ""
+  nothing = "The painters haven't said anything.\n"
+  refusal = "You aren't painting in this round.\n"
+  _ = evening.say(ann, "say hello")
+  expect evening.say(di, "recap") == nothing
+  _ = evening.start()
+  expect evening.say(di, "recap") == refusal
+  for n in 1..=12 {
+    (id, name) = if n % 2 == 1 { (ann, "ann") } else { (bob, "bob") }
+    _ = evening.say(id, "say n{n}")
+    if n >= 3 { recap.add("{name} says to the painters: n{n}\n") }
+    evening.wait(2)
+  }
+
+  evening.leave(bob)
+  _ = evening.say(cy, "guess house")
+  for id in [cy, di] { _ = evening.say(id, "say hm") }
+  expect evening.replies_to(ann, "recap") == [recap, "", ""]
+  for id in [cy, di] { expect evening.say(id, "recap") == refusal }
+
+  _ = evening.say(di, "guess house")
+  _ = evening.say(ann, "say well done")
+  expect evening.say(di, "recap") == recap
+  evening.wait(15)
+  expect evening.say(di, "start") == "3 players are here. A round needs 4.\n"
+  expect evening.say(evening.join_as("eve"), "recap") == recap
+  (painters, _) = evening.start()
+  expect evening.say(painters[0], "recap") == nothing
+}
+
+test "someone who takes the name of a painter who left can't hear or recap the plan" {
+  var evening = Evening.of_friends()
+  _ = evening.start()
+  evening.leave(bob)
+  namesake = evening.join_as("bob")
+  expect evening.replies_to(ann, "say roof") == ["ann says to the painters: roof\n", "", "", ""]
+  expect evening.say(namesake, "recap") == "You aren't painting in this round.\n"
 }
 
 // Anything that can happen at a party. A number picks one of the players who are there.
