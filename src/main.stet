@@ -6,7 +6,7 @@ import random
 import tasks
 import server/config
 import server/listener
-import ./party { Party, TurnTime }
+import ./party { Party, PlanTime, TurnTime }
 import ./room { Shared }
 import ./subjects { Deck }
 import ./talk
@@ -15,6 +15,7 @@ data Options {
   listen: net.Address,        // where players connect
   subjects: cli.File,         // the host's list: a subject on each line, then its alternatives
   turn_time: TurnTime = 60s,  // how long a painter's turn lasts
+  plan_time: PlanTime = 60s,  // how long the painters have to plan, or 0s for no planning
 }
 
 Options is cli.Cli { subjects as "--subjects" }
@@ -25,7 +26,7 @@ fn main() {
   address = options.listen
   deck = read_deck(options.subjects.path())
   rng = random.new(Random.below(Int.max_value()))
-  with Shared = room.new(Party.new(deck, rng, options.turn_time)) {
+  with Shared = room.new(Party.new(deck, rng, options.turn_time, options.plan_time)) {
     has_listened = listener.serve(
       address.host,
       address.port,

@@ -7,8 +7,15 @@ import ./hidden { Hidden }
 
 const arguments: [Str] = ["--listen", "127.0.0.1:8090", "--subjects", "list.txt"]
 
-fn with_server(scenario: fn()) {
-  scenarios.run(main, settings: arguments, files: [("list.txt", "walrus, sea horse")], scenario)
+fn with_server(scenario: fn()) { with_options([], scenario) }
+
+fn with_options(options: [Str], scenario: fn()) {
+  scenarios.run(
+    main,
+    settings: arguments + options,
+    files: [("list.txt", "walrus, sea horse")],
+    scenario,
+  )
 }
 
 // Sends a line, and returns all that has arrived since the connection was last read.
@@ -93,10 +100,11 @@ test "a shutdown says goodbye, and doesn't wait for the players" with scenarios 
 
 const names: [Str] = ["ann", "bob", "cy", "dee"]
 
-// Starts a round, and returns its guessers.
+// Starts a round and waits out its planning. Returns its guessers.
 fn start_round() -> List<Str> {
   for name in names { join(name) }
   _ = say("ann", "start")
+  wait(60s)
   names.filter(name => say(name, "look").contains("The picture from the street"))
 }
 
@@ -122,18 +130,31 @@ test "a round ends by itself when nobody does anything" with scenarios {
 }
 
 test "the host can choose how long a turn lasts" with scenarios {
-  scenarios.run(
-    main,
-    settings: arguments + ["--turn-time", "90s"],
-    files: [("list.txt", "walrus")],
-    () => {
-      guesser = start_round()[0]
-      wait(530s)
-      expect not hear(guesser).contains("Brushes down!")
-      wait(10s)
-      expect hear(guesser).ends_with("Brushes down! The guessers have 90s more.\n")
-    },
-  )
+  with_options(["--turn-time", "90s"], () => {
+    guesser = start_round()[0]
+    wait(530s)
+    expect not hear(guesser).contains("Brushes down!")
+    wait(10s)
+    expect hear(guesser).ends_with("Brushes down! The guessers have 90s more.\n")
+  })
+}
+
+test "the host can choose how long the painters have to plan" with scenarios {
+  with_options(["--plan-time", "90s"], () => {
+    guesser = start_round()[0]
+    wait(27s)
+    expect hear(guesser) == ""
+    wait(3s)
+    expect hear(guesser).ends_with("is painting the left (turn 1 of 3).\n")
+  })
+}
+
+test "the host can do without planning" with scenarios {
+  with_options(["--plan-time", "0s"], () => {
+    for name in names { join(name) }
+    told = say("ann", "start")
+    expect told.contains("1 of 3") and not told.contains("plan")
+  })
 }
 
 test "a player who stops reading is dropped, and holds nobody up" with scenarios {
@@ -155,7 +176,7 @@ test "a player who stops reading is dropped, and holds nobody up" with scenarios
 }
 
 test "no connection but a painter's is sent the subject until the round is over" with scenarios {
-  with_server(() => {
+  with_options(["--plan-time", each("0s", "60s")], () => {
     for name in names { join(name) }
     var heard = Map.of(names, name => (Text(name), Text("")))
     heard["ann"] = say("ann", "start")
@@ -264,7 +285,7 @@ test "someone who lets a round run out in silence sits out the next" with scenar
       expect line.starts_with(role) and line.count(",") == 1 and not line.contains("eve")
     }
 
-    wait(6m + 50s)
+    wait(7m + 50s)
     told = hear("eve")
     expect told.contains("A round is under way.") and told.contains("Brushes down!")
     expect not told.contains("walrus") and not told.contains("|")

@@ -10,14 +10,15 @@ import ./view { Blur, Distance }
 pub const waiting = "A round is under way. You'll play in the next one."
 
 pub table of_refusal(refusal: Refusal) -> Str {
-  :no_round      => "No round is being played."
-  :not_a_painter => "You aren't painting in this round."
-  :not_your_turn => "It isn't your turn."
-  :not_a_guesser => "You aren't guessing in this round."
-  :already_won   => "You've already got it."
-  :out_of_points => "You're out of points for this round."
-  :cannot_afford => "You can't afford that and keep a point to guess with."
-  :at_the_rope   => "You're at the rope. Guessers can't get any closer."
+  :no_round       => "No round is being played."
+  :not_a_painter  => "You aren't painting in this round."
+  :not_your_turn  => "It isn't your turn."
+  :still_planning => "Painting hasn't begun. Type ready when you have a plan."
+  :not_a_guesser  => "You aren't guessing in this round."
+  :already_won    => "You've already got it."
+  :out_of_points  => "You're out of points for this round."
+  :cannot_afford  => "You can't afford that and keep a point to guess with."
+  :at_the_rope    => "You're at the rope. Guessers can't get any closer."
 }
 
 pub fn briefing(sight: Sight, layout: Layout) -> Text {
@@ -72,6 +73,15 @@ pub fn of_verdict(verdict: Verdict) -> Text {
 }
 
 fn points(count: Int) -> Text { count.with_noun("point", "points") }
+
+// `painters` has their names, by patch.
+pub fn how_to_plan(painters: [Text], layout: Layout, time: Duration) -> Text {
+  places = List.filled_by(painters.size, patch => {
+    "{painters[patch]} has the {drawing.place_of(layout, patch)}."
+  })
+
+  "{places.join("\n")}\nYou have {time} to plan. Type say to talk to the painters, and ready when done."
+}
 
 pub fn of_plan(lines: [Text]) -> Text {
   if lines.is_empty() { "The painters haven't said anything." } else { lines.join("\n") }

@@ -33,10 +33,14 @@ type Phase = lobby | playing(Round) | replay(outcome: Outcome, shown: Distance)
 // How long a turn lasts, and also the guessing after the last one.
 pub type TurnTime = Duration where it >= 1s, "must be at least 1s"
 
+// How long the painters have to plan. With 0s, a round begins with its first turn.
+pub type PlanTime = Duration where it == 0s or it >= 1s, "must be 0s or at least 1s"
+
 pub type Party {
   deck: Deck,
   rng: Rng,
   turn_time: TurnTime,
+  plan_time: PlanTime,
   players: List<Player> = [],
   next_id: Int = 0,
   phase: Phase = :lobby,
@@ -131,10 +135,10 @@ spec fn Party.spares_all_but(self, id: PlayerId, before: Party) -> Bool {
 
 pub type JoinRefusal = full | name_taken
 
-pub fn Party.new(take deck: Deck, rng: Rng, turn_time: TurnTime) -> Party {
+pub fn Party.new(take deck: Deck, rng: Rng, turn_time: TurnTime, plan_time: PlanTime) -> Party {
   claim result.is_on_the_clock()
 
-  Party { deck, rng, turn_time }
+  Party { deck, rng, turn_time, plan_time }
 }
 
 pub fn Party.join(edit self, edit mail: Mail, name: Name) -> PlayerId fails JoinRefusal {
@@ -177,9 +181,9 @@ pub fn Party.leave(edit self, edit mail: Mail, id: PlayerId, now: MonotonicTime)
   @chat.forget_pace(id)
   @tell_everyone(edit mail, "{name} left.")
   if edit @phase is :playing(round) {
-    turn = round.turn()
+    stage = round.stage()
     round.leave(id)
-    if round.turn() != turn { @begin_turn(edit mail, now) }
+    if round.stage() != stage { @begin_turn(edit mail, now) }
     @finish_if_over(edit mail, now)
   }
 }
@@ -257,14 +261,16 @@ pub fn Party.tick(edit self, edit mail: Mail, now: MonotonicTime) {
 
 fn Party.run_out_of_time(edit self, edit mail: Mail, now: MonotonicTime) {
   :playing(round) = edit @phase else panic("only a round can run out of time")
-  turn = round.turn()
+  stage = round.stage()
   mark_overdue(edit @players, round.on_the_clock())
   round.run_out_of_time()
-  if turn is some(ended) {
-    mail.send(round.painters[ended.patch], "Time's up!")
-    @begin_turn(edit mail, now)
-  } else {
-    @finish_if_over(edit mail, now)
+  match stage {
+    :planning => @begin_turn(edit mail, now)
+    :painting(ended) => {
+      mail.send(round.painters[ended.patch], "Time's up!")
+      @begin_turn(edit mail, now)
+    }
+    :last_guesses => @finish_if_over(edit mail, now)
   }
 }
 
@@ -302,21 +308,22 @@ fn Party.start(edit self, edit mail: Mail, id: PlayerId, now: MonotonicTime) {
 fn Party.deal_round(edit self) -> Round? {
   layout = try layout_for(count_present(@players))
   lineup = line_up(@players, edit @rng)
-  Round.new(@deck.deal(edit @rng), layout, lineup)
+  Round.new(@deck.deal(edit @rng), layout, lineup, has_planning: @plan_time > 0s)
 }
 
 fn Party.begin_round(edit self, edit mail: Mail, take round: Round, now: MonotonicTime) {
   enter_round(edit @players, round.painters)
   @chat.forget_plan()
-  painters = names_of(@players, round.painters)
-  guessers = names_of(@players, round.guessers.map(guesser => guesser.id))
+  painters = names_of(@players, round.painters).join(", ")
+  guessers = names_of(@players, round.guessers.map(guesser => guesser.id)).join(", ")
   heading = "\n=== A new round ===\nPainters: {painters}\nGuessers: {guessers}"
   mail.send_each(ids_of(@players), player => {
     "{heading}\n{narration.briefing(round.sight_of(player), round.layout())}"
   })
 
+  is_planning = round.is_planning()
   @phase = :playing(round)
-  @begin_turn(edit mail, now)
+  if is_planning { @begin_planning(edit mail, now) } else { @begin_turn(edit mail, now) }
 }
 
 // Orders all who aren't away. Those who have painted least paint next, and chance settles a tie.
@@ -420,6 +427,17 @@ fn Party.recap(self, edit mail: Mail, id: PlayerId) fails Refusal {
   mail.send(id, narration.of_plan(@chat.plan))
 }
 
+// Starts the clock, and shows each painter their patch and who has the others.
+fn Party.begin_planning(edit self, edit mail: Mail, now: MonotonicTime) {
+  @deadline = now + @plan_time
+  :playing(round) = @phase else panic("only a round has planning")
+  advice = narration.how_to_plan(names_of(@players, round.painters), round.layout(), @plan_time)
+  mail.send_each(ids_of(@players), id => {
+    if not round.painters.has(id) { return "The painters are planning." }
+    "{narration.of_sight(round, id)}\n{advice}"
+  })
+}
+
 // Starts the clock, and shows the guessers the picture so far and the next painter their patch.
 fn Party.begin_turn(edit self, edit mail: Mail, now: MonotonicTime) {
   @deadline = now + @turn_time
@@ -517,8 +535,8 @@ fn present_among(players: [Player]) -> List<Player> {
   players.filter(player => player.presence is not :away)
 }
 
-fn names_of(players: [Player], ids: [PlayerId]) -> Text {
-  ids.map(id => name_of(players, id)).join(", ")
+fn names_of(players: [Player], ids: [PlayerId]) -> List<Text> {
+  ids.map(id => name_of(players, id))
 }
 
 fn name_of(players: [Player], id: PlayerId) -> Text {

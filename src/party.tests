@@ -9,8 +9,13 @@ type Evening {
   now: MonotonicTime = MonotonicTime.distant_past(),
 }
 
-fn Evening.new(player_count: Int, seed: Int = 1, list: Str = "walrus, sea horse") -> Evening {
-  var evening = Evening { party: Party.new(subjects.parse(list), random.new(seed), 60s) }
+fn Evening.new(
+  player_count: Int,
+  seed: Int = 1,
+  list: Str = "walrus, sea horse",
+  plan_time: PlanTime = 0s,
+) -> Evening {
+  var evening = Evening { party: Party.new(subjects.parse(list), random.new(seed), 60s, plan_time) }
   for _ in 0..player_count { _ = evening.join() }
   evening
 }
@@ -467,8 +472,8 @@ const cy = PlayerId(2)
 const di = PlayerId(3)
 
 // Four friends in the lobby. Their painting counts make ann and bob paint next, in that order.
-fn Evening.of_friends() -> Evening {
-  var evening = Evening.new(0, list: "house")
+fn Evening.of_friends(plan_time: PlanTime = 60s) -> Evening {
+  var evening = Evening.new(0, list: "house", plan_time: plan_time)
   for at, name in ["ann", "bob", "cy", "di"] {
     _ = evening.join_as(name)
     evening.party.players[at].times_painted = at
@@ -615,6 +620,81 @@ test "someone who takes the name of a painter who left can't hear or recap the p
   expect evening.say(namesake, "recap") == "You aren't painting in this round.\n"
 }
 
+test "a round begins with planning, in which nothing is painted" {
+  var evening = Evening.of_friends()
+  _ = evening.start()
+  for id in [ann, bob] {
+    told = evening.hear(id)
+    patch = evening.say(id, "look")
+    expect told.contains("The secret subject is: house\n") and patch.count(". ") >= 144
+    expect told.ends_with("""
+      neighbor's patch.
+      {patch}ann has the left.
+      bob has the right.
+      You have 60s to plan. Type say to talk to the painters, and ready when done.
+
+      """)
+    for line in ["dark a1", "pass"] {
+      expect evening.say(id, line) == "Painting hasn't begun. Type ready when you have a plan.\n"
+    }
+
+    expect evening.say(id, "look") == patch
+  }
+
+  for id in [cy, di] {
+    expect evening.hear(id).ends_with("sharper view.\nThe painters are planning.\n")
+  }
+
+  expect evening.say(cy, "closer").ends_with("You have 8 points.\n")
+}
+
+test "someone who's away is told just that the painters are planning" {
+  var evening = Evening.new(5, plan_time: 60s)
+  evening.play_round_that_eve_ignores()
+  _ = evening.start()
+  expect evening.hear(eve).ends_with("You'll play in the next one.\nThe painters are planning.\n")
+}
+
+test "talk doesn't lengthen the planning, and its running out makes nobody away" {
+  var evening = Evening.of_friends()
+  _ = evening.start()
+  for _ in 0..6 {
+    evening.wait(9)
+    _ = evening.replies_to(bob, "say well?")
+    expect evening.round().is_planning()
+    evening.wait(1)
+  }
+
+  told = evening.hear(ann)
+  expect told.starts_with("\nYour patch") and told.contains("Lay up to 4 strokes in 60s")
+  expect evening.party.deadline == evening.now + 60s
+  evening.wait(10)
+  for id in [cy, di] { _ = evening.say(id, "guess house") }
+  evening.wait(15)
+  expect evening.hear(cy).ends_with("4 players are here. Type start to begin a round.\n")
+}
+
+test "planning goes on without a painter who leaves, and the last guesses begin if all do" {
+  var evening = Evening.of_friends()
+  _ = evening.start()
+  evening.wait(10)
+  evening.heard.clear()
+  (first, second) = each((ann, bob), (bob, ann))
+  evening.leave(first)
+  expect evening.hear(cy).lines().size == 1 and evening.party.deadline == evening.now + 50s
+  evening.leave(second)
+  expect evening.hear(cy).ends_with("Brushes down! The guessers have 60s more.\n")
+  expect evening.party.deadline == evening.now + 60s
+}
+
+test "with no time to plan, the first turn begins at once" {
+  var evening = Evening.of_friends(plan_time: 0s)
+  told = evening.replies_to(ann, "start")
+  expect told[0].contains("Your turn (1 of 3)!") and told.all(text => not text.contains("plan"))
+  plan = "ann says to the painters: roof\n"
+  expect evening.replies_to(ann, "say roof") == [plan, plan, "", ""]
+}
+
 // Anything that can happen at a party. A number picks one of the players who are there.
 type Event =
   | arrival
@@ -647,7 +727,8 @@ test "whatever happens, no score falls, and the clock alone leads back to the lo
   count: PlayerCount,
   events: List<Event>,
 ) {
-  var evening = Evening.new(count)
+  plan_time = each(0s, 60s)
+  var evening = Evening.new(count, plan_time: plan_time)
   _ = evening.start()
   for event in events {
     before = Map.of(evening.party.players, player => (player.id, player.score))
@@ -657,14 +738,15 @@ test "whatever happens, no score falls, and the clock alone leads back to the lo
     }
   }
 
-  evening.wait(19 * 60 + 15)  // 18 turns, the last guesses and the replay
+  // planning, 18 turns, the last guesses and the replay
+  evening.wait(plan_time.seconds() + 19 * 60 + 15)
   expect evening.party.phase is :lobby
 }
 
 test "what a player is told at one time fits the README's screen of 80 by 40" {
-  var evening = Evening.new(each(4, 6, 10))
+  var evening = Evening.new(each(4, 6, 10), plan_time: each(0s, 30s))
   dot = Stroke { ink: :dark, shape: :line, from: Spot { x: 0, y: 0 }, to: Spot { x: 0, y: 0 } }
-  events = [Event.command(0, :help), :command(0, :start)]
+  events = [Event.command(0, :help), :command(0, :start), :silence(30)]
     + List.filled(72, Event.stroke(dot))
     + List.filled_by(10, n => Event.right_guess(u8(n)))
     + List.filled(5, Event.silence(3))
@@ -684,7 +766,9 @@ test "until the round is over, only the painters hear anything that depends on t
   count: PlayerCount,
   events: List<Event>,
 ) {
-  var one = Evening.new(count, list: "qqq, zzz"), other = Evening.new(count, list: "xx jj")
+  plan_time = each(0s, 60s)
+  var one = Evening.new(count, list: "qqq, zzz", plan_time: plan_time)
+  var other = Evening.new(count, list: "xx jj", plan_time: plan_time)
   (painters, _) = one.start()
   _ = other.start()
   for event in events {
@@ -927,7 +1011,7 @@ fn Register.say(edit self, id: PlayerId, line: Str) {
 
 fn Register.wait_for_deadline(edit self) {
   deadline = @evening.party.deadline else return
-  if @evening.party.phase is :playing(round) {
+  if @evening.party.phase is :playing(round) and not round.is_planning() {
     if round.turn() is some(turn) {
       @ran_out.add(round.painters[turn.patch])
     } else {
@@ -983,9 +1067,13 @@ fn Register.apply(edit self, move: Move) {
 
 test "whatever happens, just those who let a round run out in silence sit out, until they speak" (
   count: PlayerCount,
+  has_planning: Bool,
   rounds: List<(u16, List<Move>)>,
 ) {
-  var register = Register { evening: Evening.new(count) }
+  var register = Register {
+    evening: Evening.new(count, plan_time: if has_planning { 60s } else { 0s }),
+  }
+
   register.apply(:next_round(0))
   for (quiet, moves) in rounds {
     for move in moves + [Move.lines(~quiet, :empty), :next_round(0)] { register.apply(move) }

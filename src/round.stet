@@ -14,6 +14,7 @@ pub const first_bonus = 3
 
 // `number` says which of that painter's turns this is, from 1.
 pub data Turn { patch: Size, number: Int }
+pub type Stage = planning | painting(Turn) | last_guesses
 
 pub type Points = Int where 0 <= it <= starting_points
 pub type Prize = Int where 0 <= it <= starting_points + first_bonus
@@ -31,7 +32,8 @@ pub type Round {
   picture: Canvas,
   pub readonly painters: List<PlayerId>,  // by patch, including any who have left
   pub readonly guessers: List<Guesser>,
-  turns: List<Turn>,  // the current one, and those to come
+  pub readonly planners: List<PlayerId>,  // the painters that planning still waits for, if any
+  turns: List<Turn>,                      // the current one, and those to come
   pub readonly strokes_left: Int = strokes_per_turn,
 }
   claim @painters.size == @picture.layout.patch_count()
@@ -67,6 +69,7 @@ pub type Refusal =
   | no_round
   | not_a_painter
   | not_your_turn
+  | still_planning
   | not_a_guesser
   | already_won
   | out_of_points
@@ -74,7 +77,12 @@ pub type Refusal =
   | at_the_rope
 
 // The first of `players` paint, and the rest guess.
-pub fn Round.new(take subject: Subject, layout: Layout, players: [PlayerId]) -> Round {
+pub fn Round.new(
+  take subject: Subject,
+  layout: Layout,
+  players: [PlayerId],
+  has_planning: Bool,
+) -> Round {
   require players.size > layout.patch_count()
   proved require players.all_distinct(id => id)
   claim result.subject == old subject and result.layout() == layout
@@ -87,6 +95,7 @@ pub fn Round.new(take subject: Subject, layout: Layout, players: [PlayerId]) -> 
     picture: Canvas.blank(layout),
     painters: copy players[..count],
     guessers: players[count..].map(id => Guesser { id }),
+    planners: if has_planning { copy players[..count] } else { [] },
     turns: List.filled_by(count * turns_each, at => Turn {
       patch: at % count,
       number: at / count + 1,
@@ -112,8 +121,17 @@ pub spec fn Round.has_role(self, player: PlayerId) -> Bool {
 
 pub fn Round.layout(self) -> Layout { @picture.layout }
 
-// Returns none once the painting is finished.
-pub fn Round.turn(self) -> Turn? { @turns.first() }
+pub fn Round.is_planning(self) -> Bool { not @planners.is_empty() }
+
+// Returns none during planning, and once the painting is finished.
+pub fn Round.turn(self) -> Turn? {
+  if @is_planning() { none } else { @turns.first() }
+}
+
+pub fn Round.stage(self) -> Stage {
+  if @is_planning() { return :planning }
+  if @turn() is some(turn) { :painting(turn) } else { :last_guesses }
+}
 
 pub spec fn Round.turns_left(self) -> Int { @turns.size }
 
@@ -137,6 +155,7 @@ spec fn Round.is_next_turn_after(self, before: Round) -> Bool {
 
 fn Round.own_turn(self, player: PlayerId) -> Turn fails Refusal {
   if not @painters.has(player) { fail Refusal.not_a_painter }
+  if @is_planning() { fail Refusal.still_planning }
   turn = @turn() else fail Refusal.not_your_turn
   if @painters[turn.patch] != player { fail Refusal.not_your_turn }
   turn
@@ -200,16 +219,19 @@ pub fn Round.winners(self) -> List<PlayerId> {
 }
 
 // Those whose time is running: the painter whose turn it is, or else all who are still guessing.
+// Planning's time counts against nobody.
 pub fn Round.on_the_clock(self) -> List<PlayerId> {
+  if @is_planning() { return [] }
   if @turn() is some(turn) { return [@painters[turn.patch]] }
   @guessers.filter(guesser => guesser.standing is :guessing).map(guesser => guesser.id)
 }
 
-// Ends the current turn or, once the painting is finished, the guessing.
+// Ends the planning, the current turn or, once the painting is finished, the guessing.
 pub fn Round.run_out_of_time(edit self) {
   // So the clock alone ends any round.
   claim if (old @turns).is_empty() { @is_over() } else { @is_next_turn_after(old self) }
 
+  if @is_planning() { return @planners.clear() }
   if not @turns.is_empty() { return @end_turn() }
   for edit guesser in @guessers {
     if guesser.standing is :guessing { guesser.standing = :out }
@@ -364,6 +386,7 @@ pub fn Round.leave(edit self, player: PlayerId) {
 
   if @turn() is some(turn) and @painters[turn.patch] == player { @end_turn() }
   @turns = @turns.filter(turn => @painters[turn.patch] != player)
+  @planners.retain(id => id != player)
   for edit guesser in @guessers {
     if guesser.id == player and guesser.standing is :guessing { guesser.standing = :out }
   }

@@ -9,8 +9,13 @@ const stranger = PlayerId(4)
 const dot = Stroke { ink: :dark, shape: :line, from: Spot { x: 0, y: 0 }, to: Spot { x: 0, y: 0 } }
 
 // Ann and Bob paint, and Cy and Dee guess.
-fn cat_round() -> Round {
-  Round.new(Subject { name: "cat", alternatives: ["kitten"] }, :two, [ann, bob, cy, dee])
+fn cat_round(has_planning: Bool = false) -> Round {
+  Round.new(
+    Subject { name: "cat", alternatives: ["kitten"] },
+    :two,
+    [ann, bob, cy, dee],
+    has_planning,
+  )
 }
 
 test "the painters alternate, with three turns of four strokes each" {
@@ -46,6 +51,16 @@ test "a painter who leaves loses their turns, and nobody else loses or gains a s
   expect round.turns.size == 3
   expect round.turn() == Turn { patch: if leaver == ann { 1 } else { 0 }, number: 1 }
   expect round.strokes_left == if leaver == ann { 4 } else { 3 }
+}
+
+test "nobody may paint or pass until the planning is over" {
+  var round = cat_round(has_planning: true)
+  painter = each(ann, bob)
+  expect round.paint(painter, dot) fails :still_planning
+  expect round.pass(painter) fails :still_planning
+  expect round.paint(each(cy, stranger), dot) fails :not_a_painter
+  round.run_out_of_time()
+  expect round == cat_round()
 }
 
 test "each role has its own sight" {

@@ -72,8 +72,8 @@ def play():
         player.until(f"12  {guessers[0].name} (+12)")
 
 
-def command(subjects):
-    return [os.environ["PROGRAM"], "--listen", f"127.0.0.1:{PORT}", "--subjects", subjects]
+def command(subjects, *options):
+    return [os.environ["PROGRAM"], "--listen", f"127.0.0.1:{PORT}", "--subjects", subjects, *options]
 
 
 with open("faulty.txt", "w") as file:
@@ -94,7 +94,12 @@ assert refused.returncode == 2 and b"larger than 4 MiB" in refused.stderr, refus
 
 with open("longest.txt", "w") as file:
     file.writelines(f"thing {number:04}" + ",a" * 120 + "\n" for number in range(10_000))
-server = subprocess.Popen(command("longest.txt"), stdout=subprocess.PIPE)
+for time in ["500ms", "999ms"]:
+    options = command("longest.txt", "--plan-time", time)
+    refused = subprocess.run(options, capture_output=True, timeout=30)
+    assert refused.returncode == 2 and b"must be 0s or at least 1s" in refused.stderr, refused
+
+server = subprocess.Popen(command("longest.txt", "--plan-time", "1s"), stdout=subprocess.PIPE)
 try:
     assert server.stdout.readline().startswith(b"listening")
     play()
