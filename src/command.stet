@@ -27,6 +27,7 @@ pub fn visible(text: Str) -> Text {
 
 pub type Command =
   | start
+  | ready
   | paint(Stroke)
   | pass
   | guess(Text)
@@ -53,6 +54,7 @@ pub fn parse(line: Str) -> Request {
   match words {
     [] => :nothing
     ["start"] => :play(:start)
+    ["ready"] => :play(:ready)
     ["light", ..] => parse_stroke(:light, words[1..])
     ["dark", ..] => parse_stroke(:dark, words[1..])
     ["pass"] => :play(:pass)
@@ -100,6 +102,7 @@ pub const stroke_help = "Strokes look like: dark c3, light a1 l12, dark box c3 f
 pub const help = """
   Commands:
     start             begin a round, once four players are here
+    ready             finish planning, once you know what to paint
     dark c3           paint one cell of your patch (or: light c3)
     dark a1 l12       paint a straight line
     dark box c3 f8    paint a filled box

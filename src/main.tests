@@ -398,3 +398,19 @@ test "when all talk at once, five lines of each are heard, in the same order by 
     expect transcripts.size == 1
   })
 }
+
+test "when all are ready at once, the first turn begins once, on its own clock" with scenarios {
+  with_options(["--plan-time", "10m"], () => {
+    guesser = start_round()[0]
+    replies = simulate(only: [], () => tasks.map(names, name => say(name, "ready\nready")))
+    for at, name in names {
+      told = replies[at] + hear(name)
+      expect told.count(" is ready.\n") == 2 and told.count("1 of 3") == 1
+    }
+
+    wait(57s)
+    expect hear(guesser) == ""
+    wait(3s)
+    expect hear(guesser).ends_with("is painting the right (turn 1 of 3).\n")
+  })
+}

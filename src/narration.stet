@@ -10,15 +10,17 @@ import ./view { Blur, Distance }
 pub const waiting = "A round is under way. You'll play in the next one."
 
 pub table of_refusal(refusal: Refusal) -> Str {
-  :no_round       => "No round is being played."
-  :not_a_painter  => "You aren't painting in this round."
-  :not_your_turn  => "It isn't your turn."
-  :still_planning => "Painting hasn't begun. Type ready when you have a plan."
-  :not_a_guesser  => "You aren't guessing in this round."
-  :already_won    => "You've already got it."
-  :out_of_points  => "You're out of points for this round."
-  :cannot_afford  => "You can't afford that and keep a point to guess with."
-  :at_the_rope    => "You're at the rope. Guessers can't get any closer."
+  :no_round         => "No round is being played."
+  :not_a_painter    => "You aren't painting in this round."
+  :not_your_turn    => "It isn't your turn."
+  :still_planning   => "Painting hasn't begun. Type ready when you have a plan."
+  :already_ready    => "You're already ready."
+  :planning_is_over => "Planning is over."
+  :not_a_guesser    => "You aren't guessing in this round."
+  :already_won      => "You've already got it."
+  :out_of_points    => "You're out of points for this round."
+  :cannot_afford    => "You can't afford that and keep a point to guess with."
+  :at_the_rope      => "You're at the rope. Guessers can't get any closer."
 }
 
 pub fn briefing(sight: Sight, layout: Layout) -> Text {

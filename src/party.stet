@@ -215,6 +215,7 @@ pub fn Party.play(edit self, edit mail: Mail, id: PlayerId, action: Command, now
 
   match action {
     :start => @start(edit mail, id, now)
+    :ready => @ready(edit mail, id, now)
     :paint(stroke) => @paint(edit mail, id, stroke, now)
     :pass => @pass(edit mail, id, now)
     :guess(text) => @guess(edit mail, id, text, now)
@@ -355,6 +356,14 @@ fn enter_round(edit players: [Player], painters: [PlayerId]) {
     if player.presence is not :away { player.presence = :silent }
     if painters.has(player.id) { player.times_painted += 1 }
   }
+}
+
+fn Party.ready(edit self, edit mail: Mail, id: PlayerId, now: MonotonicTime) fails Refusal {
+  :playing(round) = edit @phase else fail Refusal.no_round
+  round.ready(id)
+  is_last = not round.is_planning()
+  @tell_everyone(edit mail, "{name_of(@players, id)} is ready.")
+  if is_last { @begin_turn(edit mail, now) }
 }
 
 fn Party.paint(edit self, edit mail: Mail, id: PlayerId, stroke: Stroke, now: MonotonicTime)

@@ -95,7 +95,8 @@ test "a name is judged as it looks, whatever is hidden in it" (
 test "a round needs four players, and only one runs at a time" {
   var evening = Evening.new(3)
   expect evening.say(PlayerId(0), "start") == "3 players are here. A round needs 4.\n"
-  expect evening.say(PlayerId(0), each("look", "pass", "dark a1")) == "No round is being played.\n"
+  expect evening.say(PlayerId(0), each("look", "ready", "pass", "dark a1"))
+    == "No round is being played.\n"
   id = evening.join()
   expect evening.say(id, "start").contains("=== A new round ===")
   expect evening.say(id, "start") == "Wait for this round to finish.\n"
@@ -287,8 +288,20 @@ test "each painter is told which part of the picture is theirs" {
 
 test "help lists every command" {
   var evening = Evening.new(1)
-  word =
-    each("start", "dark", "pass", "guess", "closer", "look", "say", "recap", "who", "help", "quit")
+  word = each(
+    "start",
+    "ready",
+    "dark",
+    "pass",
+    "guess",
+    "closer",
+    "look",
+    "say",
+    "recap",
+    "who",
+    "help",
+    "quit",
+  )
   expect evening.say(PlayerId(0), "help").contains("\n  {word} ")
 }
 
@@ -687,10 +700,48 @@ test "planning goes on without a painter who leaves, and the last guesses begin 
   expect evening.party.deadline == evening.now + 60s
 }
 
+test "the first turn has its whole time once every painter who's still there is ready" {
+  var evening = Evening.of_friends()
+  _ = evening.start()
+  evening.wait(10)
+  expect evening.replies_to(ann, "ready") == List.filled(4, Text("ann is ready.\n"))
+  expect evening.replies_to(ann, "ready") == ["You're already ready.\n", "", "", ""]
+  expect evening.say(cy, "ready") == "You aren't painting in this round.\n"
+  expect evening.say(ann, "dark a1").starts_with("Painting hasn't begun.")
+  expect evening.replies_to(ann, "say hurry")[1] == "ann says to the painters: hurry\n"
+
+  evening.wait(15)
+  if each("ready", "quit") == "ready" {
+    expect evening.say(bob, "ready") == "bob is ready.\nann is painting the left (turn 1 of 3).\n"
+    expect evening.say(bob, "ready") == "Planning is over.\n"
+  } else {
+    evening.leave(bob)
+  }
+
+  expect evening.hear(ann).contains("Your turn (1 of 3)! Lay up to 4 strokes in 60s")
+  expect evening.say(ann, "dark a1").ends_with("3 strokes left.\n")
+  evening.wait(59)
+  expect evening.hear(ann) == ""
+  evening.wait(1)
+  expect evening.hear(ann).starts_with("Time's up!\n")
+}
+
+test "a ready painter who leaves doesn't end another's planning, but the round's end does" {
+  var evening = Evening.of_friends()
+  _ = evening.start()
+  _ = evening.say(ann, "ready")
+  evening.leave(ann)
+  expect evening.say(bob, "pass").starts_with("Painting hasn't begun.")
+  for id in [cy, di] { evening.leave(id) }
+  expect evening.hear(bob).ends_with("The subject was: house\n")
+  expect evening.say(bob, "ready") == "No round is being played.\n"
+}
+
 test "with no time to plan, the first turn begins at once" {
   var evening = Evening.of_friends(plan_time: 0s)
   told = evening.replies_to(ann, "start")
   expect told[0].contains("Your turn (1 of 3)!") and told.all(text => not text.contains("plan"))
+  expect evening.say(ann, "ready") == "Planning is over.\n"
   plan = "ann says to the painters: roof\n"
   expect evening.replies_to(ann, "say roof") == [plan, plan, "", ""]
 }
@@ -1037,6 +1088,8 @@ fn Register.wait_for_deadline(edit self) {
 table Line    | text: Str {
   empty       | ""
   start       | "start"
+  ready       | "ready"
+  talk        | "say hi"
   pass        | "pass"
   stroke      | "dark a1"
   right_guess | "guess walrus"

@@ -70,6 +70,8 @@ pub type Refusal =
   | not_a_painter
   | not_your_turn
   | still_planning
+  | already_ready
+  | planning_is_over
   | not_a_guesser
   | already_won
   | out_of_points
@@ -151,6 +153,14 @@ spec fn Round.is_next_turn_after(self, before: Round) -> Bool {
     and @turns == before.turns[1..]
     and @strokes_left == 4
     and @guessers == before.guessers
+}
+
+// Planning ends when the last painter is ready.
+pub fn Round.ready(edit self, player: PlayerId) fails Refusal {
+  if not @painters.has(player) { fail Refusal.not_a_painter }
+  if not @is_planning() { fail Refusal.planning_is_over }
+  if not @planners.has(player) { fail Refusal.already_ready }
+  @planners.retain(id => id != player)
 }
 
 fn Round.own_turn(self, player: PlayerId) -> Turn fails Refusal {

@@ -48,6 +48,15 @@ def play():
     flooder = guessers.pop()
     flooder.say("look\n" * 10_000)
 
+    # The painters say as much as they may, in the longest lines, and the last ten are kept.
+    plan = []
+    for painter in painters:
+        texts = [str(number) * 252 for number in range(6)]
+        painter.say("\n".join(f"say {text}" for text in texts))
+        painter.until("Not so fast.")
+        plan += [f"{painter.name} says to the painters: {text}" for text in texts[:5]]
+        painter.say("ready")
+
     # Each painter fills their patch a row at a time, in alternate inks.
     for turn in range(3):
         for painter in painters:
@@ -70,6 +79,8 @@ def play():
     for player in painters + guessers:
         assert player.picture("with your nose on the canvas") == stripes
         player.until(f"12  {guessers[0].name} (+12)")
+        player.say("recap")
+        assert [player.until("says to the painters") for _ in range(10)] == plan[-10:]
 
 
 def command(subjects, *options):
@@ -99,7 +110,7 @@ for time in ["500ms", "999ms"]:
     refused = subprocess.run(options, capture_output=True, timeout=30)
     assert refused.returncode == 2 and b"must be 0s or at least 1s" in refused.stderr, refused
 
-server = subprocess.Popen(command("longest.txt", "--plan-time", "1s"), stdout=subprocess.PIPE)
+server = subprocess.Popen(command("longest.txt"), stdout=subprocess.PIPE)
 try:
     assert server.stdout.readline().startswith(b"listening")
     play()
