@@ -185,6 +185,7 @@ test "no connection but a painter's is sent the subject until the round is over"
 
     // They all send every kind of line at once, and then the clock runs out every turn.
     script = "look\ncloser\ndark a1 l12\ndark m1\nguess dog\npass\nwho\nhelp\nstart\nwhat"
+      + "\nsay hi\nrecap\nready"
     replies = simulate(only: [], () => tasks.map(everyone, name => say(name, script)))
     for at, name in everyone { heard[name].add(replies[at]) }
     for _ in 0..20 {
@@ -198,6 +199,7 @@ test "no connection but a painter's is sent the subject until the round is over"
     for name, text in heard {
       expect text.contains("Brushes down!") and not text.contains("sea horse")
       expect text.contains("walrus") == painters.contains(name)
+      expect text.contains("says to the painters") == painters.contains(name)
       expect text.contains("Your patch") == painters.contains(name)
       expect text.contains("The picture") == (name != "late" and not painters.contains(name))
     }

@@ -838,6 +838,39 @@ test "until the round is over, only the painters hear anything that depends on t
   }
 }
 
+// The painters, and perhaps the winners, who are still there.
+fn Evening.insiders(self, has_winners: Bool) -> List<PlayerId> {
+  round = @round()
+  ids_of(@party.players).filter(id => {
+    round.painters.has(id) or (has_winners and round.guesser(id)?.standing is some(:won(_)))
+  })
+}
+
+test "until the round is over, the others can't tell that a painter or a winner has spoken" (
+  count: PlayerCount,
+  do_winners_talk: Bool,
+  moves: List<(BurstSize, Event)>,
+) {
+  var quiet = Evening.new(count, plan_time: 60s)
+  (_, guessers) = quiet.start()
+  _ = quiet.say(guessers[0], "guess walrus")
+  var chatty = copy quiet
+  for (size, event) in moves {
+    for id in chatty.insiders(do_winners_talk) {
+      for _ in 0..size { chatty.send(id, :say("psst")) }
+    }
+
+    quiet.apply(event, "walrus")
+    chatty.apply(event, "walrus")
+    expect chatty.party.phase == quiet.party.phase and chatty.party.deadline == quiet.party.deadline
+    if quiet.party.phase is not :playing(_) { return }
+    insiders = quiet.insiders(do_winners_talk)
+    for id in ids_of(quiet.party.players) {
+      if not insiders.has(id) { expect chatty.hear(id) == quiet.hear(id) }
+    }
+  }
+}
+
 test "a painter hears nothing that depends on the paint beyond their border" (stroke: Stroke) {
   var one = Evening.new(10), other = Evening.new(10)
   (painters, _) = one.start()
