@@ -12,8 +12,15 @@ pub type Chat {
 
 pub fn Chat.new() -> Chat { Chat {} }
 
+// The same lines of this player's count toward their limit in both.
+pub spec fn Chat.has_same_pace(self, other: Chat, player: PlayerId) -> Bool {
+  identical(@paces.get(player), other.paces.get(player))
+}
+
 // Counts one line, or returns false if its speaker is talking too fast.
 pub fn Chat.admit(edit self, speaker: PlayerId, now: MonotonicTime) -> Bool {
+  claim every other: PlayerId { other == speaker or @has_same_pace(old self, other) }
+
   @paces.get_or_insert(speaker, Window.new()).try_take(max_pace, now) is :allowed
 }
 

@@ -60,6 +60,12 @@ pub type Party {
         and (@deadline == old @deadline or @deadlines_left() < (old self).deadlines_left())
     }
   }
+  // Planning comes only at a round's start, and nothing moves its deadline.
+  claim every pub method {
+    if @is_planning() and old @phase is not :lobby {
+      (old self).is_planning() and @deadline == old @deadline
+    }
+  }
   // Every round is replayed from the street, and no player can cut that short.
   claim every pub method {
     if old @phase is :playing(_) { @phase is :playing(_) | :replay(_, :street) }
@@ -96,27 +102,30 @@ spec fn Party.is_on_the_clock(self) -> Bool {
   }
 }
 
-// How many deadlines it would take to reach the lobby if nobody did anything: one for each turn,
-// one for the last guesses, and one for each frame of the replay.
+spec fn Party.is_planning(self) -> Bool { @phase is :playing(round) and round.is_planning() }
+
+// How many deadlines it would take to reach the lobby if nobody did anything: one for each stage of
+// the round, and one for each frame of the replay.
 spec fn Party.deadlines_left(self) -> Int {
   match @phase {
     :lobby => 0
-    :playing(round) => round.turns_left() + 1 + 5
+    :playing(round) => round.stages_left() + 5
     :replay(_, shown) => 5 - Int(shown)
   }
 }
 
-// Each turn gets its whole time from when it begins, and so do the last guesses. Each frame of the
-// replay gets three seconds.
+// Each turn gets its whole time from when it begins, and so do planning and the last guesses. Each
+// frame of the replay gets three seconds.
 spec fn Party.has_near_deadline(self, before: Party, now: MonotonicTime) -> Bool {
   is_same_step = match @phase {
     :lobby => before.phase is :lobby
-    :playing(round) => before.phase is :playing(was) and round.turn() == was.turn()
+    :playing(round) => before.phase is :playing(was) and round.stage() == was.stage()
     :replay(_, shown) => before.phase is :replay(_, was) and shown == was
   }
 
   (is_same_step and @deadline == before.deadline) or match @phase {
     :lobby => @deadline is none
+    :playing(round) if round.is_planning() => @deadline == now + before.plan_time
     :playing(_) => @deadline == now + before.turn_time
     :replay(_, _) => @deadline == now + 3s
   }
@@ -213,6 +222,14 @@ pub fn Party.play(edit self, edit mail: Mail, id: PlayerId, action: Command, now
   claim @has_near_deadline(old self, now)
   claim @spares_all_but(id, old self)
 
+  // Planning stops waiting for a painter on their `ready`, and on no other command.
+  claim if old @phase is :playing(was) and @phase is :playing(round) {
+    if action is :ready { not round.planners.has(id) } else { round.planners == was.planners }
+  }
+
+  // Talking and recapping change no cell, turn, deadline, point or score.
+  claim if action is :say(_) | :recap { identical(self, Party { ..old self, chat: @chat }) }
+
   match action {
     :start => @start(edit mail, id, now)
     :ready => @ready(edit mail, id, now)
@@ -237,6 +254,11 @@ pub fn Party.tick(edit self, edit mail: Mail, now: MonotonicTime) {
     @deadlines_left() == (old self).deadlines_left() - 1
   } else {
     identical(self, old self)
+  }
+
+  // Planning ends when its time is up, and that counts against nobody.
+  claim if (old self).is_planning() and old @deadline is some(due) and now >= due {
+    not @is_planning() and @players == old @players
   }
 
   // The replay shows one picture, from each distance in turn.
@@ -295,6 +317,11 @@ fn Party.start(edit self, edit mail: Mail, id: PlayerId, now: MonotonicTime) {
       and (old @players).count(player => player.presence is not :away) >= 4 {
     @phase is :playing(round)
       and round.is_fresh()
+      and (if @plan_time == 0s {
+        not round.is_planning()
+      } else {
+        round.planners == round.painters
+      })
       and every someone: PlayerId { round.has_role(someone) == (old self).is_present(someone) }
   } else {
     identical(self, old self)

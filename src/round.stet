@@ -43,6 +43,9 @@ pub type Round {
   claim every guesser in @guessers { not @painters.has(guesser.id) }
   claim every turn in @turns { turn.patch < @painters.size }
   claim 1 <= @strokes_left <= strokes_per_turn
+  claim every id in @planners { @painters.has(id) }
+  // Nothing is painted during planning, and no stroke is used up.
+  claim @planners.is_empty() or (@picture.is_blank() and @strokes_left == 4)
   // A guesser never sees single cells, and has paid for each step from the street.
   claim every guesser in @guessers {
     guesser.distance.block > 1
@@ -90,6 +93,7 @@ pub fn Round.new(
   claim result.subject == old subject and result.layout() == layout
   claim result.painters + result.guessers.map(guesser => guesser.id) == players
   claim result.is_fresh()
+  claim if has_planning { result.planners == result.painters } else { not result.is_planning() }
 
   count = layout.patch_count()
   Round {
@@ -135,16 +139,20 @@ pub fn Round.stage(self) -> Stage {
   if @turn() is some(turn) { :painting(turn) } else { :last_guesses }
 }
 
-pub spec fn Round.turns_left(self) -> Int { @turns.size }
+// One for any planning, one for each turn and one for the last guesses.
+pub spec fn Round.stages_left(self) -> Int {
+  (if @is_planning() { 1 } else { 0 }) + @turns.size + 1
+}
 
-// The player has a turn to come, or is still guessing.
+// The player isn't ready yet, has a turn to come, or is still guessing.
 pub spec fn Round.waits_for(self, player: PlayerId) -> Bool {
-  (any turn in @turns { @painters[turn.patch] == player })
+  @planners.has(player)
+    or (any turn in @turns { @painters[turn.patch] == player })
     or any guesser in @guessers { guesser.id == player and guesser.standing is :guessing }
 }
 
 spec fn Round.is_turn_of(self, player: PlayerId) -> Bool {
-  @turns.size > 0 and @painters[@turns[0].patch] == player
+  not @is_planning() and @turns.size > 0 and @painters[@turns[0].patch] == player
 }
 
 // One turn has ended, and the next has all of its strokes. No guesser has gained or lost by it.
@@ -157,6 +165,13 @@ spec fn Round.is_next_turn_after(self, before: Round) -> Bool {
 
 // Planning ends when the last painter is ready.
 pub fn Round.ready(edit self, player: PlayerId) fails Refusal {
+  claim succeeds == (old @planners).has(player)
+  claim every id: PlayerId {
+    @planners.has(id) == ((old @planners).has(id) and id != player)
+  }
+
+  claim @turns == old @turns and @strokes_left == old @strokes_left and @guessers == old @guessers
+
   if not @painters.has(player) { fail Refusal.not_a_painter }
   if not @is_planning() { fail Refusal.planning_is_over }
   if not @planners.has(player) { fail Refusal.already_ready }
@@ -225,6 +240,8 @@ pub fn Round.guesser(self, player: PlayerId) -> Guesser? {
 
 // The guessers who have got it, including any who have left.
 pub fn Round.winners(self) -> List<PlayerId> {
+  claim every id: PlayerId { result.has(id) == @has_won(id) }
+
   @guessers.filter(guesser => guesser.standing is :won(_)).map(guesser => guesser.id)
 }
 
@@ -239,7 +256,13 @@ pub fn Round.on_the_clock(self) -> List<PlayerId> {
 // Ends the planning, the current turn or, once the painting is finished, the guessing.
 pub fn Round.run_out_of_time(edit self) {
   // So the clock alone ends any round.
-  claim if (old @turns).is_empty() { @is_over() } else { @is_next_turn_after(old self) }
+  claim if (old self).is_planning() {
+    identical(self, Round { ..old self, planners: [] })
+  } else if (old @turns).is_empty() {
+    @is_over()
+  } else {
+    @is_next_turn_after(old self)
+  }
 
   if @is_planning() { return @planners.clear() }
   if not @turns.is_empty() { return @end_turn() }
@@ -303,6 +326,10 @@ pub fn Round.step_closer(edit self, player: PlayerId) fails Refusal {
 
 spec fn Round.has_winner(self) -> Bool {
   any guesser in @guessers { guesser.standing is :won(_) }
+}
+
+pub spec fn Round.has_won(self, player: PlayerId) -> Bool {
+  any guesser in @guessers { guesser.id == player and guesser.standing is :won(_) }
 }
 
 pub type Verdict = right(Prize) | wrong(points_left: Points)
@@ -386,6 +413,10 @@ pub fn Round.prize_of(self, player: PlayerId) -> Int {
 
 // A painter who leaves loses their turns, and their patch stays as it is. A guesser is out.
 pub fn Round.leave(edit self, player: PlayerId) {
+  claim every id: PlayerId {
+    @planners.has(id) == ((old @planners).has(id) and id != player)
+  }
+
   claim every turn in @turns { @painters[turn.patch] != player }
   claim every guesser in @guessers { guesser.id != player or guesser.standing is not :guessing }
 
@@ -444,11 +475,13 @@ pub fn Round.outcome(self) -> Outcome? {
 }
 
 // It's the same round as `before`, and nobody but this player has a changed patch, purse or view.
-// If it was someone else's turn, it still is, and they have the same strokes left.
+// If it was someone else's turn, it still is, and they have the same strokes left. If planning was
+// waiting for someone else, it still is.
 pub spec fn Round.spares_all_but(self, player: PlayerId, before: Round) -> Bool {
   @subject == before.subject
     and @painters == before.painters
-    and (before.turns.size == 0
+    and (every id in before.planners { id == player or @planners.has(id) })
+    and (before.turn() is none
       or before.is_turn_of(player)
       or (@turn() == before.turn() and @strokes_left == before.strokes_left))
     and @guessers.size == before.guessers.size
@@ -462,6 +495,7 @@ pub spec fn Round.spares_all_but(self, player: PlayerId, before: Round) -> Bool 
 pub spec fn Round.is_twin_of(self, other: Round) -> Bool {
   @painters == other.painters
     and @guessers == other.guessers
+    and @planners == other.planners
     and @turns == other.turns
     and @strokes_left == other.strokes_left
     and @picture.layout == other.picture.layout

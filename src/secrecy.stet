@@ -1,13 +1,13 @@
 // Proves that until a round is over, its subject and its picture reach a player only through that
-// player's own sight. Each function here does one thing to two parties that differ only in their
-// secrets, and compares all that comes out. The server never calls them. Add one for each new `pub`
-// method that changes a party.
+// player's own sight, and its private talk only if it's meant for them. Most functions here do one
+// thing to two parties that differ only in their secrets, and compare all that comes out. The
+// server never calls them. Add one for each new `pub` method that changes a party.
 //
 // The prover can't compare two runs of a loop that reads a round. So party.stet writes to many
 // players with `Mail.send_each`, and gives its helpers the players without the rest of the party.
 part of party
 
-// The parties may have different lists, subjects and pictures, but are otherwise the same.
+// The parties may have different lists, subjects, pictures and chats, but are otherwise the same.
 spec fn are_twins(one: Party, other: Party) -> Bool {
   have_same_setup(one, other) and one.deadline == other.deadline and match one.phase {
     :lobby => other.phase is :lobby and identical(one.rng, other.rng)
@@ -17,7 +17,10 @@ spec fn are_twins(one: Party, other: Party) -> Bool {
 }
 
 spec fn have_same_setup(one: Party, other: Party) -> Bool {
-  one.players == other.players and one.next_id == other.next_id and one.turn_time == other.turn_time
+  one.players == other.players
+    and one.next_id == other.next_id
+    and one.turn_time == other.turn_time
+    and one.plan_time == other.plan_time
 }
 
 // Either both rounds have ended, or the parties are still twins. Then they've written to the same
@@ -180,6 +183,25 @@ fn beginning_keeps_secrets(
   kept_secrets(one, mail, other, other_mail, viewer)
 }
 
+pub fn being_ready_keeps_secrets(
+  edit one: Party,
+  edit other: Party,
+  id: PlayerId,
+  now: MonotonicTime,
+  viewer: PlayerId,
+) -> ProofOnly<Bool> fails nothing {
+  proved require are_twins(one, other)
+  claim result
+
+  var mail = Mail.new(), other_mail = Mail.new()
+  one.play(edit mail, id, :ready, now)
+  other.play(edit other_mail, id, :ready, now)
+  prove are_twins(one, other)
+  prove mail.messages.size == other_mail.messages.size
+  prove every at, message in mail.messages { message.to == other_mail.messages[at].to }
+  kept_secrets(one, mail, other, other_mail, viewer)
+}
+
 // The two parties may be given different strokes.
 pub fn painting_keeps_secrets(
   edit one: Party,
@@ -252,6 +274,84 @@ pub fn guessing_keeps_secrets(
   kept_secrets(one, mail, other, other_mail, viewer)
 }
 
+// When a painter talks, only painters are written to, and when a winner does, only painters and
+// winners. The party is left a twin of what it was, and nobody else's pace has changed. So by the
+// other proofs here, nothing that follows gives it away either.
+pub fn private_talk_leaves_no_trace(
+  edit party: Party,
+  id: PlayerId,
+  text: Text,
+  now: MonotonicTime,
+) -> ProofOnly<Bool> fails nothing {
+  proved require party.phase is :playing(round) and (round.painters.has(id) or round.has_won(id))
+  claim result
+
+  before = copy party
+  :playing(round) = before.phase else return proof_only(false)
+  var mail = Mail.new()
+  party.play(edit mail, id, :say(text), now)
+  prove are_twins(party, before)
+  prove every other: PlayerId { other == id or party.chat.has_same_pace(before.chat, other) }
+  prove if round.painters.has(id) {
+    every message in mail.messages { round.painters.has(message.to) }
+  }
+
+  prove every message in mail.messages {
+    round.painters.has(message.to) or round.has_won(message.to)
+  }
+
+  proof_only(
+    are_twins(party, before)
+      and (every other: PlayerId { other == id or party.chat.has_same_pace(before.chat, other) })
+      and every message in mail.messages {
+        round.painters.has(message.to) or (round.has_won(id) and round.has_won(message.to))
+      }
+  )
+}
+
+// Whether a line is heard depends on nobody's earlier talk but its speaker's.
+pub fn talking_keeps_secrets(
+  edit one: Party,
+  edit other: Party,
+  id: PlayerId,
+  text: Text,
+  now: MonotonicTime,
+  viewer: PlayerId,
+) -> ProofOnly<Bool> fails nothing {
+  proved require are_twins(one, other) and one.chat.has_same_pace(other.chat, id)
+  claim result
+
+  var mail = Mail.new(), other_mail = Mail.new()
+  one.play(edit mail, id, :say(text), now)
+  other.play(edit other_mail, id, :say(text), now)
+  prove are_twins(one, other)
+  prove mail.messages.size == other_mail.messages.size
+  prove every at, message in mail.messages { message.to == other_mail.messages[at].to }
+  kept_secrets(one, mail, other, other_mail, viewer)
+}
+
+// During a round, only a painter learns anything of the plan, even whether there is one.
+pub fn recapping_keeps_secrets(
+  edit one: Party,
+  edit other: Party,
+  id: PlayerId,
+  now: MonotonicTime,
+  viewer: PlayerId,
+) -> ProofOnly<Bool> fails nothing {
+  proved require are_twins(one, other)
+  proved require one.chat.plan == other.chat.plan
+    or (one.phase is :playing(round) and not round.painters.has(viewer))
+  claim result
+
+  var mail = Mail.new(), other_mail = Mail.new()
+  one.play(edit mail, id, :recap, now)
+  other.play(edit other_mail, id, :recap, now)
+  prove are_twins(one, other)
+  prove mail.messages.size == 1 and mail.messages[0].to == id
+  prove other_mail.messages.size == 1 and other_mail.messages[0].to == id
+  kept_secrets(one, mail, other, other_mail, viewer)
+}
+
 pub fn any_other_command_keeps_secrets(
   edit one: Party,
   edit other: Party,
@@ -261,7 +361,7 @@ pub fn any_other_command_keeps_secrets(
   viewer: PlayerId,
 ) -> ProofOnly<Bool> fails nothing {
   proved require are_twins(one, other)
-  proved require action is not (:start | :paint(_) | :pass | :guess(_))
+  proved require action is not (:start | :ready | :paint(_) | :pass | :guess(_) | :say(_) | :recap)
   claim result
 
   var mail = Mail.new(), other_mail = Mail.new()
