@@ -1,7 +1,10 @@
 # Notes
 
 ## Open questions
-None.
+- **Should private talk count toward dropping a player who has stopped reading?** Taken to count, as
+  any message does. So a great deal of it can bring forward the "bob left." that everyone sees,
+  though that line gives no reason. If rule 10 is meant to cover even that, the alternative is to
+  skip talk for someone who's far behind.
 
 ## Rules that must always hold
 1. Each cell of a distant view is the average darkness of exactly the cells that it covers, rounded

@@ -16,6 +16,7 @@ name:
 
 For friends on other machines, listen on `0.0.0.0:4000`. There are no passwords, so anyone who can
 reach the port can join. `--turn-time 90s` changes the length of a turn, which is 60 seconds.
+`--plan-time 90s` does the same for planning. It must be at least a second, or `0s` for none.
 
 Each line of the list is a subject and then its alternatives, as in `cat, kitten, kitty`. A line
 that begins with `#` is a comment.
@@ -29,10 +30,14 @@ Once four are there, anyone types `start`. Four or five players make two painter
 four, and nine or ten make six. The rest guess, and those who have painted least paint next.
 
 **Painters** each have a patch of 12 by 12 cells, and see one cell beyond it on every side. They
-paint one after another, with three turns of four strokes each.
+first have a minute to plan who draws what. Then they paint one after another, with three turns of
+four strokes each.
 
 | Type | To |
 |-|-|
+| `say roof meets at row 2` | talk to the other painters, at any time in the round |
+| `recap` | see the last ten lines said to the painters |
+| `ready` | finish planning. It ends early once every painter is ready |
 | `dark c3` or `light c3` | paint one cell. Columns are a to l, and rows are 1 to 12 |
 | `dark a1 l12` | paint a straight line |
 | `light box c3 f8` | paint a filled box |
@@ -52,6 +57,10 @@ everyone is shown the picture at every distance, from the street to the single c
 Anyone may type `look`, `who` (for the scores), `help` or `quit`. The last two also work at the
 name prompt.
 
+Anyone may `say` something, up to five times in five seconds. Until the round is over, only painters
+hear a painter, and only painters and winners hear a guesser who has got it. Everyone hears the rest.
+Between rounds, anyone may `recap` to see what the plan was.
+
 Someone who types nothing for a whole round, and lets their time run out in it, is marked as away.
 They keep their seat and their score, but sit out until they press Enter.
 
@@ -63,6 +72,14 @@ Proved:
 - **A new round** has a blank canvas and three turns for each painter, and each guesser is in the
   street with 10 points. Everyone who's there and isn't away gets exactly one role, and nobody else
   gets any. Who gets which is only tested.
+- **Planning.** A round begins with it unless its time is 0s, and the canvas is blank for as long as
+  it lasts. Nothing moves its deadline, and it never starts again. Unless the round ends first, it
+  ends just when every painter is ready or has left, or its time is up, which counts against nobody.
+- **Talk.** Until a round ends, a painter's line is written only to its painters, and a winner's only
+  to its painters and winners. Nothing that the others are told in the round, even by `recap` or the
+  limit on their own talk, shows that it wasn't an empty line. Talking and recapping change no cell,
+  turn, deadline, point or score. That the others can't tell that a line was sent at all, that those
+  who should hear it do, the limit of five, and which lines a recap has are only tested.
 - **Being away.** Someone becomes away only as a round ends, and never if the game has had a line
   from them since it began. They still get that round's prize. Coming back leaves the round, its
   deadline and every score as they were. Which silent players become away, that every line reaches
@@ -91,10 +108,10 @@ Proved:
   round. It stops at the messages and who they're for. Delivering each to the right connection is
   only tested. How long a reply takes isn't hidden: a wrong guess takes some microseconds longer if
   the subject has many alternatives.
-- **No stalling.** A round always has a deadline. Each turn gets its whole time, as do the last
-  guesses, and each frame of the replay gets three seconds. Each deadline that passes brings the
-  lobby exactly one step nearer, and no player can move it without bringing that nearer too. Nobody
-  who has left is waited for. That the server wakes in time is only tested.
+- **No stalling.** A round always has a deadline. Each turn gets its whole time, as do planning and
+  the last guesses, and each frame of the replay gets three seconds. Each deadline that passes brings
+  the lobby exactly one step nearer, and no player can move it without bringing that nearer too.
+  Nobody who has left is waited for. That the server wakes in time is only tested.
 
 The proofs are about calls that return, so it's only tested that the server doesn't crash.
 
@@ -106,6 +123,6 @@ once.
 
 ## The code
 In src/, canvas.stet and view.stet are the picture and its views, and round.stet has a round's
-rules. party.stet runs the evening, in the words of narration.stet and drawing.stet. room.stet and
-talk.stet connect it to the players. secrecy.stet is the proof about secrets. test/play.py plays a
-full round against the built server.
+rules. party.stet runs the evening, in the words of narration.stet and drawing.stet, and chat.stet
+keeps the recap and the limit on talk. room.stet and talk.stet connect the party to the players.
+secrecy.stet is the proof about secrets. test/play.py plays a full round against the built server.
