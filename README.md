@@ -75,11 +75,12 @@ Proved:
 - **Planning.** A round begins with it unless its time is 0s, and the canvas is blank for as long as
   it lasts. Nothing moves its deadline, and it never starts again. Unless the round ends first, it
   ends just when every painter is ready or has left, or its time is up, which counts against nobody.
-- **Talk.** Until a round ends, a painter's line is written only to its painters, and a winner's only
-  to its painters and winners. Nothing that the others are told in the round, even by `recap` or the
-  limit on their own talk, shows that it wasn't an empty line. Talking and recapping change no cell,
-  turn, deadline, point or score. That the others can't tell that a line was sent at all, that those
-  who should hear it do, the limit of five, and which lines a recap has are only tested.
+- **Talk.** Until a round ends, a painter's line is written only to its painters, and a winner's
+  only to its painters and winners. Nobody else is written to, it counts toward nobody else's limit
+  on talk, and only a painter's `recap` shows whether there's a plan at all. Talking and recapping
+  change no cell, turn, deadline, point or score. Only tested: that over a whole round the others
+  are told just what they would be without that talk, that those who should hear a line do, the
+  limit of five, and which lines a recap has.
 - **Being away.** Someone becomes away only as a round ends, and never if the game has had a line
   from them since it began. They still get that round's prize. Coming back leaves the round, its
   deadline and every score as they were. Which silent players become away, that every line reaches
