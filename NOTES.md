@@ -1,10 +1,12 @@
 # Notes
 
 ## Open questions
-- **Should private talk count toward dropping a player who has stopped reading?** Taken to count, as
-  any message does. So a great deal of it can bring forward the "bob left." that everyone sees,
-  though that line gives no reason. If rule 10 is meant to cover even that, the alternative is to
-  skip talk for someone who's far behind.
+- **Should `undo` reach a stroke whose turn has ended?** Taken not to, because of rule 2: it would
+  change a patch out of turn, or give a later turn more than four strokes. So out of turn it gets
+  "It isn't your turn.", and at the start of a turn "Nothing to undo." A slip in a turn's fourth
+  stroke therefore stays, since that stroke ends the turn. The alternatives are to let a painter take
+  back older strokes on their next turn without getting them back, or to keep a turn open after its
+  fourth stroke until they pass.
 
 ## Rules that must always hold
 1. Each cell of a distant view is the average darkness of exactly the cells that it covers, rounded
@@ -22,10 +24,12 @@
    nor shortens the round in play.
 10. Until a round is over, nothing that a painter says in it reaches anyone but its painters, and
     nothing that a winner says reaches anyone but its painters and winners. The others can't even
-    tell that it was said.
+    tell that it was said, except by when a player who has stopped reading is dropped.
 11. Talking and recapping change no cell, turn, deadline, point or score.
 12. Nothing is painted during planning, and nobody can make it outlast its time, or end it while
     another painter still has time and isn't ready, except by ending the round.
+13. A stroke and then its undoing leave the picture exactly as it was.
+14. Undoing moves no deadline, and changes nobody's points or score.
 
 ## Other rules that a player would notice
 - The host is whoever runs the server and gives it the list. They have no special powers in the
@@ -33,6 +37,9 @@
 - Darkness runs from 0 to 8. Paper is 0, light ink is 4 and dark ink is 8, and a stroke replaces
   whatever was under it. So light ink is gray paint, and not an eraser.
 - A stroke that names a cell outside the patch is refused whole, and isn't used up.
+- Nobody else is told of an `undo`. The stroke is in no later view or replay, though anyone who
+  looked while it was there has seen it. There's no redo, and no limit on how often a painter may lay
+  a stroke and take it back while their turn lasts.
 - Planning is part of the round, so guessing, stepping closer, looking, joining and leaving work as
   in a turn. It ends when every painter who's still there is ready, or its time runs out. If no
   painter is left, the last guesses begin. Its running out doesn't count toward anyone's being away.
@@ -83,7 +90,7 @@
   or isn't understood costs nothing, and the connection stays open. Someone who's partway through
   sending a line that's too long is sent nothing until they end it.
 - A player who stops reading is disconnected, once a send has been stuck for a minute or 64 KB of
-  messages are waiting.
+  messages are waiting. Private talk counts toward that, as any message does.
 - The list is read as it looks. A subject or alternative with hidden characters in it, such as a
   soft hyphen, can be guessed without them, and they don't stop a line being blank or a comment.
 - The list may have 10,000 subjects, 250 bytes on a subject's line, and 4 MiB in all. Two lines may
