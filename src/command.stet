@@ -29,6 +29,7 @@ pub type Command =
   | start
   | ready
   | paint(Stroke)
+  | undo
   | pass
   | guess(Text)
   | closer
@@ -57,6 +58,7 @@ pub fn parse(line: Str) -> Request {
     ["ready"] => :play(:ready)
     ["light", ..] => parse_stroke(:light, words[1..])
     ["dark", ..] => parse_stroke(:dark, words[1..])
+    ["undo"] => :play(:undo)
     ["pass"] => :play(:pass)
     ["guess", _, ..] => :play(:guess(after_first_word(line)))
     ["closer"] => :play(:closer)
@@ -106,6 +108,7 @@ pub const help = """
     dark c3           paint one cell of your patch (or: light c3)
     dark a1 l12       paint a straight line
     dark box c3 f8    paint a filled box
+    undo              take back your last stroke of this turn
     pass              end your turn early
     guess ice cream   name the subject, with no "a" or "the"
     closer            spend points on a sharper view

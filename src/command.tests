@@ -8,6 +8,8 @@ expect parse("say ") == :play(:say(""))
 expect parse("sayonara") == :unknown
 expect parse("") == :nothing
 expect parse("who else") == :unknown
+expect parse("UNDO") == :play(:undo)
+expect parse("undo 2") == :unknown
 
 test "a line that could garble a terminal is refused" {
   expect printable_text(each("a\u{1b}[2J", "a\rb", "a\u{0}", "a\u{9b}b", "a\u{202e}b")) is none

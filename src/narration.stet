@@ -13,6 +13,7 @@ pub table of_refusal(refusal: Refusal) -> Str {
   :no_round         => "No round is being played."
   :not_a_painter    => "You aren't painting in this round."
   :not_your_turn    => "It isn't your turn."
+  :nothing_to_undo  => "Nothing to undo."
   :still_planning   => "Painting hasn't begun. Type ready when you have a plan."
   :already_ready    => "You're already ready."
   :planning_is_over => "Planning is over."
@@ -95,6 +96,8 @@ pub fn your_turn(turn: Turn, time: Duration) -> Text {
     {command.stroke_help}
     """
 }
+
+pub fn strokes_left(count: Int) -> Text { "{count.with_noun("stroke", "strokes")} left." }
 
 pub fn their_turn(name: Str, turn: Turn, layout: Layout) -> Text {
   place = drawing.place_of(layout, turn.patch)

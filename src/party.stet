@@ -234,6 +234,7 @@ pub fn Party.play(edit self, edit mail: Mail, id: PlayerId, action: Command, now
     :start => @start(edit mail, id, now)
     :ready => @ready(edit mail, id, now)
     :paint(stroke) => @paint(edit mail, id, stroke, now)
+    :undo => @undo(edit mail, id)
     :pass => @pass(edit mail, id, now)
     :guess(text) => @guess(edit mail, id, text, now)
     :closer => @step_closer(edit mail, id)
@@ -400,10 +401,17 @@ fn Party.paint(edit self, edit mail: Mail, id: PlayerId, stroke: Stroke, now: Mo
   round.paint(id, stroke)
   mail.send(id, narration.of_sight(round, id))
   if round.turn() == turn {
-    mail.send(id, "{round.strokes_left.with_noun("stroke", "strokes")} left.")
+    mail.send(id, narration.strokes_left(round.strokes_left))
   } else {
     @begin_turn(edit mail, now)
   }
+}
+
+fn Party.undo(edit self, edit mail: Mail, id: PlayerId) fails Refusal {
+  :playing(round) = edit @phase else fail Refusal.no_round
+  round.undo(id)
+  mail.send(id, narration.of_sight(round, id))
+  mail.send(id, narration.strokes_left(round.strokes_left))
 }
 
 fn Party.pass(edit self, edit mail: Mail, id: PlayerId, now: MonotonicTime) fails Refusal {

@@ -292,6 +292,7 @@ test "help lists every command" {
     "start",
     "ready",
     "dark",
+    "undo",
     "pass",
     "guess",
     "closer",
@@ -744,6 +745,129 @@ test "with no time to plan, the first turn begins at once" {
   expect evening.say(ann, "ready") == "Planning is over.\n"
   plan = "ann says to the painters: roof\n"
   expect evening.replies_to(ann, "say roof") == [plan, plan, "", ""]
+}
+
+// The four friends, as ann's first turn begins.
+fn Evening.at_first_turn() -> Evening {
+  var evening = Evening.of_friends()
+  _ = evening.start()
+  for id in [ann, bob] { _ = evening.say(id, "ready") }
+  evening
+}
+
+test "an undo makes a ruined patch paper again, and nobody else is told" {
+  var evening = Evening.at_first_turn()
+  paper = evening.say(ann, "look")
+  _ = evening.say(ann, "dark box a1 l12")
+  expect evening.say(cy, "look").count("|{"@".repeat(24).pad_end(48)}|") == 12
+  expect evening.replies_to(ann, "UNDO") == ["{paper}4 strokes left.\n", "", "", ""]
+  seen = evening.say(cy, "look")
+  expect seen.count("|{" ".repeat(48)}|") == 12 and seen.ends_with("You have 10 points.\n")
+}
+
+test "each undo uncovers what was under one more stroke" {
+  var evening = Evening.at_first_turn()
+  paper = evening.say(ann, "look")
+  for line in ["light box a1 f6", "dark a1 l1", "dark c1"] { _ = evening.say(ann, line) }
+  first = evening.say(ann, "undo")
+  expect first.contains(" 1   |{"@@".repeat(12)}|") and first.ends_with("\n2 strokes left.\n")
+
+  second = evening.say(ann, "undo")
+  expect second.contains(" 1   |{"==".repeat(6)}{". ".repeat(6)}|")
+  expect second.ends_with("\n3 strokes left.\n")
+  expect evening.say(cy, "look")
+    .contains("|{"=".repeat(12).pad_end(48)}|\n".repeat(6) + "|{" ".repeat(48)}|\n".repeat(6))
+
+  expect evening.say(ann, "undo") == "{paper}4 strokes left.\n"
+  expect evening.replies_to(ann, "undo") == ["Nothing to undo.\n", "", "", ""]
+}
+
+test "an undo takes back the stroke, and nothing that has happened since" {
+  var evening = Evening.at_first_turn()
+  paper = evening.say(bob, "look")
+  _ = evening.say(ann, "dark l1 l12")
+  expect evening.say(bob, "look").count("@@|") == 12
+  for line in ["dark m1", "say oops"] { _ = evening.say(ann, line) }
+  expect evening.say(di, "guess cat") == "No. You have 9 points left.\n"
+
+  expect evening.say(ann, "undo").ends_with("\n4 strokes left.\n")
+  expect evening.say(bob, "look") == paper
+  expect evening.say(di, "look").ends_with("You have 9 points.\n")
+  expect evening.say(ann, "recap") == "ann says to the painters: oops\n"
+}
+
+test "a stroke that's taken back can be laid again, and isn't in the replay" {
+  var evening = Evening.at_first_turn()
+  for line in ["dark a1", "dark b1", "dark c1", "undo"] { _ = evening.say(ann, line) }
+  expect evening.say(ann, "dark d1").ends_with("\n1 stroke left.\n")
+  expect evening.replies_to(ann, "dark e1")[1].contains("Your turn (1 of 3)!")
+  for id in [cy, di] { _ = evening.say(id, "guess house") }
+  evening.wait(11)
+  evening.heard.clear()
+  evening.wait(1)
+  frame = evening.hear(cy)
+  expect frame.contains("+\n|{"@@@@  @@@@".pad_end(48)}|\n") and frame.count("@@") == 4
+}
+
+test "an undo doesn't lengthen the turn" {
+  var evening = Evening.at_first_turn()
+  evening.wait(50)
+  _ = evening.say(ann, "dark a1")
+  evening.wait(5)
+  expect evening.say(ann, "undo").ends_with("\n4 strokes left.\n")
+  evening.wait(4)
+  expect evening.hear(ann) == ""
+  evening.wait(1)
+  expect evening.hear(ann).starts_with("Time's up!\n")
+}
+
+test "an undo is refused as a pass is, and doesn't reach an earlier round" {
+  var evening = Evening.of_friends()
+  expect evening.say(ann, "undo") == "No round is being played.\n"
+  _ = evening.start()
+  expect evening.say(ann, "undo") == "Painting hasn't begun. Type ready when you have a plan.\n"
+  evening.wait(60)
+  _ = evening.say(ann, "dark a1")
+  expect evening.say(cy, "undo") == "You aren't painting in this round.\n"
+  expect evening.say(bob, "undo") == "It isn't your turn.\n"
+  _ = evening.say(ann, "undo 2")
+  expect evening.say(ann, "look").count("@@") == 1
+
+  for id in [cy, di] { _ = evening.say(id, "guess house") }
+  expect evening.say(ann, "undo") == "No round is being played.\n"
+  evening.wait(15)
+  expect evening.start().0[0] == ann
+  evening.wait(60)
+  expect evening.say(ann, "undo") == "Nothing to undo.\n"
+}
+
+test "a turn's strokes stay once it has ended, however it ended" {
+  var evening = Evening.at_first_turn()
+  _ = evening.say(ann, "dark a1")
+  match each("strokes", "pass", "clock") {
+    "strokes" => for _ in 0..3 { _ = evening.say(ann, "dark a1") }
+    "pass" => _ = evening.say(ann, "pass")
+    else => evening.wait(60)
+  }
+
+  expect evening.say(ann, "undo") == "It isn't your turn.\n"
+  expect evening.say(bob, "undo") == "Nothing to undo.\n"
+  _ = evening.say(bob, "pass")
+  expect evening.say(ann, "undo") == "Nothing to undo.\n"
+  evening.wait(4 * 60)
+  expect evening.hear(ann).contains("Brushes down!")
+  expect evening.say(ann, "undo") == "It isn't your turn.\n"
+  expect evening.say(ann, "look").count("@@") == 1
+}
+
+test "a painter who leaves neither takes away another's undo nor hands on their own" {
+  var evening = Evening.at_first_turn()
+  _ = evening.say(ann, "dark l1")
+  (leaver, stayer, reply, dark_cells) =
+    each((ann, bob, "Nothing to undo.\n", 1), (bob, ann, "4 strokes left.\n", 0))
+  evening.leave(leaver)
+  expect evening.say(stayer, "undo").ends_with(reply)
+  expect evening.say(stayer, "look").count("@@") == dark_cells
 }
 
 // Anything that can happen at a party. A number picks one of the players who are there.

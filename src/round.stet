@@ -35,6 +35,7 @@ pub type Round {
   pub readonly planners: List<PlayerId>,  // the painters that planning still waits for, if any
   turns: List<Turn>,                      // the current one, and those to come
   pub readonly strokes_left: Int = strokes_per_turn,
+  history: List<Frozen<Canvas>> = [],  // the picture before each of this turn's strokes
 }
   claim @painters.size == @picture.layout.patch_count()
   claim @guessers.size > 0
@@ -59,7 +60,7 @@ pub type Round {
     }
   }
   claim every method { @subject == old @subject and @painters == old @painters }
-  claim every method except [paint] { identical(@picture, old @picture) }
+  claim every method except [paint, undo] { identical(@picture, old @picture) }
   // Only a guess wins, and only a guess or a step costs anything or changes a view.
   claim every method except [guess, step_closer] {
     every at, was in old @guessers {
@@ -72,6 +73,7 @@ pub type Refusal =
   | no_round
   | not_a_painter
   | not_your_turn
+  | nothing_to_undo
   | still_planning
   | already_ready
   | planning_is_over
@@ -215,8 +217,19 @@ pub fn Round.paint(edit self, player: PlayerId, stroke: Stroke) fails Refusal {
   }
 
   turn = @own_turn(player)
+  before = Frozen.of(@picture)
   @picture.paint(turn.patch, stroke)
-  if @strokes_left > 1 { @strokes_left -= 1 } else { @end_turn() }
+  if @strokes_left == 1 { return @end_turn() }
+  @history.push(before)
+  @strokes_left -= 1
+}
+
+// Takes back the last stroke of this turn. An earlier turn's would be a fifth stroke to lay.
+pub fn Round.undo(edit self, player: PlayerId) fails Refusal {
+  _ = @own_turn(player)
+  before = @history.pop() else fail Refusal.nothing_to_undo
+  @picture = before.value
+  @strokes_left += 1
 }
 
 pub fn Round.pass(edit self, player: PlayerId) fails Refusal {
@@ -232,6 +245,7 @@ fn Round.end_turn(edit self) {
 
   _ = @turns.remove(0)
   @strokes_left = strokes_per_turn
+  @history.clear()
 }
 
 pub fn Round.guesser(self, player: PlayerId) -> Guesser? {
