@@ -185,7 +185,7 @@ test "no connection but a painter's is sent the subject until the round is over"
 
     // They all send every kind of line at once, and then the clock runs out every turn.
     script = "look\ncloser\ndark a1 l12\ndark m1\nguess dog\npass\nwho\nhelp\nstart\nwhat"
-      + "\nsay hi\nrecap\nready"
+      + "\nsay hi\nrecap\nready\ndark b2\nundo"
     replies = simulate(only: [], () => tasks.map(everyone, name => say(name, script)))
     for at, name in everyone { heard[name].add(replies[at]) }
     for _ in 0..20 {
@@ -215,6 +215,19 @@ test "a stroke that's refused or isn't understood isn't used up" with scenarios 
     expect say(painter, "drak a1").starts_with("I didn't understand that.")
     reply = say(painter, "dark b1")
     expect reply.ends_with("2 strokes left.\n") and reply.count("@@") == 2
+  })
+}
+
+test "when all paint and undo at once, one painter takes back just their own strokes"
+    with scenarios {
+  with_server(() => {
+    _ = start_round()
+    script = "dark l1\ndark box a1 l12\ndark m1\nundo 2\nundo\nundo\nundo"
+    replies = simulate(only: [], () => tasks.map(names, name => say(name, script)))
+    expect replies.count(reply => reply.ends_with("\n4 strokes left.\nNothing to undo.\n")) == 1
+    expect replies.count(reply => reply.lines().size == 7) == 3
+    expect replies.all(reply => reply.count("I didn't understand that.") == 1)
+    for name in names { expect not say(name, "look").contains("@") }
   })
 }
 

@@ -876,19 +876,23 @@ type Event =
   | departure(u8)
   | command(u8, Command)
   | stroke(Stroke)  // from the painter whose turn it is
+  | undo            // likewise
   | right_guess(u8)
   | silence(seconds: u8)
+
+// The painter whose turn it is.
+fn Evening.painter(self) -> PlayerId? {
+  :playing(round) = @party.phase else return none
+  round.painters[(try round.turn()).patch]
+}
 
 fn Evening.apply(edit self, event: Event, subject: Str) {
   ids = @party.players.map(player => player.id)
   match event {
     :arrival => if ids.size < 10 { _ = @join() }
     :silence(seconds) => @wait(seconds)
-    :stroke(stroke) => {
-      :playing(round) = @party.phase else return
-      turn = round.turn() else return
-      @send(round.painters[turn.patch], :paint(stroke))
-    }
+    :stroke(stroke) => if @painter() is some(id) { @send(id, :paint(stroke)) }
+    :undo => if @painter() is some(id) { @send(id, :undo) }
     _ if ids.is_empty() => {}
     :departure(n) => @leave(ids[n % ids.size])
     :command(n, action) => @send(ids[n % ids.size], action)
@@ -1012,7 +1016,20 @@ test "a painter hears nothing that depends on the paint beyond their border" (st
 }
 
 // An evening in its first round, with a record of the paint that's kept apart from the round's own.
-type Studio { evening: Evening, layout: Layout, paint: Map<(Int, Int), Int> = Map() }
+type Studio { evening: Evening, layout: Layout, coats: List<Coat> = [] }
+
+// A stroke that was laid, and hasn't been taken back.
+type Coat { turn: round.Turn, ink: canvas.Ink, cells: List<(Int, Int)> }
+
+// The darkness of each cell that isn't paper.
+fn Studio.paint(self) -> Map<(Int, Int), Int> {
+  var paint = Map<(Int, Int), Int>()
+  for coat in @coats {
+    for cell in coat.cells { paint[cell] = coat.ink.darkness }
+  }
+
+  paint
+}
 
 fn Studio.new(player_count: Int) -> Studio {
   var evening = Evening.new(player_count)
@@ -1035,8 +1052,12 @@ fn Studio.cell_of(self, patch: Int, x: Int, y: Int) -> (Int, Int) {
 
 // Returns false if the round has ended, or the viewer has left.
 fn Studio.apply(edit self, event: Event, viewer: PlayerId) -> Bool {
-  if event is :stroke(stroke) {
-    for cell in @cells_under(stroke) { @paint[cell] = stroke.ink.darkness }
+  if @evening.round().turn() is some(turn) {
+    match event {
+      :stroke(stroke) => @coats.push(Coat { turn, ink: stroke.ink, cells: @cells_under(stroke) })
+      :undo => if @coats.last()?.turn == turn { _ = @coats.pop() }
+      else => {}
+    }
   }
 
   @evening.apply(event, "walrus")
@@ -1052,7 +1073,7 @@ fn Studio.sent_to(edit self, viewer: PlayerId) -> Text {
 // The shade of each block that isn't blank.
 fn Studio.shades(self, block: Int) -> Map<(Int, Int), F64> {
   var totals = Map<(Int, Int), Int>()
-  for (x, y), darkness in @paint { totals.get_or_insert((x / block, y / block), 0) += darkness }
+  for (x, y), darkness in @paint() { totals.get_or_insert((x / block, y / block), 0) += darkness }
   var shades =
     Map.of_pairs(totals.map((at, total) => (at, (F64(total) / F64(block * block)).round())))
   shades.retain((_, shade) => shade > 0.0)
@@ -1074,9 +1095,48 @@ fn turned(spot: Spot, corner: Spot, block: Int) -> Spot {
   Spot { x: 2 * corner.x + block - 1 - spot.x, y: 2 * corner.y + block - 1 - spot.y }
 }
 
-// Makes a `paint` command come from the painter whose turn it is, so that a Studio records it.
+// Makes a stroke or an undo come from the painter whose turn it is, so that a Studio records it.
 fn recorded(event: Event) -> Event {
-  if event is :command(_, :paint(stroke)) { :stroke(stroke) } else { event }
+  match event {
+    :command(_, :paint(stroke)) => :stroke(stroke)
+    :command(_, :undo) => :undo
+    else => event
+  }
+}
+
+type UndoCount = Int where 0 <= it <= 4
+
+test "the picture and the count are just those of the strokes that weren't taken back" (
+  count: PlayerCount,
+  moves: List<(Stroke, Stroke, Event, UndoCount)>,
+) {
+  var studio = Studio.new(count)
+  for (first, second, between, undos) in moves {
+    for event in [Event.stroke(first), :stroke(second), recorded(between)]
+        + List.filled(undos, Event.undo) {
+      if not studio.apply(event, PlayerId(0)) { return }
+      round = studio.evening.round()
+      expect round.paint_seen() == studio.paint()
+      expect round.strokes_left == 4 - studio.coats.count(coat => round.turn() == coat.turn)
+    }
+  }
+}
+
+// The darkness of each cell that isn't paper, as the painters see it.
+fn Round.paint_seen(self) -> Map<(Int, Int), Int> {
+  var paint = Map<(Int, Int), Int>()
+  for id in @painters {
+    :painter(_, patch, closeup) = @sight_of(id) else panic("not a painter")
+    for y, cells in closeup.rows {
+      for x, cell in cells {
+        if cell is some(darkness) and darkness > 0 {
+          paint[(@layout().left_of(patch) + x - 1, @layout().top_of(patch) + y - 1)] = darkness
+        }
+      }
+    }
+  }
+
+  paint
 }
 
 type StepCount = Int where 0 <= it <= 3

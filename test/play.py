@@ -57,10 +57,13 @@ def play():
         plan += [f"{painter.name} says to the painters: {text}" for text in texts[:5]]
         painter.say("ready")
 
-    # Each painter fills their patch a row at a time, in alternate inks.
+    # Each painter fills their patch a row at a time, in alternate inks. They begin each turn by
+    # ruining it with three strokes, and taking those back.
     for turn in range(3):
         for painter in painters:
             painter.until("Your turn")
+            painter.say("\n".join(["dark box a1 l12"] * 3 + ["undo"] * 4))
+            painter.until("Nothing to undo.")
             for row in range(4 * turn + 1, 4 * turn + 5):
                 painter.say(f"{'dark' if row % 2 else 'light'} a{row} l{row}")
 
