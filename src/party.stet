@@ -230,6 +230,18 @@ pub fn Party.play(edit self, edit mail: Mail, id: PlayerId, action: Command, now
   // Talking and recapping change no cell, turn, deadline, point or score.
   claim if action is :say(_) | :recap { identical(self, Party { ..old self, chat: @chat }) }
 
+  // Undoing ends no turn, moves no deadline, and changes nobody's points or score.
+  claim if action is :undo {
+    identical(self, Party { ..old self, phase: @phase })
+      and if old @phase is :playing(was) {
+        @phase is :playing(round)
+          and round.stage() == was.stage()
+          and round.guessers == was.guessers
+      } else {
+        identical(@phase, old @phase)
+      }
+  }
+
   match action {
     :start => @start(edit mail, id, now)
     :ready => @ready(edit mail, id, now)

@@ -44,6 +44,10 @@ pub type Round {
   claim every guesser in @guessers { not @painters.has(guesser.id) }
   claim every turn in @turns { turn.patch < @painters.size }
   claim 1 <= @strokes_left <= strokes_per_turn
+  // Just this turn's strokes can be taken back, and that would change no other patch.
+  claim @history.size + @strokes_left == 4
+  claim @history.is_empty()
+    or (@turns.size > 0 and differ_only_in(@turns[0].patch, @history, @picture))
   claim every id in @planners { @painters.has(id) }
   // Nothing is painted during planning, and no stroke is used up.
   claim @planners.is_empty() or (@picture.is_blank() and @strokes_left == 4)
@@ -61,6 +65,10 @@ pub type Round {
   }
   claim every method { @subject == old @subject and @painters == old @painters }
   claim every method except [paint, undo] { identical(@picture, old @picture) }
+  // Nothing else changes what an undo would bring back, as long as the turn lasts.
+  claim every method except [paint, undo] {
+    identical(@history, old @history) or (@history.is_empty() and @turns != old @turns)
+  }
   // Only a guess wins, and only a guess or a step costs anything or changes a view.
   claim every method except [guess, step_closer] {
     every at, was in old @guessers {
@@ -68,6 +76,16 @@ pub type Round {
       now.points == was.points and now.distance == was.distance and now.prize() == was.prize()
     }
   }
+
+spec fn differ_only_in(patch: Int, history: [Frozen<Canvas>], picture: Canvas) -> Bool {
+  opaque  // Most proofs about a round don't need this, and are slower if they look inside.
+
+  every earlier in history {
+    earlier.layout == picture.layout and every other in 0..picture.layout.patch_count() {
+      other == patch or picture.has_same_patch(earlier.value, other)
+    }
+  }
+}
 
 pub type Refusal =
   | no_round
@@ -165,6 +183,16 @@ spec fn Round.is_next_turn_after(self, before: Round) -> Bool {
     and @guessers == before.guessers
 }
 
+// It's the same turn, with one more stroke used. Undoing that would lead back to `before`'s
+// picture, and then on through its history.
+spec fn Round.has_one_stroke_more_than(self, before: Round) -> Bool {
+  @turns == before.turns
+    and @strokes_left == before.strokes_left - 1
+    and @history.size == before.history.size + 1
+    and identical(@history[before.history.size].value, before.picture)
+    and every at, earlier in before.history { identical(@history[at], earlier) }
+}
+
 // Planning ends when the last painter is ready.
 pub fn Round.ready(edit self, player: PlayerId) fails Refusal {
   claim succeeds == (old @planners).has(player)
@@ -207,10 +235,10 @@ pub fn Round.paint(edit self, player: PlayerId, stroke: Stroke) fails Refusal {
     }
   }
 
-  // A stroke is used up, and the last one ends the turn.
+  // A stroke is used up and can be taken back, but the last one ends the turn.
   claim if succeeds {
     if old @strokes_left > 1 {
-      @strokes_left == old @strokes_left - 1 and @turns == old @turns
+      @has_one_stroke_more_than(old self)
     } else {
       @is_next_turn_after(old self)
     }
@@ -226,10 +254,30 @@ pub fn Round.paint(edit self, player: PlayerId, stroke: Stroke) fails Refusal {
 
 // Takes back the last stroke of this turn. An earlier turn's would be a fifth stroke to lay.
 pub fn Round.undo(edit self, player: PlayerId) fails Refusal {
+  claim succeeds == ((old self).is_turn_of(player) and old @strokes_left < 4)
+  claim if succeeds { (old self).has_one_stroke_more_than(self) } else { identical(self, old self) }
+  claim @guessers == old @guessers
+
+  // No cell of anyone else's patch changes.
+  claim every patch, owner in @painters {
+    owner == player or @picture.has_same_patch(old @picture, patch)
+  }
+
   _ = @own_turn(player)
   before = @history.pop() else fail Refusal.nothing_to_undo
   @picture = before.value
   @strokes_left += 1
+}
+
+// A proof, which the server never calls. Any stroke but a turn's last can be undone, and that
+// leaves the whole round exactly as it was.
+pub fn undoing_reverses_a_stroke(edit round: Round, player: PlayerId, stroke: Stroke)
+    fails Refusal {
+  proved require round.is_turn_of(player) and round.strokes_left > 1
+  claim succeeds and identical(round, old round)
+
+  round.paint(player, stroke)
+  round.undo(player)
 }
 
 pub fn Round.pass(edit self, player: PlayerId) fails Refusal {
@@ -489,15 +537,17 @@ pub fn Round.outcome(self) -> Outcome? {
 }
 
 // It's the same round as `before`, and nobody but this player has a changed patch, purse or view.
-// If it was someone else's turn, it still is, and they have the same strokes left. If planning was
-// waiting for someone else, it still is.
+// If it was someone else's turn, it still is, with the same strokes to lay and to undo. If
+// planning was waiting for someone else, it still is.
 pub spec fn Round.spares_all_but(self, player: PlayerId, before: Round) -> Bool {
   @subject == before.subject
     and @painters == before.painters
     and (every id in before.planners { id == player or @planners.has(id) })
     and (before.turn() is none
       or before.is_turn_of(player)
-      or (@turn() == before.turn() and @strokes_left == before.strokes_left))
+      or (@turn() == before.turn()
+        and @strokes_left == before.strokes_left
+        and identical(@history, before.history)))
     and @guessers.size == before.guessers.size
     and (every patch, owner in @painters {
       owner == player or @picture.has_same_patch(before.picture, patch)

@@ -225,6 +225,26 @@ pub fn painting_keeps_secrets(
   kept_secrets(one, mail, other, other_mail, viewer)
 }
 
+// Nobody else is written to at all.
+pub fn undoing_keeps_secrets(
+  edit one: Party,
+  edit other: Party,
+  id: PlayerId,
+  now: MonotonicTime,
+  viewer: PlayerId,
+) -> ProofOnly<Bool> fails nothing {
+  proved require are_twins(one, other)
+  claim result
+
+  var mail = Mail.new(), other_mail = Mail.new()
+  one.play(edit mail, id, :undo, now)
+  other.play(edit other_mail, id, :undo, now)
+  if mail.messages.any(message => message.to != id) { return proof_only(false) }
+  prove are_twins(one, other)
+  prove mail.messages.size == other_mail.messages.size
+  kept_secrets(one, mail, other, other_mail, viewer)
+}
+
 pub fn passing_keeps_secrets(
   edit one: Party,
   edit other: Party,
@@ -348,7 +368,14 @@ pub fn any_other_command_keeps_secrets(
   viewer: PlayerId,
 ) -> ProofOnly<Bool> fails nothing {
   proved require are_twins(one, other)
-  proved require action is not (:start | :ready | :paint(_) | :pass | :guess(_) | :say(_) | :recap)
+  proved require action is not (:start
+    | :ready
+    | :paint(_)
+    | :undo
+    | :pass
+    | :guess(_)
+    | :say(_)
+    | :recap)
   claim result
 
   var mail = Mail.new(), other_mail = Mail.new()
