@@ -41,7 +41,10 @@ four strokes each.
 | `dark c3` or `light c3` | paint one cell. Columns are a to l, and rows are 1 to 12 |
 | `dark a1 l12` | paint a straight line |
 | `light box c3 f8` | paint a filled box |
+| `undo` | take back this turn's last stroke, to lay again. Repeat it to take back the one before |
 | `pass` | end the turn early |
+
+A turn's strokes can't be undone once it's over, and the fourth stroke ends it at once.
 
 **Guessers** get 10 points for the round, and start in the street, where 6 by 6 cells look like one.
 They're shown the picture after each turn, and have one more turn's time after the last.
@@ -86,8 +89,11 @@ Proved:
   deadline and every score as they were. Which silent players become away, that every line reaches
   the game, and how often someone counts as having painted once they're back are only tested.
 - **Painting.** A stroke is accepted just when it's that painter's turn, and no turn has more than
-  four. It changes no cell of anyone else's patch, and nothing but a stroke changes any cell. Which
-  of the painter's own cells a stroke covers is only tested.
+  four that weren't undone. It changes no cell of anyone else's patch, and nothing but a stroke or an
+  undo changes any cell. Which of the painter's own cells a stroke covers is only tested.
+- **Undoing.** An undo is accepted just when it's that painter's turn, and a stroke of that turn is
+  still there. It gives that stroke back, and leaves the picture exactly as it was before it. It
+  changes no other patch, turn, deadline, point or score, and nobody else is written to about it.
 - **Guessing.** A guess is right just when it's the subject or a listed alternative, once curly
   apostrophes are straightened and Stet's Unicode library has evened out case, spacing and accents.
   If all of those are single ASCII words, a guess has to have the same characters as one of them, in
