@@ -68,6 +68,10 @@ Someone who types nothing for a whole round, and lets their time run out in it, 
 They keep their seat and their score, but sit out until they press Enter.
 
 ## What's proved, and what's only tested
+The proofs cover the game's rules, and which players it writes to. They stop short of the
+connections. A player who falls far behind in reading is disconnected, and loses their seat and
+score. No proof rules that out, and a flood of talk from someone else can cause it (see REVIEWS.md).
+
 Proved:
 - **The blur.** Each cell of a distant view is the average darkness of exactly the cells that it
   covers, rounded to the nearest shade with a half going darker, and those blocks cover the whole
@@ -79,25 +83,24 @@ Proved:
   it lasts. Nothing moves its deadline, and it never starts again. Unless the round ends first, it
   ends just when every painter is ready or has left, or its time is up, which counts against nobody.
 - **Talk.** Until a round ends, a painter's line is written only to its painters, and a winner's
-  only to its painters and winners. Nobody else is written to, it counts toward nobody else's limit
-  on talk, and only a painter's `recap` shows whether there's a plan at all. Talking and recapping
-  change no cell, turn, deadline, point or score. Only tested: that over a whole round the others
-  are told just what they would be without that talk, that those who should hear a line do, the
-  limit of five, and which lines a recap has.
+  only to its painters and winners. Such a line doesn't count toward anyone else's limit on talk.
+  During a round, only a painter's `recap` shows whether there's a plan at all. Talking and
+  recapping change no cell, turn, deadline, point or score. Only tested: that the others can't tell
+  over a whole round that there was private talk, the limit of five, and which lines a recap has.
 - **Being away.** Someone becomes away only as a round ends, and never if the game has had a line
   from them since it began. They still get that round's prize. Coming back leaves the round, its
   deadline and every score as they were. Which silent players become away, that every line reaches
   the game, and how often someone counts as having painted once they're back are only tested.
-- **Painting.** A stroke is accepted just when it's that painter's turn, and no turn has more than
-  four that weren't undone. It changes no cell of anyone else's patch, and nothing but a stroke or an
-  undo changes any cell. Which of the painter's own cells a stroke covers is only tested.
+- **Painting.** A stroke is accepted just when it's that painter's turn, and it changes no cell of
+  anyone else's patch. A turn has at most four strokes, not counting undone ones. Only a stroke or
+  an undo changes any cell. Which of the painter's own cells a stroke covers is only tested.
 - **Undoing.** An undo is accepted just when it's that painter's turn, and a stroke of that turn is
-  still there. It gives that stroke back, and leaves the picture exactly as it was before it. It
-  changes no other patch, turn, deadline, point or score, and nobody else is written to about it.
+  still there. It gives the last stroke back, and leaves the picture exactly as it was before that
+  stroke. It changes no turn, deadline, point or score, and nobody else is told.
 - **Guessing.** A guess is right just when it's the subject or a listed alternative, once curly
   apostrophes are straightened and Stet's Unicode library has evened out case, spacing and accents.
-  If all of those are single ASCII words, a guess has to have the same characters as one of them, in
-  either case. That different phrases and accented words stay different is only tested.
+  If the guess, the subject and its alternatives are all single ASCII words, only case is ignored.
+  That different phrases and accented words stay different is only tested.
 - **Points.** A step is accepted just when the guesser is still guessing, has more than 2 points and
   isn't at the rope. It costs 2, and a wrong guess costs 1. A right one wins what's left, and 3 more
   for the first. Each painter earns the average, rounded up. Nobody wins twice, and scores change
@@ -105,28 +108,28 @@ Proved:
 - **Views.** A painter's view holds just the round's subject, their patch and its border. A
   guesser's holds just the blur at their own distance, which they've paid for and which is never
   single cells. The round's subject and picture are released for the replay only when nobody is
-  left guessing. Every round is replayed, through each distance in turn, whatever anyone does.
-- **Other players.** Nobody's command, arrival or departure ends a round while another is still
-  guessing. As long as the round goes on, it also leaves another's patch, points and distance as
-  they were, and doesn't cut short the turn that another is taking.
+  left guessing. Every round goes on to a replay, which steps through each distance in turn,
+  whatever anyone does. That each frame is drawn at the right distance is only tested.
+- **Other players.** As long as you stay connected, nobody else's command, arrival or departure
+  ends the round while you're still guessing. While the round goes on, they can't change your patch,
+  points or distance, or cut your turn short.
 - **Secrets.** Until a round ends, nothing that the game writes to a player, even a refusal, depends
   on the subject or the paint, except through that player's own view and whether each guess was
   right. Only painters learn the words of a guess, though the proof leaves out one that ends the
-  round. It stops at the messages and who they're for. Delivering each to the right connection is
-  only tested. How long a reply takes isn't hidden: a wrong guess takes some microseconds longer if
-  the subject has many alternatives.
+  round. A painter can still give the subject away, say by rejoining and talking. How long a reply
+  takes isn't hidden: a wrong guess takes microseconds longer if the subject has many alternatives.
 - **No stalling.** A round always has a deadline. Each turn gets its whole time, as do planning and
-  the last guesses, and each frame of the replay gets three seconds. Each deadline that passes brings
-  the lobby exactly one step nearer, and no player can move it without bringing that nearer too.
-  Nobody who has left is waited for. That the server wakes in time is only tested.
+  the last guesses, and each frame of the replay gets three seconds. When time runs out, the game
+  moves on exactly one step. No player can restart the clock without moving the game on too. Nobody
+  who has left is waited for. That the server wakes in time is only tested.
 
 The proofs are about calls that return, so it's only tested that the server doesn't crash.
 
 Checked at run time: a guesser's points never go below 0.
 
-Also only tested: the name prompt, reading commands and the list, that each command reaches its rule
-and gets a reply, the words of the messages, dealing the subjects, and players who flood or act at
-once.
+Also only tested: the name prompt, reading commands and the list, that each command reaches its rule,
+that everyone gets the replies, talk and pictures that they should, the words of the messages,
+delivering each to the right connection, dealing the subjects, and players who flood or act at once.
 
 ## The code
 In src/, canvas.stet and view.stet are the picture and its views, and round.stet has a round's
