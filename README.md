@@ -97,10 +97,10 @@ Proved:
 - **Undoing.** An undo is accepted just when it's that painter's turn, and a stroke of that turn is
   still there. It gives the last stroke back, and leaves the picture exactly as it was before that
   stroke. It changes no turn, deadline, point or score, and nobody else is told.
-- **Guessing.** A guess is right just when it's the subject or a listed alternative, once curly
-  apostrophes are straightened and Stet's Unicode library has evened out case, spacing and accents.
-  If the guess, the subject and its alternatives are all single ASCII words, only case is ignored.
-  That different phrases and accented words stay different is only tested.
+- **Guessing.** A guess is right just when it's the subject or a listed alternative, apart from case,
+  spacing, curly apostrophes and how an accent was typed. That relies on Stet's Unicode library. If
+  the guess, the subject and its alternatives are all single ASCII words, only case is ignored. That
+  different phrases and accented words stay different is only tested.
 - **Points.** A step is accepted just when the guesser is still guessing, has more than 2 points and
   isn't at the rope. It costs 2, and a wrong guess costs 1. A right one wins what's left, and 3 more
   for the first. Each painter earns the average, rounded up. Nobody wins twice, and scores change
