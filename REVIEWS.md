@@ -35,7 +35,7 @@ Tried on the built server, over real sockets:
      70 s, and was dropped only on ending the line.
 
 ### For the owner to decide
-Each of these is as README.md or NOTES.md describes it, and was seen.
+Each of these was seen. None breaks a rule in README.md or NOTES.md, but each could hurt a player.
 - **A slip in a turn's fourth stroke can't be undone.** After three strokes and `dark box a1 l12`,
   `undo` gets `It isn't your turn.`, and on the next turn `Nothing to undo.` The patch stays ruined,
   which is what the ticket set out to stop. This is NOTES.md's open question.
