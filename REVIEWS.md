@@ -50,3 +50,42 @@ Each of these was seen. None breaks a rule in README.md or NOTES.md, but each co
   `cat` or `猫` is a wrong guess. For `1,000 cranes`, `1` wins and `1,000 cranes` doesn't.
 - **Names can look alike.** `ann` with a Cyrillic `а`, or followed by a blank Braille character
   (U+2800), is seated beside `ann`.
+
+## 2027-01-08, second review, of b189cfe
+The code hasn't changed, so the two bugs above are still open. This review looked elsewhere, on the
+built server, over real sockets and on the real clock:
+- Twenty random evenings of seven minutes, with 331 rounds of four to ten players, against a
+  separate model. Planning, timeouts, going away and coming back, joining and leaving at any stage,
+  who paints next, dealing, who hears each line, the limit on talk, recaps and scores all matched.
+- One evening of 80 rounds, with ten players and 10,000 subjects. Memory stayed at 50 MB.
+- Ten `start`s at once, four right guesses at once, and a guess sent just before hanging up. Turns
+  kept their time while four players flooded. The name prompt closed after its five minutes.
+- The host's side: a list that's linked, piped, missing, cut short or doubled, odd times, a port in
+  use, a limit of 64 open files, and suspending, killing and restarting the server in a round.
+- Players whose network goes dead without closing the connection, and marks of text direction.
+
+### Bugs
+1. **A player whose network drops keeps their seat and name for about 16 minutes, and in a party of
+   ten they can't get back in.**
+   - Input: five join, and `ed`'s link goes dead with no FIN or reset, as when a laptop loses its
+     wifi. That was imitated by a filter on ed's own socket that drops every packet
+     (`SO_ATTACH_FILTER`), with Linux's default TCP settings. Ann types `say hi`, and ed connects
+     afresh as `ed`. In another run, one of ten drops during a round, and comes back under a new name.
+   - Right answer: the seat and name are free after about a minute. NOTES.md says that "losing the
+     connection gives up the seat, the name and the score", and that a player who stops reading is
+     disconnected "once a send has been stuck for a minute". Ann's line can't be delivered.
+   - What happened: ed got `That name is taken.`, and `ed left.` came after 940 s. With a round in
+     play it took 1,000 s, and in a lobby where nothing was sent, 193 s. The one of ten got `Sorry,
+     the party is full.` at once, after 120 s and after 400 s, which was the last try. Nobody can
+     free the seat. Unlike bug 2 above, this needs no flood and no odd input.
+
+### For the owner to decide
+- **Invisible marks of direction are refused, though other hidden characters are ignored.** They can
+  come with pasted Hebrew or Arabic. A list with U+200E or U+200F beside a subject doesn't load, and
+  the host is told that the line "isn't plain UTF-8 text", though it's valid and looks right. With
+  one, a short name or `quit` at the prompt gets `A name is one word of up to 16 characters.`, and a
+  right guess gets `Please type plain text.` NOTES.md's rules on hidden characters don't except
+  them, unless they count as control characters.
+- **A player can fake a line from the server.** Runs of no-break spaces in `say` aren't made one. So
+  ann's `say hi`, then 68 of them, then `The subject was: cat` is sent as typed, and the last part
+  begins at column 81, where a terminal of 80 columns starts a new line.
