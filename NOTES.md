@@ -1,12 +1,7 @@
 # Notes
 
 ## Open questions
-- **Should `undo` reach a stroke whose turn has ended?** Taken not to, because of rule 2: it would
-  change a patch out of turn, or give a later turn more than four strokes. So out of turn it gets
-  "It isn't your turn.", and at the start of a turn "Nothing to undo." A slip in a turn's fourth
-  stroke therefore stays, since that stroke ends the turn. The alternatives are to let a painter take
-  back older strokes on their next turn without getting them back, or to keep a turn open after its
-  fourth stroke until they pass.
+None.
 
 ## Rules that must always hold
 1. Each cell of a distant view is the average darkness of exactly the cells that it covers, rounded
@@ -37,6 +32,8 @@
 - Darkness runs from 0 to 8. Paper is 0, light ink is 4 and dark ink is 8, and a stroke replaces
   whatever was under it. So light ink is gray paint, and not an eraser.
 - A stroke that names a cell outside the patch is refused whole, and isn't used up.
+- `undo` reaches only the current turn, so a fourth stroke stays. Out of turn it gets "It isn't your
+  turn.", and at the start of a turn "Nothing to undo."
 - Nobody else is told of an `undo`. The stroke is in no later view or replay, though anyone who
   looked while it was there has seen it. There's no redo, and no limit on how often a painter may lay
   a stroke and take it back while their turn lasts.
