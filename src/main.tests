@@ -10,12 +10,11 @@ const arguments: [Str] = ["--listen", "127.0.0.1:8090", "--subjects", "list.txt"
 fn with_server(scenario: fn()) { with_options([], scenario) }
 
 fn with_options(options: [Str], scenario: fn()) {
-  scenarios.run(
-    main,
-    settings: arguments + options,
-    files: [("list.txt", "walrus, sea horse")],
-    scenario,
-  )
+  with_list("walrus, sea horse", options, scenario)
+}
+
+fn with_list(list: Str, options: [Str], scenario: fn()) {
+  scenarios.run(main, settings: arguments + options, files: [("list.txt", list)], scenario)
 }
 
 // Sends a line, and returns all that has arrived since the connection was last read.
@@ -427,5 +426,30 @@ test "when all are ready at once, the first turn begins once, on its own clock" 
     expect hear(guesser) == ""
     wait(3s)
     expect hear(guesser).ends_with("is painting the right (turn 1 of 3).\n")
+  })
+}
+
+test "a subject that's listed or guessed with a mark of direction wins" with scenarios {
+  with_list("\u{200f}בית", [], () => {
+    guessers = start_round()
+    for painter in names.filter(name => not guessers.has(name)) {
+      expect say(painter, "look").contains(" of: בית\n")
+    }
+
+    expect say(guessers[0], "guess בית\u{200f}") == "Yes! You win 13 points.\n"
+    expect say(guessers[1], "guess בית").contains("Yes! You win 10 points.\n")
+  })
+}
+
+test "names and talk lose their marks of direction, but an override is refused" with scenarios {
+  with_server(() => {
+    join("ann")
+    expect say("ed", "ed\u{200e}").contains("Welcome, ed!")
+    expect say("bob", "ann\u{61c}").ends_with("That name is taken.\nWhat's your name?\n")
+    expect say("bob", "quit\u{200f}") == "Goodbye!\n"
+    expect say("ed", "say \u{200f}hi") == "ed says: hi\n"
+    expect say("ed", "say \u{202e}hi") == "Please type plain text.\n"
+    expect say("ed", "{"who".pad_end(253)}\u{200f}").starts_with("Scores:")
+    expect say("ed", "{"who".pad_end(254)}\u{200f}") == "That line is too long.\n"
   })
 }
