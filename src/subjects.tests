@@ -1,4 +1,4 @@
-import ./hidden { Hidden }
+import ./hidden { Hidden, Mark }
 
 const cone = Subject { name: "ice cream", alternatives: ["cone", "Crème glacée"] }
 
@@ -134,6 +134,18 @@ test "a list is played as it looks, whatever is hidden in it" (extras: List<(u8,
     expect sky.matches(guess) == (guess == "sun")
   }
 }
+
+test "a list is read as if it had no marks of direction" (marks: List<(u8, Mark)>) {
+  list = each("בית, דירה\r\n", "# Pets\n\n قط ,\tهر\nsun")
+  marked = "{each("", "\u{feff}")}{hidden.with_marks(list, marks)}"
+  expect parse(marked).subjects.value == parse(list).subjects.value
+}
+
+// After a mark, U+FEFF is no longer at the file's start, so it's an ordinary hidden character.
+expect parse("\u{200f}\u{feff}cat").subjects[0].matches("cat")
+expect parse("cat\r\u{200f}\n").subjects.value == [Subject { name: "cat" }]
+expect parse("\u{200f}{"a".repeat(247)}") succeeds
+expect parse("\u{200f}{"a".repeat(248)}") fails :bad_line(1, :too_long)
 
 test "a name that looks blank is refused, whatever is hidden in it" (extras: List<(u8, Hidden)>) {
   list = hidden.slip_into(each("dog, ,pup", ",pup", "dog,"), extras)
