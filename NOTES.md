@@ -86,6 +86,9 @@ None.
 - A line is at most 256 bytes of UTF-8, with no control characters but tabs. A line that's refused
   or isn't understood costs nothing, and the connection stays open. Someone who's partway through
   sending a line that's too long is sent nothing until they end it.
+- Every line, typed or listed, is read as if the marks of direction U+200E, U+200F and U+061C weren't
+  in it, though they count toward its size in bytes. Nobody is sent them. The other controls of
+  direction, such as U+202E, are refused.
 - A player who stops reading is disconnected, once a send has been stuck for a minute or 64 KB of
   messages are waiting. Private talk counts toward that, as any message does.
 - The list is read as it looks. A subject or alternative with hidden characters in it, such as a

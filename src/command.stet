@@ -44,9 +44,14 @@ pub type Request = play(Command) | quit | nothing | bad_stroke | unknown | not_p
 
 // Returns none for a line that could garble another player's terminal.
 pub fn printable_text(line: [u8]) -> Text? {
-  text = (try line.utf8()).replace("\t", " ")
+  text = without_direction_marks(try line.utf8()).replace("\t", " ")
   if text.char_list().any(c => c.is_unsafe_to_print()) { return none }
   unicode.trim(text)
+}
+
+// These come unseen with pasted Hebrew and Arabic.
+pub fn without_direction_marks(text: Str) -> Text {
+  unicode.split_where(text, c => c is '\u{200e}' | '\u{200f}' | '\u{61c}').join("")
 }
 
 pub fn parse(line: Str) -> Request {

@@ -27,9 +27,7 @@ pub fn with_marks(text: Str, marks: [(u8, Mark)]) -> Text {
 
 fn with_insertions(text: Str, extras: [(u8, Text)]) -> Text {
   var pieces = text.char_list().map(c => "{c}")
-  for (place, extra) in extras.first_items(10) {
-    pieces.insert(place % (pieces.size + 1), extra)
-  }
+  for (place, extra) in extras.first_items(10) { pieces.insert(place % (pieces.size + 1), extra) }
 
   pieces.join("")
 }

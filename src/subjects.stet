@@ -114,7 +114,8 @@ pub fn parse(file: [u8]) -> Deck fails ListError {
 // A line has to be something that a player could type, or its subject could never be guessed.
 fn parse_line(line: [u8]) -> Subject fails LineFault {
   if line.size > max_guess_size { fail LineFault.too_long }
-  text = command.printable_text(line) else fail LineFault.not_plain_text
+  listed = command.without_direction_marks(line.utf8() else fail LineFault.not_plain_text)
+  text = command.printable_text(listed.trim()) else fail LineFault.not_plain_text
   var names = text.split(',').map(name => Text(unicode.trim(name)))
   for seen in names.map(name => command.visible(name)) {
     if seen.is_empty() { fail LineFault.blank_name }
