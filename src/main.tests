@@ -453,3 +453,29 @@ test "names and talk lose their marks of direction, but an override is refused" 
     expect say("ed", "{"who".pad_end(254)}\u{200f}") == "That line is too long.\n"
   })
 }
+
+test "a list that would be misread stops the server, which says where and why" with scenarios {
+  (line, complaint) = each(
+    ("cat;kitten", "has a semicolon (;)"),
+    (`"cat","kitten"`, `has a double quote (")`),
+    ("cat # easy", "has a # after a space or tab"),
+    ("猫，ねこ", "has a full-width comma (，, U+FF0C)"),
+    ("猫、ねこ", "has an ideographic comma (、, U+3001)"),
+    ("قط، هر", "has an Arabic comma (،, U+060C)"),
+    ("1,000 cranes", "has a comma between two digits"),
+    ("cat\tkitten", "has a tab inside a name"),
+  )
+  scenarios.run(main, autostart: false, files: [("list.txt", "house\n{line}\n")], () => {
+    ending = scenarios.run_command(arguments.join(" "))
+    expect ending.exit_code == 2 and ending.stderr.contains("line 2 of the subjects {complaint}\n")
+  })
+}
+
+test "a #, a digit or a tab is allowed where it can't mislead, and anything in a comment"
+    with scenarios {
+  (line, guess) = each(("C#, c sharp", "c#"), ("7, 7up", "7up"), ("cat,\tkitten", "kitten"))
+  comment = each("", "# easy; \"bold\" shapes, 1,000 of them\n")
+  with_list("{comment}{line}", [], () => {
+    expect say(start_round()[0], "guess {guess}") == "Yes! You win 13 points.\n"
+  })
+}
