@@ -152,6 +152,80 @@ test "a name that looks blank is refused, whatever is hidden in it" (extras: Lis
   expect parse(list) fails :bad_line(1, :blank_name)
 }
 
+// A line is drawn as signs and then typed out, so a test knows what's in it without reading it.
+table Sign          | ways_to_type: [Str] {
+  letter            | ["a", "猫", "ق"]
+  digit             | ["0", "7", "٣", "７"]
+  comma             | [","]
+  space             | [" ", "\u{a0}", "\u{3000}"]
+  tab               | ["\t"]
+  hash              | ["#"]
+  semicolon         | [";"]
+  quote             | ["\""]
+  wide_comma        | ["\u{ff0c}"]
+  ideographic_comma | ["\u{3001}"]
+  arabic_comma      | ["\u{60c}"]
+}
+
+// The words by which an error would name each misleading thing in the line.
+fn pitfalls_in(line: [Sign]) -> List<Str> {
+  var found = List<Str>()
+  for at, sign in line {
+    (before, after) = (line.get(at - 1), line.get(at + 1))
+    match sign {
+      :semicolon => found.push("semicolon")
+      :quote => found.push("double quote")
+      :wide_comma => found.push("U+FF0C")
+      :ideographic_comma => found.push("U+3001")
+      :arabic_comma => found.push("U+060C")
+      :hash if before is some(:space | :tab) => found.push("# after")
+      :comma if before is some(:digit) and after is some(:digit) => found.push("two digits")
+      :tab if has_name_next(line[at..]) and has_name_next(line[..at].reversed()) => {
+        found.push("tab inside")
+      }
+      else => {}
+    }
+  }
+
+  found
+}
+
+fn has_name_next(signs: [Sign]) -> Bool {
+  signs.first_where(sign => sign is not (:space | :tab)) is some(next) and next is not :comma
+}
+
+fn expect_refused_or_played_as_meant(line: [Sign], extras: [(u8, Hidden)], edit rng: Rng) {
+  text = line.map(sign => Text(sign.ways_to_type[rng.below(sign.ways_to_type.size)])).join("")
+  var faults = pitfalls_in(line)
+  if line.split_where(sign => sign is :comma).any(name => not has_name_next(name)) {
+    faults.push("no name")
+  }
+
+  deck = parse("house\n# {text}\n{hidden.slip_into(text, extras)}") catch e {
+    expect e is :bad_line(3, fault) and faults.any(words => "{fault.complaint}".contains(words))
+    return
+  }
+
+  expect faults.is_empty()
+  for name in text.split(',') { expect deck.subjects[1].matches(name) }
+}
+
+test "a line is refused for something misleading in it, or else each of its names wins" (
+  signs: List<Sign>,
+  extras: List<(u8, Hidden)>,
+  seed: Int,
+) {
+  var rng = random.new(seed)
+  expect_refused_or_played_as_meant([Sign.digit] + signs.first_items(6), extras, edit rng)
+}
+
+test "any three signs in a row are refused just if they mislead, whatever is hidden among them" {
+  var rng = random.new(1)
+  line = [Sign.letter, each(Sign.all), each(Sign.all), each(Sign.all), :letter]
+  expect_refused_or_played_as_meant(line, [], edit rng)
+  expect_refused_or_played_as_meant(line, [(3, :soft_hyphen), (2, :word_joiner)], edit rng)
+}
+
 expect parse("# Nothing yet\n") fails :no_subjects
 expect parse("cat\ndog,,pup") fails :bad_line(2, :blank_name)
 expect parse(", pup") fails :bad_line(1, :blank_name)
