@@ -93,6 +93,8 @@ None.
   messages are waiting. Private talk counts toward that, as any message does.
 - The list is read as it looks. A subject or alternative with hidden characters in it, such as a
   soft hyphen, can be guessed without them, and they don't stop a line being blank or a comment.
+  Nor do they hide the faults that README.md lists, for which a digit of any script counts, and so
+  does any kind of space.
 - The list may have 10,000 subjects, 250 bytes on a subject's line, and 4 MiB in all. Two lines may
   share an alternative, but not a subject. If the list is faulty, the server says why and doesn't
   start.

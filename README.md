@@ -21,6 +21,16 @@ reach the port can join. `--turn-time 90s` changes the length of a turn, which i
 Each line of the list is a subject and then its alternatives, as in `cat, kitten, kitty`. A line
 that begins with `#` is a comment.
 
+Only a plain comma separates names, and no name can hold one. So the server gives the line's number
+and what it found, and doesn't start, if a subject's line has any of these:
+- `;` or `"`
+- the commas `，` (U+FF0C), `、` (U+3001) or `،` (U+060C)
+- a tab inside a name
+- a `#` after a space or tab, as in `cat # easy`. `C#` is fine
+- a comma directly between two digits, as in `1,000 cranes`. `1000 cranes` and `7, 7up` are fine
+
+A comment may hold them all.
+
 A guess may be in either case, by Unicode's rules. So ß counts as ss: `fussball` wins for `Fußball`,
 and so does `Masse` for `Maße`. List any other spelling as an alternative, such as Turkish capitals
 in `Işık, IŞIK`. Curly and straight apostrophes count as the same, but other punctuation matters.

@@ -457,7 +457,7 @@ test "names and talk lose their marks of direction, but an override is refused" 
 test "a list that would be misread stops the server, which says where and why" with scenarios {
   (line, complaint) = each(
     ("cat;kitten", "has a semicolon (;)"),
-    (`"cat","kitten"`, `has a double quote (")`),
+    (`"cat","kitten"`, "has a double quote"),
     ("cat # easy", "has a # after a space or tab"),
     ("猫，ねこ", "has a full-width comma (，, U+FF0C)"),
     ("猫、ねこ", "has an ideographic comma (、, U+3001)"),

@@ -76,6 +76,14 @@ pub table LineFault | complaint: Literal {
   too_long          | "is too long"
   blank_name        | "has a comma with no name beside it"
   repeated          | "has the same subject as an earlier line"
+  semicolon         | "has a semicolon (;)"
+  double_quote      | "has a double quote"
+  full_width_comma  | "has a full-width comma (，, U+FF0C)"
+  ideographic_comma | "has an ideographic comma (、, U+3001)"
+  arabic_comma      | "has an Arabic comma (،, U+060C)"
+  tab_in_name       | "has a tab inside a name"
+  trailing_comment  | "has a # after a space or tab"
+  comma_in_number   | "has a comma between two digits"
 }
 
 ListError is Shown {
@@ -124,9 +132,33 @@ fn parse_line(line: [u8]) -> Subject fails LineFault {
     names.push_unique(seen)
   }
 
+  if misleading_part(command.visible(listed)) is some(fault) { fail fault }
   name = names.remove(0)
   Subject { name, alternatives: names }
 }
+
+// Only a plain comma separates names, and it always does. This finds a sign that the host meant
+// the line to be split some other way.
+fn misleading_part(line: Str) -> LineFault? {
+  if line.split(',').any(name => unicode.trim(name).has('\t')) { return :tab_in_name }
+  chars = line.char_list()
+  for at, c in chars {
+    match c {
+      ';' => return :semicolon
+      '"' => return :double_quote
+      '\u{ff0c}' => return :full_width_comma
+      '\u{3001}' => return :ideographic_comma
+      '\u{60c}' => return :arabic_comma
+      '#' if chars.get(at - 1) is some(before) and before.is_space() => return :trailing_comment
+      ',' if has_digit_at(chars, at - 1) and has_digit_at(chars, at + 1) => return :comma_in_number
+      else => {}
+    }
+  }
+
+  none
+}
+
+fn has_digit_at(chars: [Char], at: Int) -> Bool { chars.get(at) is some(c) and unicode.is_digit(c) }
 
 pub fn Deck.deal(edit self, edit rng: Rng) -> Subject {
   if @undealt.is_empty() { @undealt = List.filled_by(@subjects.size, index => index) }

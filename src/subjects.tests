@@ -103,7 +103,8 @@ test "each name on a line of the list can be typed as a right guess" (
   var rng = random.new(seed)
   name = "x{typed(names.0.first_items(20), edit rng)}"
   alternative = "{typed(names.1.first_items(20), edit rng)}y"
-  subject = parse("{name},{alternative}\r\n").subjects[0]
+  comma = if name.ends_with("2") and alternative.starts_with("2") { ", " } else { "," }
+  subject = parse("{name}{comma}{alternative}\r\n").subjects[0]
   for spelling in [name, alternative] {
     line = command.printable_text("guess {spelling}") else panic("it can't be typed")
     expect command.parse(line) is :play(:guess(text)) and subject.matches(text)
@@ -228,6 +229,7 @@ test "any three signs in a row are refused just if they mislead, whatever is hid
 
 expect parse("# Nothing yet\n") fails :no_subjects
 expect parse("cat\ndog,,pup") fails :bad_line(2, :blank_name)
+expect parse("x2,2y") fails :bad_line(1, :comma_in_number)
 expect parse(", pup") fails :bad_line(1, :blank_name)
 expect parse("cat, kitten\nsun\ncat, kitty") fails :bad_line(3, :repeated)
 expect parse("bird's nest\nbird’s nest") fails :bad_line(2, :repeated)
