@@ -1,7 +1,7 @@
 // These tests run the real main on a simulated network and clock. Each connection has the name of
 // its player.
 import tasks
-import server/scenarios { checkpoint, close, send_sigterm, wait, write_bytes }
+import server/scenarios { checkpoint, close, send_sigterm, wait, write_bytes, write_bytes_until }
 import ./command
 import ./hidden { Hidden }
 
@@ -477,5 +477,64 @@ test "a #, a digit or a tab is allowed where it can't mislead, and anything in a
   comment = each("", "# easy; \"bold\" shapes, 1,000 of them\n")
   with_list("{comment}{line}", [], () => {
     expect say(start_round()[0], "guess {guess}") == "Yes! You win 13 points.\n"
+  })
+}
+
+// Returns how many of these lines are accepted.
+fn say_lines(connection: Str, count: Int) -> Int {
+  count - say(connection, "say hi\n".repeat(count)).count("Not so fast.\n")
+}
+
+test "the lines of someone who has left count against a newcomer, for five seconds" with scenarios {
+  with_server(() => {
+    join("ann")
+    join("eve")
+    expect say_lines("eve", 3) == 3
+    _ = say("eve", "quit")
+    join("flo")
+    expect say("flo", "say a\nsay b\nsay c") == "flo says: a\nflo says: b\nNot so fast.\n"
+    expect say_lines("ann", 6) == 5
+    wait(6s)
+    expect say_lines("flo", 6) == 5
+  })
+}
+
+test "the private lines of someone who has left don't count against a newcomer" with scenarios {
+  with_server(() => {
+    guessers = start_round()
+    painter = names.first_where(name => not guessers.has(name)) else panic("nobody paints")
+    expect say_lines(painter, 5) == 5
+    _ = say(painter, "quit")
+    join("flo")
+    expect say_lines("flo", 5) == 5
+  })
+}
+
+test "a stranger who keeps rejoining is seated 20 times, and heard five" with scenarios {
+  set_time_limit(120s)
+  with_server(() => {
+    guessers = start_round()
+    talk = "say {"x".repeat(250)}\n".repeat(5)
+    for attempt in 0..500 {
+      if attempt < 20 {
+        expect write_bytes_until("eve", "eve\n{talk}quit\n", 1s, _ => false).is_closed()
+      } else {
+        refusal = "STEP BACK TO SEE\nWhat's your name?\nNot so fast.\nWhat's your name?\n"
+        reply = write_bytes_until("eve", "eve\n", 1s, so_far => so_far.bytes().size >= refusal.size)
+        expect reply.bytes().utf8_lossy() == refusal
+      }
+
+      close("eve")
+    }
+
+    expect say("eve", "ann").ends_with("That name is taken.\nWhat's your name?\n")
+    for guesser in guessers {
+      told = say(guesser, "look")
+      expect told.count("eve joined.\n") == 20 and told.count("eve says: ") == 5
+      expect told.ends_with("You have 10 points.\n")
+    }
+
+    wait(6s)
+    join("eve")
   })
 }
