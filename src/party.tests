@@ -1349,3 +1349,108 @@ test "whatever happens, just those who let a round run out in silence sit out, u
     for move in moves + [Move.lines(~quiet, :empty), :next_round(0)] { register.apply(move) }
   }
 }
+
+// An evening, with a record of all its talk and seatings that's kept apart from the party's.
+type Doorman {
+  evening: Evening,
+  remarks: List<Remark> = [],
+  seatings: List<MonotonicTime> = [],
+  gone: List<PlayerId> = [],
+  gone_before: Map<PlayerId, List<PlayerId>> = Map(),  // who had left when each player joined
+}
+
+type Remark { speaker: PlayerId, time: MonotonicTime, is_private: Bool }
+
+fn Doorman.seated(self) -> List<PlayerId> { ids_of(@evening.party.players) }
+
+// Names and lines are nearly as long as they may be.
+fn Doorman.join(edit self) -> PlayerId? {
+  has_room = @seated().size < 10 and @seatings.count(time => @evening.now - time < 5s) < 20
+  id = @evening.join_as("{"🐈".repeat(12)}{@seatings.size}") catch _ {
+    expect not has_room
+    return none
+  }
+
+  expect has_room
+  @seatings.push(@evening.now)
+  @gone_before[id] = @gone
+  id
+}
+
+fn Doorman.leave(edit self, id: PlayerId) {
+  @evening.leave(id)
+  @gone.push(id)
+}
+
+fn Doorman.talk(edit self, id: PlayerId, line_count: Int) {
+  for _ in 0..line_count {
+    counted = @remarks.count(remark => {
+      is_inherited = not remark.is_private and @gone_before[id].has(remark.speaker)
+      @evening.now - remark.time < 5s and (remark.speaker == id or is_inherited)
+    })
+
+    earlier = @evening.heard.get(id)?.size else 0
+    @evening.send(id, :say("x".repeat(252)))
+    reply = @evening.heard[id][earlier..]
+    expect (reply == "Not so fast.\n") == (counted >= 5)
+    if counted < 5 {
+      is_private = not reply.contains(" says: ")
+      @remarks.push(Remark { speaker: id, time: @evening.now, is_private })
+    }
+  }
+}
+
+table Lull                | ms: Int {
+  instant                 | 1
+  short                   | 1000
+  longer                  | 2000
+  just_under_five_seconds | 4999
+  five_seconds            | 5000
+}
+
+type VisitCount = Int where 1 <= it <= 50
+
+// In `visits`, strangers join, talk and leave, one after another.
+type Traffic =
+  | arrival
+  | departure(u8)
+  | talk(u8, BurstSize)
+  | visits(VisitCount, BurstSize)
+  | lull(Lull)
+  | start
+  | right_guess(u8)
+
+fn Doorman.apply(edit self, traffic: Traffic) {
+  ids = @seated()
+  match traffic {
+    :arrival => _ = @join()
+    :visits(count, line_count) => for _ in 0..count {
+      id = @join() else continue
+      @talk(id, line_count)
+      @leave(id)
+    }
+    :lull(lull) => {
+      @evening.now += Duration.from_ms(lull.ms)
+      if lull.ms >= 1000 { @evening.heard.clear() }  // At 125 KB/s, that's time to read it all.
+    }
+    _ if ids.is_empty() => {}
+    :departure(n) => @leave(ids[n % ids.size])
+    :talk(n, line_count) => @talk(ids[n % ids.size], line_count)
+    :start => @evening.send(ids[0], :start)
+    :right_guess(n) => @evening.send(ids[n % ids.size], :guess("walrus"))
+  }
+
+  for _, unread in @evening.heard { expect unread.size <= 64_000 }
+}
+
+test "whoever comes, talks and goes, just the two limits refuse them, and nobody is flooded" (
+  count: PlayerCount,
+  is_in_round: Bool,
+  traffic: List<Traffic>,
+) {
+  var doorman = Doorman { evening: Evening.new(0) }
+  for _ in 0..count { doorman.apply(:arrival) }
+  if is_in_round { doorman.apply(:start) }
+  for step in traffic { doorman.apply(step) }
+  doorman.apply(:visits(50, 6))
+}
