@@ -19,12 +19,15 @@ None.
    nor shortens the round in play.
 10. Until a round is over, nothing that a painter says in it reaches anyone but its painters, and
     nothing that a winner says reaches anyone but its painters and winners. The others can't even
-    tell that it was said, except by when a player who has stopped reading is dropped.
+    tell that it was said, from the limits on talk and seats or otherwise, except by when a player
+    who has stopped reading is dropped.
 11. Talking and recapping change no cell, turn, deadline, point or score.
 12. Nothing is painted during planning, and nobody can make it outlast its time, or end it while
     another painter still has time and isn't ready, except by ending the round.
 13. A stroke and then its undoing leave the picture exactly as it was.
 14. Undoing moves no deadline, and changes nobody's points or score.
+15. Nobody else's talking, joining or leaving disconnects a player who reads at 125 KB/s, and nor
+    does that player's own silence.
 
 ## Other rules that a player would notice
 - The host is whoever runs the server and gives it the list. They have no special powers in the
@@ -46,6 +49,10 @@ None.
   out of points, or someone with no role, is heard by everyone, even by those who are away.
 - A `say` is refused if five of that player's were accepted less than five seconds ago, whoever
   heard them and whatever round they were in. A refused or empty one isn't heard, counted or kept.
+  Lines that everyone heard, from anyone who left before a player joined, count toward that player's
+  five, whatever the names. Private lines never count toward anyone else's.
+- If twenty seats were taken less than five seconds ago, a name that would be seated gets "Not so
+  fast." and the name prompt again. That isn't counted, and nobody else is told.
 - A recap is oldest first and as first shown. It has the lines of painters who have left, and no
   whispers. It's kept until the next round begins, even for someone who joins after it was said.
 - A guesser spends only the points that are dealt for the round, and never their score.

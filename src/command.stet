@@ -104,6 +104,7 @@ fn parse_spot(word: Str) -> Spot? {
 
 pub const goodbye = "Goodbye!"
 pub const too_long = "That line is too long."
+pub const too_fast = "Not so fast."
 pub const stroke_help = "Strokes look like: dark c3, light a1 l12, dark box c3 f8 (a-l, 1-12)."
 
 pub const help = """

@@ -156,21 +156,26 @@ test "the host can do without planning" with scenarios {
   })
 }
 
+const crowd: [Str] = ["p1", "p2", "p3", "p4", "p5", "p6", "p7", "p8", "p9"]
+
+// In each burst, the crowd say as much as they may, which is 45 lines of 260 bytes as they're
+// heard.
+fn chatter(burst_count: Int) {
+  for _ in 0..burst_count {
+    wait(5s)
+    replies = tasks.map(crowd, name => say(name, "say {"x".repeat(250)}\n".repeat(5)))
+    expect replies.all(reply => reply.count(" says: x") == 45)
+  }
+}
+
+fn crowd_scores() -> Text { "Scores:\n{crowd.map(name => "    0  {name}\n").join("")}" }
+
 test "a player who stops reading is dropped, and holds nobody up" with scenarios {
   with_server(() => {
-    join("ann")
-    join("bob")
-    for _ in 0..10 {
-      for _ in 0..200 {
-        _ = say("visitor", "a-long-name-here\nquit")
-        close("visitor")
-      }
-
-      expect say("bob", "who").contains("Scores:")
-    }
-
+    for name in crowd + ["ann"] { join(name) }
+    chatter(8)
     wait(61s)  // A send that's stuck has a minute to finish.
-    expect say("bob", "who") == "ann left.\nScores:\n    0  bob\n"
+    expect say("p1", "who") == "ann left.\n{crowd_scores()}"
   })
 }
 
@@ -263,19 +268,10 @@ test "a connection that gives no name is closed after five silent minutes" with 
 
 test "a player who falls 64 KB behind is told so, and dropped" with scenarios {
   with_server(() => {
-    join("ann")
-    join("bob")
-    for _ in 0..10 {
-      for _ in 0..200 {
-        _ = say("visitor", "{"é".repeat(16)}\nquit")
-        close("visitor")
-      }
-
-      _ = hear("bob")
-    }
-
+    for name in crowd + ["ann"] { join(name) }
+    chatter(12)
     expect hear("ann").ends_with("You fell too far behind.\n")
-    expect say("bob", "who") == "ann left.\nScores:\n    0  bob\n"
+    expect say("p1", "who") == "ann left.\n{crowd_scores()}"
   })
 }
 
@@ -511,20 +507,23 @@ test "the private lines of someone who has left don't count against a newcomer" 
 }
 
 test "a stranger who keeps rejoining is seated 20 times, and heard five" with scenarios {
-  set_time_limit(120s)
   with_server(() => {
     guessers = start_round()
     talk = "say {"x".repeat(250)}\n".repeat(5)
-    for attempt in 0..500 {
-      if attempt < 20 {
-        expect write_bytes_until("eve", "eve\n{talk}quit\n", 1s, _ => false).is_closed()
-      } else {
-        refusal = "STEP BACK TO SEE\nWhat's your name?\nNot so fast.\nWhat's your name?\n"
-        reply = write_bytes_until("eve", "eve\n", 1s, so_far => so_far.bytes().size >= refusal.size)
-        expect reply.bytes().utf8_lossy() == refusal
-      }
-
+    for _ in 0..20 {
+      expect say("eve", "eve\n{talk}quit").ends_with("Goodbye!\n")
       close("eve")
+    }
+
+    // A scene's step takes 100 ms, so her other tries overlap, to fit in the five seconds.
+    replies = tasks.map_index(480, max_tasks: 40, n => {
+      reply = say("eve{n}", "eve")
+      close("eve{n}")
+      reply
+    })
+
+    for reply in replies {
+      expect reply == "STEP BACK TO SEE\nWhat's your name?\nNot so fast.\nWhat's your name?\n"
     }
 
     expect say("eve", "ann").ends_with("That name is taken.\nWhat's your name?\n")

@@ -2,6 +2,7 @@
 part secrecy
 
 import random { Rng }
+import rate_limit { Window, WindowLimit }
 import ./canvas { Layout, Stroke }
 import ./chat { Chat }
 import ./command { Command, Name }
@@ -13,7 +14,8 @@ import ./view { Distance }
 
 const min_players = 4
 const max_players = 10
-const frame_time = 3s  // How long the replay stays at each distance.
+const max_seatings = WindowLimit { n: 20, per: 5s }  // Everyone is told of each one.
+const frame_time = 3s                                // How long the replay stays at each distance.
 
 // A round's players begin it `silent`, and are `overdue` if the clock then runs out on them. Those
 // who are still overdue at its end are `away`. Any line makes a player `active` again.
@@ -43,6 +45,7 @@ pub type Party {
   plan_time: PlanTime,
   players: List<Player> = [],
   next_id: Int = 0,
+  seatings: Window = Window.new(),
   phase: Phase = :lobby,
   chat: Chat = Chat.new(),
   pub readonly deadline: MonotonicTime? = none,  // when `tick` next has something to do
@@ -142,7 +145,7 @@ spec fn Party.spares_all_but(self, id: PlayerId, before: Party) -> Bool {
   }
 }
 
-pub type JoinRefusal = full | name_taken
+pub type JoinRefusal = full | name_taken | too_fast
 
 pub fn Party.new(take deck: Deck, rng: Rng, turn_time: TurnTime, plan_time: PlanTime) -> Party {
   claim result.is_on_the_clock()
@@ -150,14 +153,18 @@ pub fn Party.new(take deck: Deck, rng: Rng, turn_time: TurnTime, plan_time: Plan
   Party { deck, rng, turn_time, plan_time }
 }
 
-pub fn Party.join(edit self, edit mail: Mail, name: Name) -> PlayerId fails JoinRefusal {
+pub fn Party.join(edit self, edit mail: Mail, name: Name, now: MonotonicTime) -> PlayerId
+    fails JoinRefusal {
   claim identical(@phase, old @phase)
+  claim if fails { @players == old @players and identical(mail, old mail) }
 
   if @players.size >= max_players { fail JoinRefusal.full }
   if @players.any(player => command.is_same_name(player.name, name)) { fail JoinRefusal.name_taken }
+  if @seatings.try_take(max_seatings, now) is not :allowed { fail JoinRefusal.too_fast }
 
   id = PlayerId(@next_id)
   @next_id += 1
+  @chat.start_pace(id, ids_of(@players))
   @tell_everyone(edit mail, "{name} joined.")
 
   @players.push(Player { id, name, times_painted: least_painted(@players, id) })
@@ -461,7 +468,7 @@ fn Party.look(self, edit mail: Mail, id: PlayerId) fails Refusal {
 // Until the round is over, those who know the subject are heard only by others who know it.
 fn Party.say(edit self, edit mail: Mail, id: PlayerId, text: Str, now: MonotonicTime) {
   if text.is_empty() { return mail.send(id, "Say what?") }
-  if not @chat.admit(id, now) { return mail.send(id, "Not so fast.") }
+  if not @chat.admit(id, now) { return mail.send(id, command.too_fast) }
 
   name = name_of(@players, id)
   match @phase {
@@ -474,7 +481,10 @@ fn Party.say(edit self, edit mail: Mail, id: PlayerId, text: Str, now: Monotonic
       hearers = ids_among(@players, round.painters + round.winners())
       mail.send_each(hearers, _ => "{name} whispers: {text}")
     }
-    else => @tell_everyone(edit mail, "{name} says: {text}")
+    else => {
+      @tell_everyone(edit mail, "{name} says: {text}")
+      @chat.add_open_line(id, now)
+    }
   }
 }
 

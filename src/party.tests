@@ -31,7 +31,7 @@ fn Evening.join(edit self) -> PlayerId { @join_as("p{@party.next_id}") }
 
 fn Evening.join_as(edit self, name: Str) -> PlayerId {
   var mail = Mail.new()
-  id = @party.join(edit mail, Name.of(name) else panic("a bad name"))
+  id = @party.join(edit mail, Name.of(name) else panic("a bad name"), @now)
   @post(mail)
   id
 }
@@ -85,10 +85,10 @@ test "a name is judged as it looks, whatever is hidden in it" (
   first: List<(u8, Hidden)>,
   second: List<(u8, Hidden)>,
 ) {
-  var party = Evening.new(0).party, mail = Mail.new()
-  _ = party.join(edit mail, Name(hidden.slip_into("ann", first)))
-  expect party.join(edit mail, Name(hidden.slip_into("Ann", second))) fails :name_taken
-  expect party.join(edit mail, Name(hidden.slip_into("anna", second))) == PlayerId(1)
+  var evening = Evening.new(0)
+  _ = evening.join_as(hidden.slip_into("ann", first))
+  expect evening.join_as(hidden.slip_into("Ann", second)) fails :name_taken
+  expect evening.join_as(hidden.slip_into("anna", second)) == PlayerId(1)
   expect Name.of(hidden.slip_into("", first)) is none
 }
 
@@ -433,12 +433,12 @@ test "a painter who misses a turn in silence is paid for that round, and is away
 }
 
 test "someone who's away keeps their name and their seat" {
-  var evening = Evening.new(9), mail = Mail.new()
+  var evening = Evening.new(9)
   evening.play_round_that_eve_ignores()
-  expect evening.party.join(edit mail, Name("P3")) fails :name_taken
+  expect evening.join_as("P3") fails :name_taken
   expect evening.hear(evening.join())
     .ends_with("9 players are here. Type start to begin a round.\n")
-  expect evening.party.join(edit mail, Name("zed")) fails :full
+  expect evening.join_as("zed") fails :full
 }
 
 fn Evening.times_painted(self) -> List<Int> { @party.players.map(player => player.times_painted) }
@@ -592,6 +592,34 @@ test "a line is refused just when five were accepted in the last five seconds" (
       if recent < 5 { accepted.push((id, evening.now)) }
     }
   }
+}
+
+test "a newcomer waits for the latest five lines of those who left to grow old" {
+  var evening = Evening.of_friends()
+  for id in [ann, bob] {
+    for _ in 0..5 { _ = evening.say(id, "say hi") }
+    evening.wait(2)
+  }
+
+  for id in [bob, ann] { evening.leave(id) }
+  flo = evening.join_as("flo")
+  evening.wait(2)
+  expect evening.say(flo, "say hi") == "Not so fast.\n"
+  evening.wait(1)
+  expect evening.say(flo, "say hi") == "flo says: hi\n"
+}
+
+test "after twenty seatings, a full party and a taken name still get their own answers" {
+  var evening = Evening.new(9)
+  for _ in 0..10 { evening.leave(evening.join()) }
+  last = evening.join()
+  expect evening.join_as("zed") fails :full
+  evening.leave(last)
+  expect evening.join_as("p0") fails :name_taken
+  evening.wait(4)
+  for _ in 0..20 { expect evening.join_as("zed") fails :too_fast }
+  evening.wait(1)
+  expect evening.join_as("zed") succeeds
 }
 
 test "a recap has the painters' last ten lines, and is theirs alone until the round is over" {
@@ -889,7 +917,9 @@ fn Evening.painter(self) -> PlayerId? {
 fn Evening.apply(edit self, event: Event, subject: Str) {
   ids = @party.players.map(player => player.id)
   match event {
-    :arrival => if ids.size < 10 { _ = @join() }
+    :arrival => if ids.size < 10 {
+      _ = @join() catch :too_fast { return }
+    }
     :silence(seconds) => @wait(seconds)
     :stroke(stroke) => if @painter() is some(id) { @send(id, :paint(stroke)) }
     :undo => if @painter() is some(id) { @send(id, :undo) }
@@ -1319,7 +1349,9 @@ type Move = arrival | departure(u8) | lines(senders: u16, line: Line) | deadline
 fn Register.apply(edit self, move: Move) {
   ids = @seated()
   match move {
-    :arrival => if ids.size < 10 { @level(@evening.join()) }
+    :arrival => if ids.size < 10 {
+      @level(@evening.join() catch :too_fast { return })
+    }
     :deadline => @wait_for_deadline()
     _ if ids.is_empty() => {}
     :departure(n) => @evening.leave(ids[n % ids.size])

@@ -46,7 +46,7 @@ pub unique type Seat { id: PlayerId } cleanup leave(id)
 pub fn join(name: Name) -> Seat fails JoinRefusal {
   id = shared_state.change(Shared, (room, tx) => {
     var mail = Mail.new()
-    joined = room.party.join(edit mail, name)
+    joined = room.party.join(edit mail, name, Clock.monotonic())
     room.outboxes.put(joined, Outbox {})
     room.deliver(edit tx, mail)
     joined

@@ -7,7 +7,7 @@
 // players with `Mail.send_each`, and gives its helpers the players without the rest of the party.
 part of party
 
-// The parties may have different lists, subjects, pictures and chats, but are otherwise the same.
+// The parties differ at most in their lists, subjects, pictures and private talk.
 spec fn are_twins(one: Party, other: Party) -> Bool {
   have_same_setup(one, other) and one.deadline == other.deadline and match one.phase {
     :lobby => other.phase is :lobby and identical(one.rng, other.rng)
@@ -19,6 +19,8 @@ spec fn are_twins(one: Party, other: Party) -> Bool {
 spec fn have_same_setup(one: Party, other: Party) -> Bool {
   one.players == other.players
     and one.next_id == other.next_id
+    and identical(one.seatings, other.seatings)
+    and one.chat.has_same_open_lines(other.chat)
     and one.turn_time == other.turn_time
     and one.plan_time == other.plan_time
 }
@@ -49,27 +51,28 @@ fn Party.sight_of(self, viewer: PlayerId) -> Sight {
   if @phase is :playing(round) { round.sight_of(viewer) } else { :nothing }
 }
 
+// Neither whether a newcomer is seated nor their limit on talk depends on any private talk.
 pub fn joining_keeps_secrets(
   edit one: Party,
   edit other: Party,
   name: Name,
+  now: MonotonicTime,
   viewer: PlayerId,
 ) -> ProofOnly<Bool> fails nothing {
   proved require are_twins(one, other)
   claim result
 
   var mail = Mail.new(), other_mail = Mail.new()
-  if one.answer_to(edit mail, name) != other.answer_to(edit other_mail, name) {
-    return proof_only(false)
-  }
-
-  kept_secrets(one, mail, other, other_mail, viewer)
+  answer = one.answer_to(edit mail, name, now)
+  if answer != other.answer_to(edit other_mail, name, now) { return proof_only(false) }
+  is_kept = kept_secrets(one, mail, other, other_mail, viewer)
+  proof_only(is_kept and if answer is :seated(id) { one.chat.has_same_pace(other.chat, id) })
 }
 
 type Answer = seated(PlayerId) | refused(JoinRefusal)
 
-fn Party.answer_to(edit self, edit mail: Mail, name: Name) -> Answer {
-  :seated(@join(edit mail, name) catch refusal { return :refused(refusal) })
+fn Party.answer_to(edit self, edit mail: Mail, name: Name, now: MonotonicTime) -> Answer {
+  :seated(@join(edit mail, name, now) catch refusal { return :refused(refusal) })
 }
 
 pub fn leaving_keeps_secrets(
@@ -319,7 +322,7 @@ pub fn private_talk_leaves_no_trace(
   )
 }
 
-// Whether a line is heard depends on nobody's earlier talk but its speaker's.
+// Whether a line is heard depends on nobody's private talk but its speaker's.
 pub fn talking_keeps_secrets(
   edit one: Party,
   edit other: Party,

@@ -82,6 +82,10 @@ fn take_seat(edit connection: listener.Connection) -> Seat? {
           connection.send("That name is taken.\n")
           continue
         }
+        :too_fast => {
+          connection.send("{command.too_fast}\n")
+          continue
+        }
         :full => {
           connection.send("Sorry, the party is full.\n")
           return none
