@@ -537,3 +537,41 @@ test "a stranger who keeps rejoining is seated 20 times, and heard five" with sc
     join("eve")
   })
 }
+
+// On the simulated network, a machine takes 32 KB that its player hasn't read, and then no more.
+// To the server, that's just like a dead link. slow/links.py tries real ones.
+fn join_and_stall_ed() {
+  for name in crowd + ["ed"] { join(name) }
+  chatter(3)
+}
+
+test "a player whose machine takes nothing for a minute loses their seat" with scenarios {
+  with_server(() => {
+    join_and_stall_ed()
+    var told = ""
+    for tens in 1..=8 {
+      wait(10s)
+      told.add(say("p1", "say hi"))
+      if tens < 6 { expect not told.contains("ed left.") }
+    }
+
+    expect told.contains("ed left.\n")
+    for name in crowd[1..] { expect hear(name).contains("ed left.\n") }
+    expect say("ed again", "ed").contains("Welcome, ed!")
+  })
+}
+
+test "a player whose machine catches up within a minute misses nothing" with scenarios {
+  with_server(() => {
+    join_and_stall_ed()
+    line_count = each(2, 5)
+    for _ in 0..line_count {
+      wait(10s)
+      _ = say("p1", "say hi")
+    }
+
+    expect hear("ed").ends_with("x\n{"p1 says: hi\n".repeat(line_count)}")
+    wait(3m)
+    expect say("p1", "who") == "{crowd_scores()}    0  ed\n"
+  })
+}

@@ -1,0 +1,127 @@
+#!/usr/bin/env python3
+"""Tries bad links against the built server, on the real clock. It needs Linux, and takes under four
+minutes. Run it from the project's top, after `stet build`."""
+import ctypes
+import os
+import socket
+import struct
+import subprocess
+import threading
+import time
+from concurrent.futures import ThreadPoolExecutor
+
+PROGRAM = os.environ.get("PROGRAM", "tmp/main")
+SO_ATTACH_FILTER, SO_DETACH_FILTER = 26, 27
+
+
+class Player:
+    def __init__(self, port, name):
+        self.socket = socket.socket()
+        # Loopback's own segments and buffers are far larger than a real network's.
+        self.socket.setsockopt(socket.IPPROTO_TCP, socket.TCP_MAXSEG, 536)
+        self.socket.setsockopt(socket.SOL_SOCKET, socket.SO_RCVBUF, 4096)
+        self.socket.connect(("127.0.0.1", port))
+        self.heard = bytearray()
+        self.bytes_per_second = 125_000
+        threading.Thread(target=self.read, daemon=True).start()
+        self.send(f"{name}\n")
+        assert self.hears(f"Welcome, {name}!")
+
+    def read(self):
+        try:
+            while chunk := self.socket.recv(self.bytes_per_second // 10):
+                self.heard += chunk
+                time.sleep(len(chunk) / self.bytes_per_second)
+        except ConnectionResetError:
+            pass
+
+    def send(self, text):
+        self.socket.sendall(text.encode())
+
+    def hears(self, text, seconds=5):
+        deadline = time.monotonic() + seconds
+        while text.encode() not in self.heard and time.monotonic() < deadline:
+            time.sleep(0.1)
+        return text.encode() in self.heard
+
+    def lose_link(self):
+        """Drops every packet that comes to this socket, so the server gets no FIN or reset."""
+        time.sleep(1)
+        drop = ctypes.create_string_buffer(struct.pack("HBBI", 6, 0, 0, 0))
+        program = struct.pack("HP", 1, ctypes.addressof(drop))
+        self.socket.setsockopt(socket.SOL_SOCKET, SO_ATTACH_FILTER, program)
+
+    def regain_link(self):
+        self.socket.setsockopt(socket.SOL_SOCKET, SO_DETACH_FILTER, 0)
+
+
+def chatter(crowd, burst_count):
+    for _ in range(burst_count):
+        for player in crowd:
+            player.send(f"say {'x' * 250}\n" * 5)
+        time.sleep(5.1)
+
+
+def expect_ed_to_leave(port, crowd, since):
+    assert crowd[0].hears("ed left.", since + 90 - time.monotonic()), "ed kept his seat"
+    assert time.monotonic() - since >= 60, "ed left too soon"
+    assert all(player.hears("ed left.") for player in crowd)
+    Player(port, "ed")
+
+
+def expect_ed_to_stay(crowd, seconds):
+    assert not crowd[0].hears("ed left.", seconds), "ed lost his seat"
+    crowd[0].send("who\n")
+    assert crowd[0].hears("0  ed\n")
+
+
+def dead_link(port, crowd, ed):
+    ed.lose_link()
+    since = time.monotonic()
+    for pause in [0] + [10] * 5:
+        time.sleep(pause)
+        crowd[0].send("say hi\n")
+    expect_ed_to_leave(port, crowd, since)
+
+
+def dead_link_until_a_send_is_stuck(port, crowd, ed):
+    ed.lose_link()
+    since = time.monotonic()
+    crowd[0].send("say hi\n")
+    time.sleep(23)
+    chatter(crowd, 7)
+    expect_ed_to_leave(port, crowd, since)
+
+
+def link_that_comes_back(port, crowd, ed):
+    ed.lose_link()
+    for number in range(2):
+        crowd[0].send(f"say hi {number}\n")
+        time.sleep(10)
+    ed.regain_link()
+    expect_ed_to_stay(crowd, 180)
+    assert ed.hears("p0 says: hi 0\np0 says: hi 1\n")
+
+
+def passes(case):
+    command = [PROGRAM, "--listen", "127.0.0.1:0", "--subjects", "subjects.txt"]
+    server = subprocess.Popen(command, stdout=subprocess.PIPE)
+    try:
+        port = int(server.stdout.readline().split(b":")[-1])
+        case(port, [Player(port, f"p{number}") for number in range(9)], Player(port, "ed"))
+        print(f"{case.__name__}: passed")
+        return True
+    except AssertionError as failure:
+        print(f"{case.__name__}: FAILED: {failure}")
+        return False
+    finally:
+        server.kill()
+
+
+CASES = [
+    dead_link,
+    dead_link_until_a_send_is_stuck,
+    link_that_comes_back,
+]
+with ThreadPoolExecutor(len(CASES)) as pool:
+    raise SystemExit(0 if all(list(pool.map(passes, CASES))) else 1)
