@@ -1,5 +1,6 @@
 // These tests run the real main on a simulated network and clock. Each connection has the name of
 // its player.
+import net
 import tasks
 import server/scenarios { checkpoint, close, send_sigterm, wait, write_bytes, write_bytes_until }
 import ./command
@@ -573,5 +574,62 @@ test "a player whose machine catches up within a minute misses nothing" with sce
     expect hear("ed").ends_with("x\n{"p1 says: hi\n".repeat(line_count)}")
     wait(3m)
     expect say("p1", "who") == "{crowd_scores()}    0  ed\n"
+  })
+}
+
+// What a player can be partway through.
+type Activity = silence | short_line | long_line | asking_for_more | quitting
+
+fn Activity.input(self) -> Text {
+  match self {
+    :silence => ""
+    :short_line => "who\nsay h"
+    :long_line => "x".repeat(300)
+    :asking_for_more => "help\n".repeat(300)
+    :quitting => "{"help\n".repeat(70)}quit\n"
+  }
+}
+
+// Unlike a scene's own connections, this one can send without reading.
+fn join_crowd_and_ed() -> net.Conn {
+  for name in crowd { join(name) }
+  ed = net.connect("127.0.0.1", 8090) catch _ { panic("ed can't connect") }
+  expect Net.write(ed, "ed\n") is :sent
+  ed
+}
+
+// Each bit of `busy_spells` stands for five seconds in which the crowd talk.
+test "a stalled player leaves after 60 to 90 seconds, whatever they and the others do" (
+  activity: Activity,
+  spell_of_activity: u8,
+  busy_spells: u16,
+) with scenarios {
+  with_server(() => {
+    ed = join_crowd_and_ed()
+    chatter(3)
+    stalled_at = Clock.monotonic()
+    for spell in 0..11 {
+      if spell == spell_of_activity % 11 { expect Net.write(ed, activity.input()) is :sent }
+      if (busy_spells >> spell) % 2 == 1 { chatter(1) } else { wait(5s) }
+    }
+
+    wait(stalled_at + 59s - Clock.monotonic())
+    expect say("p1", "who").ends_with("  ed\n")
+    wait(30s)
+    expect say("p1", "who") == "ed left.\n{crowd_scores()}"
+  })
+}
+
+test "the minute begins when something waits, even if it's held back by an overlong line"
+    with scenarios {
+  with_server(() => {
+    for name in ["ann", "ed"] { join(name) }
+    _ = write_bytes("ed", "x".repeat(300), 200ms)
+    wait(5m)
+    _ = say("ann", "say hi")
+    wait(59s)
+    expect hear("ann") == ""
+    wait(30s)
+    expect hear("ann") == "ed left.\n" and hear("ed") == ""
   })
 }
