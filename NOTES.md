@@ -1,7 +1,11 @@
 # Notes
 
 ## Open questions
-None.
+- **Should an unfinished line that's too long cost a seat after a minute?** Its sender is sent
+  nothing until they end it, so the server can't tell whether their link is alive. They're taken not
+  to be reading meanwhile, so rule 15 doesn't cover them, and they leave once any message has waited
+  a minute. The alternative is to keep them until 64 KB is waiting, but then a link that dies in such
+  a line holds its seat for over three minutes.
 
 ## Rules that must always hold
 1. Each cell of a distant view is the average darkness of exactly the cells that it covers, rounded
@@ -96,8 +100,11 @@ None.
 - Every line, typed or listed, is read as if the marks of direction U+200E, U+200F and U+061C weren't
   in it, though they count toward its size in bytes. Nobody is sent them. The other controls of
   direction, such as U+202E, are refused.
-- A player who stops reading is disconnected, once a send has been stuck for a minute or 64 KB of
-  messages are waiting. Private talk counts toward that, as any message does.
+- A player whose machine has taken nothing for a minute, while something waits for it, has stopped
+  reading. They leave as usual, within 90 seconds of the first undelivered message, however many
+  follow it. Where nothing is sent, a dead link is noticed within about 200 seconds.
+- A player is also disconnected once 64 KB of messages are waiting. Private talk counts toward that,
+  as any message does.
 - The list is read as it looks. A subject or alternative with hidden characters in it, such as a
   soft hyphen, can be guessed without them, and they don't stop a line being blank or a comment.
   Nor do they hide the faults that README.md lists, for which a digit of any script counts, and so

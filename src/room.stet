@@ -84,9 +84,11 @@ pub fn Seat.take_output(self) -> Outbox {
   shared_state.change(Shared, (room, _) => replace(edit room.outboxes.at_to_edit(@id), Outbox {}))
 }
 
-pub fn Seat.has_output(self) -> Bool {
-  shared_state.read(Shared, room => not room.outboxes.at(@id).text.is_empty())
+pub fn Seat.output_size(self) -> Size {
+  shared_state.read(Shared, room => room.outboxes.at(@id).text.size)
 }
+
+pub fn Seat.has_output(self) -> Bool { @output_size() > 0 }
 
 // This is woken whenever `has_output` becomes true.
 pub fn Seat.output_notify(self) -> tasks.Notify { output_added.derive(Int(@id)) }

@@ -3,6 +3,7 @@ import net
 import tasks
 import server/listener
 import ./command { Name, Request, max_line_size, max_name_size }
+import ./link
 import ./party
 import ./room { Seat }
 
@@ -17,7 +18,18 @@ pub const options: listener.Options = listener.Options {
 pub fn handle_connection(edit connection: listener.Connection) {
   connection.send("STEP BACK TO SEE\n")
   seat = take_seat(edit connection) else return
-  connection.idle_timeout = forever  // A player may only watch. TCP keepalive drops a dead one.
+  connection.idle_timeout = forever  // A player may only watch.
+  socket = connection.socket
+  tasks.cancel_when(
+    () => serve_player(edit connection, seat),
+    () => link.wait_until_lost(socket, seat),
+  ) catch :draining {
+    // A read takes any cancel for a shutdown, but a player who's dropped mustn't be told of one.
+    fail if listener.is_draining() { listener.EndReason.draining } else { :aborted }
+  }
+}
+
+fn serve_player(edit connection: listener.Connection, seat: Seat) {
   loop {
     outbox = seat.take_output()
     connection.send(outbox.text)
