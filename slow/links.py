@@ -15,14 +15,14 @@ SO_ATTACH_FILTER, SO_DETACH_FILTER = 26, 27
 
 
 class Player:
-    def __init__(self, port, name):
+    def __init__(self, port, name, bytes_per_second=125_000, has_small_buffers=True):
         self.socket = socket.socket()
-        # Loopback's own segments and buffers are far larger than a real network's.
-        self.socket.setsockopt(socket.IPPROTO_TCP, socket.TCP_MAXSEG, 536)
-        self.socket.setsockopt(socket.SOL_SOCKET, socket.SO_RCVBUF, 4096)
+        if has_small_buffers:  # Loopback's own are far larger than a slow network's.
+            self.socket.setsockopt(socket.IPPROTO_TCP, socket.TCP_MAXSEG, 536)
+            self.socket.setsockopt(socket.SOL_SOCKET, socket.SO_RCVBUF, 4096)
         self.socket.connect(("127.0.0.1", port))
         self.heard = bytearray()
-        self.bytes_per_second = 125_000
+        self.bytes_per_second = bytes_per_second
         threading.Thread(target=self.read, daemon=True).start()
         self.send(f"{name}\n")
         assert self.hears(f"Welcome, {name}!")
@@ -75,7 +75,8 @@ def expect_ed_to_stay(crowd, seconds):
     assert crowd[0].hears("0  ed\n")
 
 
-def dead_link(port, crowd, ed):
+def dead_link(port, crowd):
+    ed = Player(port, "ed")
     ed.lose_link()
     since = time.monotonic()
     for pause in [0] + [10] * 5:
@@ -84,7 +85,8 @@ def dead_link(port, crowd, ed):
     expect_ed_to_leave(port, crowd, since)
 
 
-def dead_link_until_a_send_is_stuck(port, crowd, ed):
+def dead_link_until_a_send_is_stuck(port, crowd):
+    ed = Player(port, "ed")
     ed.lose_link()
     since = time.monotonic()
     crowd[0].send("say hi\n")
@@ -93,7 +95,8 @@ def dead_link_until_a_send_is_stuck(port, crowd, ed):
     expect_ed_to_leave(port, crowd, since)
 
 
-def link_that_comes_back(port, crowd, ed):
+def link_that_comes_back(port, crowd):
+    ed = Player(port, "ed")
     ed.lose_link()
     for number in range(2):
         crowd[0].send(f"say hi {number}\n")
@@ -103,12 +106,44 @@ def link_that_comes_back(port, crowd, ed):
     assert ed.hears("p0 says: hi 0\np0 says: hi 1\n")
 
 
+def backlog_behind_a_long_line(port, crowd):
+    ed = Player(port, "ed")
+    ed.send("x" * 300)
+    time.sleep(1)
+    since = time.monotonic()
+    chatter(crowd, 7)
+    expect_ed_to_leave(port, crowd, since)
+
+
+def backlog_behind_a_long_reply(port, crowd):
+    ed = Player(port, "ed", bytes_per_second=5000, has_small_buffers=False)
+    since = time.monotonic()
+    ed.send("help\n" * 12_000)
+    chatter(crowd, 7)
+    expect_ed_to_leave(port, crowd, since)
+
+
+def backlog_in_the_systems_buffer(port, crowd):
+    ed = Player(port, "ed", bytes_per_second=5000, has_small_buffers=False)
+    since = time.monotonic()
+    ed.send("help\n" * 1500)
+    expect_ed_to_leave(port, crowd, since)
+
+
+def long_reply_to_a_quick_reader(port, crowd):
+    ed = Player(port, "ed", has_small_buffers=False)
+    ed.send("help\n" * 12_000 + "who\n")
+    chatter(crowd, 20)
+    assert ed.hears("Scores:", 60)
+    expect_ed_to_stay(crowd, 60)
+
+
 def passes(case):
     command = [PROGRAM, "--listen", "127.0.0.1:0", "--subjects", "subjects.txt"]
     server = subprocess.Popen(command, stdout=subprocess.PIPE)
     try:
         port = int(server.stdout.readline().split(b":")[-1])
-        case(port, [Player(port, f"p{number}") for number in range(9)], Player(port, "ed"))
+        case(port, [Player(port, f"p{number}") for number in range(9)])
         print(f"{case.__name__}: passed")
         return True
     except AssertionError as failure:
@@ -122,6 +157,10 @@ CASES = [
     dead_link,
     dead_link_until_a_send_is_stuck,
     link_that_comes_back,
+    backlog_behind_a_long_line,
+    backlog_behind_a_long_reply,
+    backlog_in_the_systems_buffer,
+    long_reply_to_a_quick_reader,
 ]
 with ThreadPoolExecutor(len(CASES)) as pool:
     raise SystemExit(0 if all(list(pool.map(passes, CASES))) else 1)

@@ -633,3 +633,48 @@ test "the minute begins when something waits, even if it's held back by an overl
     expect hear("ann") == "ed left.\n" and hear("ed") == ""
   })
 }
+
+test "a backlog behind an overlong line disconnects its sender" with scenarios {
+  with_server(() => {
+    ed = join_crowd_and_ed()
+    expect Net.write(ed, "x".repeat(300)) is :sent
+    chatter(7)
+    wait(89s)
+    for name in crowd { expect hear(name) == "ed left.\n" }
+  })
+}
+
+test "a message that's held back by an overlong line comes when that ends" with scenarios {
+  with_server(() => {
+    for name in crowd + ["ed"] { join(name) }
+    _ = write_bytes("ed", "x".repeat(300), 200ms)
+    _ = say("p1", "say hi")
+    wait(10s)
+    expect say("ed", "") == "p1 says: hi\nThat line is too long.\n"
+    wait(3m)
+    expect say("p1", "who") == "{crowd_scores()}    0  ed\n"
+  })
+}
+
+// Ed reads steadily while the crowd talk, and for 89 seconds more. Returns whether he's still
+// there.
+fn keeps_his_seat(activity: Activity, bytes_per_second: Int, burst_count: Int) -> Bool {
+  ed = join_crowd_and_ed()
+  expect Net.write(ed, activity.input()) is :sent
+  tasks.cancel_when(
+    () => {
+      chatter(burst_count)
+      wait(89s)
+      say("p1", "who").ends_with("  ed\n")
+    },
+    () => while tasks.sleep(1s) is :woke {
+      var bytes = List<u8>()
+      while Net.read_some(ed, edit bytes, bytes_per_second - bytes.size) is :ok(size)
+        and size > 0 {}
+    },
+  )
+}
+
+test "a backlog disconnects a player who's slowly being sent a long reply" with scenarios {
+  with_server(() => { expect not keeps_his_seat(:asking_for_more, 100, 7) })
+}
