@@ -29,13 +29,13 @@ pub fn wait_until_lost(socket: net.ConnId, seat: Seat) {
     })
 
     if minute.size <= patience_in_seconds { continue }
-    if is_stalled(minute) { return }
+    if is_lost(minute) { return }
     _ = minute.remove(0)
   }
 }
 
 // Something was waiting all minute, and their machine took nothing.
-fn is_stalled(minute: [Progress]) -> Bool {
+fn is_lost(minute: [Progress]) -> Bool {
   for at in 1..minute.size {
     if minute[at].unacked < minute[at - 1].unacked { return false }
   }

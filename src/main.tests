@@ -678,3 +678,28 @@ fn keeps_his_seat(activity: Activity, bytes_per_second: Int, burst_count: Int) -
 test "a backlog disconnects a player who's slowly being sent a long reply" with scenarios {
   with_server(() => { expect not keeps_his_seat(:asking_for_more, 100, 7) })
 }
+
+type BurstCount = Int where 1 <= it <= 14
+type Trickle = Int where 100 <= it <= 400
+
+test "a slow reader is dropped for a backlog, and not for less" (
+  bytes_per_second: Trickle,
+  burst_count: BurstCount,
+  is_typing: Bool,
+) with scenarios {
+  with_server(() => {
+    activity = if is_typing { Activity.short_line } else { :silence }
+    has_stayed = keeps_his_seat(activity, bytes_per_second, burst_count)
+
+    // His machine takes 32 KB, and then what he reads in the time that he has.
+    most_waiting = burst_count * 45 * 260 - (32 << 10)
+    least_waiting = most_waiting - bytes_per_second * (6 * burst_count + 90)
+    if most_waiting <= 64 << 10 { expect has_stayed }
+    if least_waiting > 64 << 10 { expect not has_stayed }
+  })
+}
+
+test "no amount of talk drops a player who reads at 125 KB/s" with scenarios {
+  activity = each(Activity.silence, :short_line, :asking_for_more)
+  with_server(() => { expect keeps_his_seat(activity, 125_000, 20) })
+}
