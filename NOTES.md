@@ -6,6 +6,9 @@
   to be reading meanwhile, so rule 15 doesn't cover them, and they leave once any message has waited
   a minute. The alternative is to keep them until 64 KB is waiting, but then a link that dies in such
   a line holds its seat for over three minutes.
+- **Is what the system has buffered for a player "waiting"?** Taken to be, since it can be several
+  times 64 KB. But so as not to drop someone for one burst, or for asking for many replies at once,
+  it counts only if they stay over 64 KB behind for a minute, and read less than 64 KB a second.
 
 ## Rules that must always hold
 1. Each cell of a distant view is the average darkness of exactly the cells that it covers, rounded
@@ -103,8 +106,11 @@
 - A player whose machine has taken nothing for a minute, while something waits for it, has stopped
   reading. They leave as usual, within 90 seconds of the first undelivered message, however many
   follow it. Where nothing is sent, a dead link is noticed within about 200 seconds.
-- A player is also disconnected once 64 KB of messages are waiting. Private talk counts toward that,
-  as any message does.
+- A player with over 64 KB of messages waiting leaves within 90 seconds, whatever they're partway
+  through sending or being sent. Private talk counts toward that, as any message does. If that much
+  is in the server's own queue, they're told "You fell too far behind." should they read that far.
+  If it's only that much along with what the system has buffered for them, they stay if they get
+  back under it within a minute, or are reading at least 64 KB a second.
 - The list is read as it looks. A subject or alternative with hidden characters in it, such as a
   soft hyphen, can be guessed without them, and they don't stop a line being blank or a comment.
   Nor do they hide the faults that README.md lists, for which a digit of any script counts, and so

@@ -1,31 +1,46 @@
-// Notices a player who has stopped reading. A timeout on sends can't, since the system accepts them
-// for as long as its buffer has room, whether or not they arrive.
+// Sends a player their messages, and notices if they stop reading or fall too far behind. A timeout
+// on sends can't, since the system accepts them while it has room, whether or not they arrive.
 import net
 import tasks
+import server/listener
 import ./room { Seat }
 
 const patience_in_seconds = 60
+const max_write_size = 4 << 10
+const quick_bytes_per_minute = 60 * room.max_backlog
 
 // Where a player's messages have got to, in bytes.
 data Progress {
   queued: Int,   // still in their outbox
-  written: Int,  // in all the writes that have begun
+  sent: Int,     // handed to our system so far
   unacked: Int,  // held by our system until their machine takes them
+  has_overflowed: Bool = false,
 }
 
-fn Progress.is_waiting(self) -> Bool { @queued > 0 or @unacked > 0 }
+// While a write is stuck partway, this is too low, by less than `max_write_size`.
+fn Progress.taken(self) -> Int { @sent - @unacked }
 
-// While a write is stuck, this is too high, by the part that our system has had no room for.
-fn Progress.taken(self) -> Int { @written - @unacked }
+fn Progress.waiting(self) -> Int { @queued + @unacked }
+
+// Each piece stays in the outbox until the system has it, so a stuck send can't hide a backlog.
+pub fn send(edit connection: listener.Connection, seat: Seat, output: [u8]) {
+  for piece in output.chunks(max_write_size) {
+    connection.send(piece)
+    connection.flush()
+    seat.mark_sent(piece.size)
+  }
+}
 
 // Returns once the player should lose their seat, or this task is canceled.
 pub fn wait_until_lost(socket: net.ConnId, seat: Seat) {
   var minute = List<Progress>()
   while tasks.sleep(1s) is :woke {
+    outbox = seat.outbox()
     minute.push(Progress {
-      queued: seat.output_size(),
-      written: Net.bytes_written(socket),
+      queued: outbox.bytes.size,
+      sent: outbox.total_sent,
       unacked: Net.unacked_bytes(socket),
+      has_overflowed: outbox.is_last,
     })
 
     if minute.size <= patience_in_seconds { continue }
@@ -34,15 +49,14 @@ pub fn wait_until_lost(socket: net.ConnId, seat: Seat) {
   }
 }
 
-// Something was waiting all minute, and their machine took nothing.
 fn is_lost(minute: [Progress]) -> Bool {
-  for at in 1..minute.size {
-    if minute[at].unacked < minute[at - 1].unacked { return false }
-  }
+  first = minute[0]
+  if first.has_overflowed { return true }
 
-  // New messages can keep `unacked` from falling, so `taken` counts too. But the latest write may
-  // be stuck, so it's only trusted from before that began.
-  (first, last) = (minute[0], minute[minute.size - 1])
-  trusted = minute.last_where(progress => progress.written < last.written) else first
-  trusted.taken() <= first.taken() and minute.all(progress => progress.is_waiting())
+  is_stalled = first.waiting() > 0 and minute.all(later => later.taken() <= first.taken())
+  is_behind = minute.all(progress => progress.waiting() > room.max_backlog)
+
+  // Someone who asks for megabytes at once keeps the system's buffer full however fast they read.
+  is_quick = minute.any(later => later.taken() - first.taken() >= quick_bytes_per_minute)
+  is_stalled or (is_behind and not is_quick)
 }

@@ -1,7 +1,7 @@
 // Each function takes the second, and gives the total of bytes by then.
-fn minute_of(written: fn(Int) -> Int, taken: fn(Int) -> Int) -> List<Progress> {
+fn minute_of(sent: fn(Int) -> Int, taken: fn(Int) -> Int) -> List<Progress> {
   List.filled_by(61, second => {
-    Progress { queued: 0, written: written(second), unacked: written(second) - taken(second) }
+    Progress { queued: 0, sent: sent(second), unacked: sent(second) - taken(second) }
   })
 }
 
@@ -22,18 +22,15 @@ test "a busy link isn't stalled just because more is always on its way" {
 test "a write that gets stuck isn't mistaken for progress" {
   var minute = minute_of(second => 100 + second, _ => 0)
   moment = each(1..61)
-  for edit progress in minute[moment..] {
-    progress.written = 5000
-    progress.unacked = 1000
-  }
-
+  stuck = Progress { queued: 4000, sent: minute[moment].sent, unacked: 1000 }
+  for edit progress in minute[moment..] { progress = stuck }
   expect is_lost(minute)
 }
 
 type Speed = Int where 1 <= it <= 125_000
 type BufferedSize = Int where 0 <= it <= 4 << 20
 
-test "a player who keeps reading is lost just if over 64 KB has been waiting for a minute" (
+test "a player who keeps reading is lost just if they're slow, and stay over 64 KB behind" (
   backlog: BufferedSize,
   read_per_second: Speed,
   said_per_second: u16,
@@ -42,5 +39,13 @@ test "a player who keeps reading is lost just if over 64 KB has been waiting for
     second => backlog + said_per_second * second,
     second => min(read_per_second * second, backlog + said_per_second * second),
   )
-  expect is_lost(minute) == (backlog - 60 * read_per_second > 65_536)
+  final_backlog = backlog + 60 * (said_per_second - read_per_second)
+  expect is_lost(minute) == (min(backlog, final_backlog) > 65_536 and read_per_second < 65_536)
+}
+
+test "a player is lost a minute after their outbox overflows, however much they've read since" {
+  var minute = minute_of(_ => 60_000, second => 1000 * second)
+  moment = each(0, 1)
+  for edit progress in minute[moment..] { progress.has_overflowed = true }
+  expect is_lost(minute) == (moment == 0)
 }

@@ -604,6 +604,7 @@ test "a stalled player leaves after 60 to 90 seconds, whatever they and the othe
   spell_of_activity: u8,
   busy_spells: u16,
 ) with scenarios {
+  set_time_limit(120s)
   with_server(() => {
     ed = join_crowd_and_ed()
     chatter(3)

@@ -6,12 +6,12 @@ import ./command { Name, Request }
 import ./mail { Mail, PlayerId }
 import ./party { JoinRefusal, Party }
 
-const max_outbox_size = 64 << 10  // A player who falls further behind than this is disconnected.
+pub const max_backlog = 64 << 10  // A player who falls further behind than this is disconnected.
 const output_added = tasks.Notify.new()
 const deadline_moved = tasks.Notify.new()
 
 // What a player has yet to be sent. If `is_last` is set, their connection ends after that.
-pub data Outbox { text: Text = "", is_last: Bool = false }
+pub data Outbox { bytes: List<u8> = [], is_last: Bool = false, total_sent: Int = 0 }
 
 pub shared port Shared = SharedState<Room>
 pub type Room { party: Party, outboxes: Table<PlayerId, Outbox> = Table() }
@@ -34,8 +34,8 @@ fn Room.deliver(edit self, edit tx: Tx, mail: Mail) {
   for message in mail.messages {
     edit outbox = @outboxes.at_to_edit(message.to)
     if outbox.is_last { continue }
-    outbox.is_last = outbox.text.size + message.text.size > max_outbox_size
-    outbox.text.add(if outbox.is_last { "You fell too far behind.\n" } else { message.text })
+    outbox.is_last = outbox.bytes.size + message.text.size > max_backlog
+    outbox.bytes.extend(if outbox.is_last { "You fell too far behind.\n" } else { message.text })
     tx.wake_all(output_added.derive(Int(message.to)))
   }
 }
@@ -80,15 +80,21 @@ pub fn Seat.answer(self, request: Request) {
   })
 }
 
-pub fn Seat.take_output(self) -> Outbox {
-  shared_state.change(Shared, (room, _) => replace(edit room.outboxes.at_to_edit(@id), Outbox {}))
+pub fn Seat.outbox(self) -> Outbox {
+  shared_state.read(Shared, room => copy room.outboxes.at(@id))
 }
 
-pub fn Seat.output_size(self) -> Size {
-  shared_state.read(Shared, room => room.outboxes.at(@id).text.size)
+pub fn Seat.mark_sent(self, size: Size) {
+  shared_state.change(Shared, (room, _) => {
+    edit outbox = room.outboxes.at_to_edit(@id)
+    outbox.bytes.remove_range(0, size)
+    outbox.total_sent += size
+  })
 }
 
-pub fn Seat.has_output(self) -> Bool { @output_size() > 0 }
+pub fn Seat.has_output(self) -> Bool {
+  shared_state.read(Shared, room => not room.outboxes.at(@id).bytes.is_empty())
+}
 
 // This is woken whenever `has_output` becomes true.
 pub fn Seat.output_notify(self) -> tasks.Notify { output_added.derive(Int(@id)) }

@@ -31,8 +31,8 @@ pub fn handle_connection(edit connection: listener.Connection) {
 
 fn serve_player(edit connection: listener.Connection, seat: Seat) {
   loop {
-    outbox = seat.take_output()
-    connection.send(outbox.text)
+    outbox = seat.outbox()
+    link.send(edit connection, seat, outbox.bytes)
     if outbox.is_last { return }
 
     connection.mark_idle()
@@ -40,7 +40,7 @@ fn serve_player(edit connection: listener.Connection, seat: Seat) {
     seat.answer(request)
 
     // People make typing mistakes, so a line that isn't a command doesn't end the connection.
-    if request is :quit { return connection.send(seat.take_output().text) }
+    if request is :quit { return link.send(edit connection, seat, seat.outbox().bytes) }
   }
 }
 
