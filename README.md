@@ -74,13 +74,17 @@ Anyone may `say` something, up to five times in five seconds. Until the round is
 hear a painter, and only painters and winners hear a guesser who has got it. Everyone hears the rest.
 Between rounds, anyone may `recap` to see what the plan was.
 
+Rejoining doesn't get round that limit, since what everyone heard from those who have just left
+counts against a newcomer. At most twenty seats are taken in five seconds.
+
 Someone who types nothing for a whole round, and lets their time run out in it, is marked as away.
 They keep their seat and their score, but sit out until they press Enter.
 
 ## What's proved, and what's only tested
 The proofs cover the game's rules, and which players it writes to. They stop short of the
-connections. A player who falls far behind in reading is disconnected, and loses their seat and
-score. No proof rules that out, and a flood of talk from someone else can cause it (see REVIEWS.md).
+connections. A player whose link is dead for a minute, or who falls 64 KB behind in reading, is
+disconnected, and loses their seat and score. That this happens in time is only tested, and so is
+that other people's talking, joining and leaving can't do it to someone who reads at 125 KB/s.
 
 Proved:
 - **The blur.** Each cell of a distant view is the average darkness of exactly the cells that it
@@ -93,10 +97,12 @@ Proved:
   it lasts. Nothing moves its deadline, and it never starts again. Unless the round ends first, it
   ends just when every painter is ready or has left, or its time is up, which counts against nobody.
 - **Talk.** Until a round ends, a painter's line is written only to its painters, and a winner's
-  only to its painters and winners. Such a line doesn't count toward anyone else's limit on talk.
-  During a round, only a painter's `recap` shows whether there's a plan at all. Talking and
-  recapping change no cell, turn, deadline, point or score. Only tested: that the others can't tell
-  over a whole round that there was private talk, the limit of five, and which lines a recap has.
+  only to its painters and winners. Such a line doesn't count toward anyone else's limit on talk,
+  even if they join later, and has no bearing on whether a newcomer is seated. During a round, only
+  a painter's `recap` shows whether there's a plan at all. Talking and recapping change no cell,
+  turn, deadline, point or score. Only tested: that the others can't tell over a whole round that
+  there was private talk, the limits of five lines and twenty seats, which open lines count against
+  a newcomer, and which lines a recap has.
 - **Being away.** Someone becomes away only as a round ends, and never if the game has had a line
   from them since it began. They still get that round's prize. Coming back leaves the round, its
   deadline and every score as they were. Which silent players become away, that every line reaches
@@ -144,5 +150,9 @@ delivering each to the right connection, dealing the subjects, and players who f
 ## The code
 In src/, canvas.stet and view.stet are the picture and its views, and round.stet has a round's
 rules. party.stet runs the evening, in the words of narration.stet and drawing.stet, and chat.stet
-keeps the recap and the limit on talk. room.stet and talk.stet connect the party to the players.
-secrecy.stet is the proof about secrets. test/play.py plays a full round against the built server.
+keeps the recap and the limit on talk. room.stet and talk.stet connect the party to the players, and
+link.stet notices those who don't keep up. secrecy.stet is the proof about secrets. test/play.py and
+test/flood.py play a full round and a flood against the built server.
+
+slow/links.py tries dead links and backlogs on real sockets. It takes over three minutes, so
+`stet test` leaves it out. Run it after `stet build` if you change how messages are sent.

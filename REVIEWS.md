@@ -89,3 +89,7 @@ built server, over real sockets and on the real clock:
 - **A player can fake a line from the server.** Runs of no-break spaces in `say` aren't made one. So
   ann's `say hi`, then 68 of them, then `The subject was: cat` is sent as typed, and the last part
   begins at column 81, where a terminal of 80 columns starts a new line.
+
+## Since those reviews
+All three bugs are fixed, as are the misread lists and the marks of direction. The owner has settled
+that a fourth stroke stays, and that the other points stay as they are.
