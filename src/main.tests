@@ -19,13 +19,13 @@ fn with_list(list: Str, options: [Str], scenario: fn()) {
 }
 
 // Sends a line, and returns all that has arrived since the connection was last read.
-fn say(connection: Str, line: Str) -> Text {
+fn enter(connection: Str, line: Str) -> Text {
   write_bytes(connection, "{line}\n", 200ms).bytes().utf8_lossy()
 }
 
 fn hear(connection: Str) -> Text { write_bytes(connection, "", 200ms).bytes().utf8_lossy() }
 
-fn join(name: Str) { expect say(name, name).contains("Welcome, {name}!") }
+fn join(name: Str) { expect enter(name, name).contains("Welcome, {name}!") }
 
 test "players see each other come and go" with scenarios {
   with_server(() => {
@@ -33,7 +33,7 @@ test "players see each other come and go" with scenarios {
     join("ann")
     join("bob")
     expect hear("ann").starts_with("bob joined.\n")
-    expect say("bob", "quit") == "Goodbye!\n"
+    expect enter("bob", "quit") == "Goodbye!\n"
     expect hear("ann").starts_with("bob left.\n")
 
     join("cy")
@@ -46,10 +46,10 @@ test "players see each other come and go" with scenarios {
 test "a bad or taken name is asked for again" with scenarios {
   with_server(() => {
     join("ann")
-    expect say("bob", "ANN").ends_with("That name is taken.\nWhat's your name?\n")
-    expect say("bob", "b o b").starts_with("A name is one word")
-    expect say("bob", "\u{1b}[2J").starts_with("A name is one word")
-    expect say("bob", "b".repeat(300)) == "That line is too long.\nWhat's your name?\n"
+    expect enter("bob", "ANN").ends_with("That name is taken.\nWhat's your name?\n")
+    expect enter("bob", "b o b").starts_with("A name is one word")
+    expect enter("bob", "\u{1b}[2J").starts_with("A name is one word")
+    expect enter("bob", "b".repeat(300)) == "That line is too long.\nWhat's your name?\n"
     join("bob")
   })
 }
@@ -57,25 +57,25 @@ test "a bad or taken name is asked for again" with scenarios {
 test "a hidden character doesn't make a name, or make a taken one free" with scenarios {
   with_server(() => {
     join("ann")
-    expect say("bob", "ann\u{200b}").ends_with("That name is taken.\nWhat's your name?\n")
-    expect say("bob", "\u{200b}").starts_with("A name is one word")
+    expect enter("bob", "ann\u{200b}").ends_with("That name is taken.\nWhat's your name?\n")
+    expect enter("bob", "\u{200b}").starts_with("A name is one word")
   })
 }
 
 test "neither a mistake nor a long silence costs a player their seat" with scenarios {
   with_server(() => {
     join("ann")
-    expect say("ann", "dance").starts_with("I didn't understand that.")
-    expect say("ann", "who\u{7}") == "Please type plain text.\n"
-    expect say("ann", "x".repeat(5000)) == "That line is too long.\n"
+    expect enter("ann", "dance").starts_with("I didn't understand that.")
+    expect enter("ann", "who\u{7}") == "Please type plain text.\n"
+    expect enter("ann", "x".repeat(5000)) == "That line is too long.\n"
     wait(2h)
-    expect say("ann", "who\r").contains("ann")
+    expect enter("ann", "who\r").contains("ann")
   })
 }
 
 test "of twelve who arrive at once, ten get a seat" with scenarios {
   with_server(() => {
-    replies = simulate(only: [], () => tasks.map_index(12, i => say("p{i}", "p{i}")))
+    replies = simulate(only: [], () => tasks.map_index(12, i => enter("p{i}", "p{i}")))
     expect replies.count(reply => reply.contains("Welcome")) == 10
     expect replies.count(reply => reply.ends_with("Sorry, the party is full.\n")) == 2
   })
@@ -83,7 +83,7 @@ test "of twelve who arrive at once, ten get a seat" with scenarios {
 
 test "of three who ask for a name at once, one gets it" with scenarios {
   with_server(() => {
-    replies = simulate(only: [], () => tasks.map_index(3, i => say("p{i}", "ann")))
+    replies = simulate(only: [], () => tasks.map_index(3, i => enter("p{i}", "ann")))
     expect replies.count(reply => reply.contains("Welcome")) == 1
   })
 }
@@ -103,15 +103,15 @@ const names: [Str] = ["ann", "bob", "cy", "dee"]
 // Starts a round and waits out its planning. Returns its guessers.
 fn start_round() -> List<Str> {
   for name in names { join(name) }
-  _ = say("ann", "start")
+  _ = enter("ann", "start")
   wait(60s)
-  names.filter(name => say(name, "look").contains("The picture from the street"))
+  names.filter(name => enter(name, "look").contains("The picture from the street"))
 }
 
 test "of two right guesses at once, one is first" with scenarios {
   with_server(() => {
     guessers = start_round()
-    replies = simulate(only: [], () => tasks.map(guessers, name => say(name, "guess walrus")))
+    replies = simulate(only: [], () => tasks.map(guessers, name => enter(name, "guess walrus")))
     expect replies.count(reply => reply.contains("You win 13 points.")) == 1
     expect replies.count(reply => reply.contains("You win 10 points.")) == 1
   })
@@ -152,7 +152,7 @@ test "the host can choose how long the painters have to plan" with scenarios {
 test "the host can do without planning" with scenarios {
   with_options(["--plan-time", "0s"], () => {
     for name in names { join(name) }
-    told = say("ann", "start")
+    told = enter("ann", "start")
     expect told.contains("1 of 3") and not told.contains("plan")
   })
 }
@@ -164,7 +164,7 @@ const crowd: [Str] = ["p1", "p2", "p3", "p4", "p5", "p6", "p7", "p8", "p9"]
 fn chatter(burst_count: Int) {
   for _ in 0..burst_count {
     wait(5s)
-    replies = tasks.map(crowd, name => say(name, "say {"x".repeat(250)}\n".repeat(5)))
+    replies = tasks.map(crowd, name => enter(name, "say {"x".repeat(250)}\n".repeat(5)))
     expect replies.all(reply => reply.count(" says: x") == 45)
   }
 }
@@ -176,7 +176,7 @@ test "a player who stops reading is dropped, and holds nobody up" with scenarios
     for name in crowd + ["ann"] { join(name) }
     chatter(8)
     wait(61s)  // A send that's stuck has a minute to finish.
-    expect say("p1", "who") == "ann left.\n{crowd_scores()}"
+    expect enter("p1", "who") == "ann left.\n{crowd_scores()}"
   })
 }
 
@@ -184,14 +184,14 @@ test "no connection but a painter's is sent the subject until the round is over"
   with_options(["--plan-time", each("0s", "60s")], () => {
     for name in names { join(name) }
     var heard = Map.of(names, name => (Text(name), Text("")))
-    heard["ann"] = say("ann", "start")
-    heard["late"] = say("late", "late")
+    heard["ann"] = enter("ann", "start")
+    heard["late"] = enter("late", "late")
     everyone = heard.keys()
 
     // They all send every kind of line at once, and then the clock runs out every turn.
     script = "look\ncloser\ndark a1 l12\ndark m1\nguess dog\npass\nwho\nhelp\nstart\nwhat"
       + "\nsay hi\nrecap\nready\ndark b2\nundo"
-    replies = simulate(only: [], () => tasks.map(everyone, name => say(name, script)))
+    replies = simulate(only: [], () => tasks.map(everyone, name => enter(name, script)))
     for at, name in everyone { heard[name].add(replies[at]) }
     for _ in 0..20 {
       if everyone.any(name => heard[name].contains("Brushes down!")) { break }
@@ -214,11 +214,11 @@ test "no connection but a painter's is sent the subject until the round is over"
 test "a stroke that's refused or isn't understood isn't used up" with scenarios {
   with_server(() => {
     _ = start_round()
-    painter = names.first_where(name => say(name, "dark a1").ends_with("3 strokes left.\n"))
+    painter = names.first_where(name => enter(name, "dark a1").ends_with("3 strokes left.\n"))
       else panic("nobody can paint")
-    expect say(painter, "dark a1 m1").starts_with("Strokes look like")
-    expect say(painter, "drak a1").starts_with("I didn't understand that.")
-    reply = say(painter, "dark b1")
+    expect enter(painter, "dark a1 m1").starts_with("Strokes look like")
+    expect enter(painter, "drak a1").starts_with("I didn't understand that.")
+    reply = enter(painter, "dark b1")
     expect reply.ends_with("2 strokes left.\n") and reply.count("@@") == 2
   })
 }
@@ -228,18 +228,18 @@ test "when all paint and undo at once, one painter takes back just their own str
   with_server(() => {
     _ = start_round()
     script = "dark l1\ndark box a1 l12\ndark m1\nundo 2\nundo\nundo\nundo"
-    replies = simulate(only: [], () => tasks.map(names, name => say(name, script)))
+    replies = simulate(only: [], () => tasks.map(names, name => enter(name, script)))
     expect replies.count(reply => reply.ends_with("\n4 strokes left.\nNothing to undo.\n")) == 1
     expect replies.count(reply => reply.lines().size == 7) == 3
     expect replies.all(reply => reply.count("I didn't understand that.") == 1)
-    for name in names { expect not say(name, "look").contains("@") }
+    for name in names { expect not enter(name, "look").contains("@") }
   })
 }
 
 test "a round that ends early is replayed without waiting out the turn" with scenarios {
   with_server(() => {
     guessers = start_round()
-    _ = say(guessers[0], "guess walrus")
+    _ = enter(guessers[0], "guess walrus")
     close(guessers[1])
     wait(16s)
     told = hear(guessers[0])
@@ -252,8 +252,8 @@ test "a line may have 256 bytes, and no more" with scenarios {
   with_server(() => {
     join("ann")
     ending = each("", "\r")
-    expect say("ann", "{"who".pad_end(256)}{ending}").starts_with("Scores:")
-    expect say("ann", "{"who".pad_end(257)}{ending}") == "That line is too long.\n"
+    expect enter("ann", "{"who".pad_end(256)}{ending}").starts_with("Scores:")
+    expect enter("ann", "{"who".pad_end(257)}{ending}") == "That line is too long.\n"
   })
 }
 
@@ -272,7 +272,7 @@ test "a player who falls 64 KB behind is told so, and dropped" with scenarios {
     for name in crowd + ["ann"] { join(name) }
     chatter(12)
     expect hear("ann").ends_with("You fell too far behind.\n")
-    expect say("p1", "who") == "ann left.\n{crowd_scores()}"
+    expect enter("p1", "who") == "ann left.\n{crowd_scores()}"
   })
 }
 
@@ -291,7 +291,7 @@ test "someone who lets a round run out in silence sits out the next" with scenar
     expect hear("eve").ends_with("{scores}You're away. Press Enter to play again.\n{lobby}")
     for name in names { expect hear(name).ends_with("{scores}{lobby}") }
 
-    [_, _, painters, guessers, ..] = say("ann", "start").lines() else panic("no round")
+    [_, _, painters, guessers, ..] = enter("ann", "start").lines() else panic("no round")
     for (role, line) in [("Painters: ", painters), ("Guessers: ", guessers)] {
       expect line.starts_with(role) and line.count(",") == 1 and not line.contains("eve")
     }
@@ -318,12 +318,12 @@ test "any line brings a player back, and is then answered as usual" with scenari
       ("x".repeat(5000), "That line is too long.\n"),
       ("quit", "Goodbye!\n"),
     )
-    expect say("eve", line) == "eve is back.\n{reply}"
+    expect enter("eve", line) == "eve is back.\n{reply}"
     for name in names {
       expect hear(name) == "eve is back.\n{if line == "quit" { "eve left.\n" } else { "" }}"
     }
 
-    expect not say("ann", "who").contains("away")
+    expect not enter("ann", "who").contains("away")
   })
 }
 
@@ -332,10 +332,10 @@ test "someone who comes back as another starts plays just if they were back firs
     play_round_that_eve_ignores()
     _ = hear("bob")
     lines: List<(Str, Str)> = [("eve", ""), ("ann", "start"), ("cy", "start")]
-    _ = simulate(only: [], () => tasks.map(lines, ((name, line)) => say(name, line)))
+    _ = simulate(only: [], () => tasks.map(lines, ((name, line)) => enter(name, line)))
     told = hear("bob")
     expect told.count("eve is back.\n") == 1 and told.count("=== A new round ===") == 1
-    expect say("eve", "look").contains("|") == told.starts_with("eve is back.\n")
+    expect enter("eve", "look").contains("|") == told.starts_with("eve is back.\n")
   })
 }
 
@@ -343,7 +343,7 @@ test "help and quit at the name prompt take no seat, and aren't announced" with 
   with_server(() => {
     join("ann")
     _ = hear("bob")
-    expect say("bob", "HELP") == "{command.help}\nWhat's your name?\n"
+    expect enter("bob", "HELP") == "{command.help}\nWhat's your name?\n"
     reply = write_bytes("bob", "quit\n", 200ms)
     expect reply.bytes() == "Goodbye!\n" and reply.is_closed()
     expect hear("ann") == ""
@@ -398,7 +398,7 @@ test "when all talk at once, five lines of each are heard, in the same order by 
     for name in names { join(name) }
     for name in names { _ = hear(name) }
     burst = List.filled_by(7, n => "say n{n}").join("\n")
-    replies = simulate(only: [], () => tasks.map(names, name => say(name, burst)))
+    replies = simulate(only: [], () => tasks.map(names, name => enter(name, burst)))
     var transcripts = Set<Text>()
     for at, name in names {
       told = replies[at] + hear(name)
@@ -413,7 +413,7 @@ test "when all talk at once, five lines of each are heard, in the same order by 
 test "when all are ready at once, the first turn begins once, on its own clock" with scenarios {
   with_options(["--plan-time", "10m"], () => {
     guesser = start_round()[0]
-    replies = simulate(only: [], () => tasks.map(names, name => say(name, "ready\nready")))
+    replies = simulate(only: [], () => tasks.map(names, name => enter(name, "ready\nready")))
     for at, name in names {
       told = replies[at] + hear(name)
       expect told.count(" is ready.\n") == 2 and told.count("1 of 3") == 1
@@ -430,24 +430,24 @@ test "a subject that's listed or guessed with a mark of direction wins" with sce
   with_list("\u{200f}בית", [], () => {
     guessers = start_round()
     for painter in names.filter(name => not guessers.has(name)) {
-      expect say(painter, "look").contains(" of: בית\n")
+      expect enter(painter, "look").contains(" of: בית\n")
     }
 
-    expect say(guessers[0], "guess בית\u{200f}") == "Yes! You win 13 points.\n"
-    expect say(guessers[1], "guess בית").contains("Yes! You win 10 points.\n")
+    expect enter(guessers[0], "guess בית\u{200f}") == "Yes! You win 13 points.\n"
+    expect enter(guessers[1], "guess בית").contains("Yes! You win 10 points.\n")
   })
 }
 
 test "names and talk lose their marks of direction, but an override is refused" with scenarios {
   with_server(() => {
     join("ann")
-    expect say("ed", "ed\u{200e}").contains("Welcome, ed!")
-    expect say("bob", "ann\u{61c}").ends_with("That name is taken.\nWhat's your name?\n")
-    expect say("bob", "quit\u{200f}") == "Goodbye!\n"
-    expect say("ed", "say \u{200f}hi") == "ed says: hi\n"
-    expect say("ed", "say \u{202e}hi") == "Please type plain text.\n"
-    expect say("ed", "{"who".pad_end(253)}\u{200f}").starts_with("Scores:")
-    expect say("ed", "{"who".pad_end(254)}\u{200f}") == "That line is too long.\n"
+    expect enter("ed", "ed\u{200e}").contains("Welcome, ed!")
+    expect enter("bob", "ann\u{61c}").ends_with("That name is taken.\nWhat's your name?\n")
+    expect enter("bob", "quit\u{200f}") == "Goodbye!\n"
+    expect enter("ed", "say \u{200f}hi") == "ed says: hi\n"
+    expect enter("ed", "say \u{202e}hi") == "Please type plain text.\n"
+    expect enter("ed", "{"who".pad_end(253)}\u{200f}").starts_with("Scores:")
+    expect enter("ed", "{"who".pad_end(254)}\u{200f}") == "That line is too long.\n"
   })
 }
 
@@ -473,13 +473,13 @@ test "a #, a digit or a tab is allowed where it can't mislead, and anything in a
   (line, guess) = each(("C#, c sharp", "c#"), ("7, 7up", "7up"), ("cat,\tkitten", "kitten"))
   comment = each("", "# easy; \"bold\" shapes, 1,000 of them\n")
   with_list("{comment}{line}", [], () => {
-    expect say(start_round()[0], "guess {guess}") == "Yes! You win 13 points.\n"
+    expect enter(start_round()[0], "guess {guess}") == "Yes! You win 13 points.\n"
   })
 }
 
 // Returns how many of these lines are accepted.
 fn say_lines(connection: Str, count: Int) -> Int {
-  count - say(connection, "say hi\n".repeat(count)).count("Not so fast.\n")
+  count - enter(connection, "say hi\n".repeat(count)).count("Not so fast.\n")
 }
 
 test "the lines of someone who has left count against a newcomer, for five seconds" with scenarios {
@@ -487,9 +487,9 @@ test "the lines of someone who has left count against a newcomer, for five secon
     join("ann")
     join("eve")
     expect say_lines("eve", 3) == 3
-    _ = say("eve", "quit")
+    _ = enter("eve", "quit")
     join("flo")
-    expect say("flo", "say a\nsay b\nsay c") == "flo says: a\nflo says: b\nNot so fast.\n"
+    expect enter("flo", "say a\nsay b\nsay c") == "flo says: a\nflo says: b\nNot so fast.\n"
     expect say_lines("ann", 6) == 5
     wait(6s)
     expect say_lines("flo", 6) == 5
@@ -501,7 +501,7 @@ test "the private lines of someone who has left don't count against a newcomer" 
     guessers = start_round()
     painter = names.first_where(name => not guessers.has(name)) else panic("nobody paints")
     expect say_lines(painter, 5) == 5
-    _ = say(painter, "quit")
+    _ = enter(painter, "quit")
     join("flo")
     expect say_lines("flo", 5) == 5
   })
@@ -512,13 +512,13 @@ test "a stranger who keeps rejoining is seated 20 times, and heard five" with sc
     guessers = start_round()
     talk = "say {"x".repeat(250)}\n".repeat(5)
     for _ in 0..20 {
-      expect say("eve", "eve\n{talk}quit").ends_with("Goodbye!\n")
+      expect enter("eve", "eve\n{talk}quit").ends_with("Goodbye!\n")
       close("eve")
     }
 
     // A scene's step takes 100 ms, so her other tries overlap, to fit in the five seconds.
     replies = tasks.map_index(480, max_tasks: 40, n => {
-      reply = say("eve{n}", "eve")
+      reply = enter("eve{n}", "eve")
       close("eve{n}")
       reply
     })
@@ -527,9 +527,9 @@ test "a stranger who keeps rejoining is seated 20 times, and heard five" with sc
       expect reply == "STEP BACK TO SEE\nWhat's your name?\nNot so fast.\nWhat's your name?\n"
     }
 
-    expect say("eve", "ann").ends_with("That name is taken.\nWhat's your name?\n")
+    expect enter("eve", "ann").ends_with("That name is taken.\nWhat's your name?\n")
     for guesser in guessers {
-      told = say(guesser, "look")
+      told = enter(guesser, "look")
       expect told.count("eve joined.\n") == 20 and told.count("eve says: ") == 5
       expect told.ends_with("You have 10 points.\n")
     }
@@ -552,13 +552,13 @@ test "a player whose machine takes nothing for a minute loses their seat" with s
     var told = ""
     for tens in 1..=8 {
       wait(10s)
-      told.add(say("p1", "say hi"))
+      told.add(enter("p1", "say hi"))
       if tens < 6 { expect not told.contains("ed left.") }
     }
 
     expect told.contains("ed left.\n")
     for name in crowd[1..] { expect hear(name).contains("ed left.\n") }
-    expect say("ed again", "ed").contains("Welcome, ed!")
+    expect enter("ed again", "ed").contains("Welcome, ed!")
   })
 }
 
@@ -568,12 +568,12 @@ test "a player whose machine catches up within a minute misses nothing" with sce
     line_count = each(2, 5)
     for _ in 0..line_count {
       wait(10s)
-      _ = say("p1", "say hi")
+      _ = enter("p1", "say hi")
     }
 
     expect hear("ed").ends_with("x\n{"p1 says: hi\n".repeat(line_count)}")
     wait(3m)
-    expect say("p1", "who") == "{crowd_scores()}    0  ed\n"
+    expect enter("p1", "who") == "{crowd_scores()}    0  ed\n"
   })
 }
 
@@ -615,9 +615,9 @@ test "a stalled player leaves after 60 to 90 seconds, whatever they and the othe
     }
 
     wait(stalled_at + 59s - Clock.monotonic())
-    expect say("p1", "who").ends_with("  ed\n")
+    expect enter("p1", "who").ends_with("  ed\n")
     wait(30s)
-    expect say("p1", "who") == "ed left.\n{crowd_scores()}"
+    expect enter("p1", "who") == "ed left.\n{crowd_scores()}"
   })
 }
 
@@ -627,7 +627,7 @@ test "the minute begins when something waits, even if it's held back by an overl
     for name in ["ann", "ed"] { join(name) }
     _ = write_bytes("ed", "x".repeat(300), 200ms)
     wait(5m)
-    _ = say("ann", "say hi")
+    _ = enter("ann", "say hi")
     wait(59s)
     expect hear("ann") == ""
     wait(30s)
@@ -649,11 +649,11 @@ test "a message that's held back by an overlong line comes when that ends" with 
   with_server(() => {
     for name in crowd + ["ed"] { join(name) }
     _ = write_bytes("ed", "x".repeat(300), 200ms)
-    _ = say("p1", "say hi")
+    _ = enter("p1", "say hi")
     wait(10s)
-    expect say("ed", "") == "p1 says: hi\nThat line is too long.\n"
+    expect enter("ed", "") == "p1 says: hi\nThat line is too long.\n"
     wait(3m)
-    expect say("p1", "who") == "{crowd_scores()}    0  ed\n"
+    expect enter("p1", "who") == "{crowd_scores()}    0  ed\n"
   })
 }
 
@@ -666,7 +666,7 @@ fn keeps_his_seat(activity: Activity, bytes_per_second: Int, burst_count: Int) -
     () => {
       chatter(burst_count)
       wait(89s)
-      say("p1", "who").ends_with("  ed\n")
+      enter("p1", "who").ends_with("  ed\n")
     },
     () => while tasks.sleep(1s) is :woke {
       var bytes = List<u8>()

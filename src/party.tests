@@ -63,7 +63,7 @@ fn Evening.send(edit self, id: PlayerId, action: Command?) {
 }
 
 // Returns the reply to one line.
-fn Evening.say(edit self, id: PlayerId, line: Str) -> Text {
+fn Evening.enter(edit self, id: PlayerId, line: Str) -> Text {
   _ = @hear(id)
   @send(id, if command.parse(line) is :play(action) { action } else { none })
   @hear(id)
@@ -94,12 +94,12 @@ test "a name is judged as it looks, whatever is hidden in it" (
 
 test "a round needs four players, and only one runs at a time" {
   var evening = Evening.new(3)
-  expect evening.say(PlayerId(0), "start") == "3 players are here. A round needs 4.\n"
-  expect evening.say(PlayerId(0), each("look", "ready", "pass", "dark a1"))
+  expect evening.enter(PlayerId(0), "start") == "3 players are here. A round needs 4.\n"
+  expect evening.enter(PlayerId(0), each("look", "ready", "pass", "dark a1"))
     == "No round is being played.\n"
   id = evening.join()
-  expect evening.say(id, "start").contains("=== A new round ===")
-  expect evening.say(id, "start") == "Wait for this round to finish.\n"
+  expect evening.enter(id, "start").contains("=== A new round ===")
+  expect evening.enter(id, "start") == "Wait for this round to finish.\n"
 }
 
 test "everyone gets one role, and only the painters are told the subject" {
@@ -118,10 +118,10 @@ test "everyone gets one role, and only the painters are told the subject" {
 test "a turn's strokes reach the guessers as a blur, and the neighbor as a border" {
   var evening = Evening.new(4)
   (painters, guessers) = evening.start()
-  expect evening.say(painters[1], "dark a1") == "It isn't your turn.\n"
-  expect evening.say(guessers[0], "dark a1") == "You aren't painting in this round.\n"
-  expect evening.say(painters[0], "dark box g1 l6").ends_with("3 strokes left.\n")
-  _ = evening.say(painters[0], "pass")
+  expect evening.enter(painters[1], "dark a1") == "It isn't your turn.\n"
+  expect evening.enter(guessers[0], "dark a1") == "You aren't painting in this round.\n"
+  expect evening.enter(painters[0], "dark box g1 l6").ends_with("3 strokes left.\n")
+  _ = evening.enter(painters[0], "pass")
   expect evening.hear(guessers[0]).count("|{" ".repeat(12)}{"@".repeat(12)}{" ".repeat(24)}|") == 6
 
   told = evening.hear(painters[1])
@@ -132,7 +132,7 @@ test "someone who joins during a round sees none of it" {
   var evening = Evening.new(4)
   _ = evening.start()
   late = evening.join()
-  expect evening.say(late, "look") == "A round is under way. You'll play in the next one.\n"
+  expect evening.enter(late, "look") == "A round is under way. You'll play in the next one.\n"
 }
 
 test "the turn moves on when its painter leaves" {
@@ -147,20 +147,20 @@ test "the turn moves on when its painter leaves" {
 test "stepping closer sharpens only that guesser's view" {
   var evening = Evening.new(4)
   (painters, guessers) = evening.start()
-  _ = evening.say(painters[0], "dark box a1 d4")
-  near = evening.say(guessers[0], "closer")
+  _ = evening.enter(painters[0], "dark box a1 d4")
+  near = evening.enter(guessers[0], "closer")
   expect near.contains("from the doorway") and near.ends_with("You have 8 points.\n")
   expect near.count("|{"@".repeat(8)} ") == 4
-  expect evening.say(guessers[1], "look").count("|{"=".repeat(12)} ") == 6
-  expect evening.say(painters[0], "closer") == "You aren't guessing in this round.\n"
+  expect evening.enter(guessers[1], "look").count("|{"=".repeat(12)} ") == 6
+  expect evening.enter(painters[0], "closer") == "You aren't guessing in this round.\n"
 }
 
 test "a guesser never hears what another guessed" {
   var evening = Evening.new(4)
   (painters, guessers) = evening.start()
   _ = evening.hear(guessers[1])
-  expect evening.say(guessers[0], "guess walruss") == "No. You have 9 points left.\n"
-  expect evening.say(guessers[0], "guess Sea  Horse") == "Yes! You win 12 points.\n"
+  expect evening.enter(guessers[0], "guess walruss") == "No. You have 9 points left.\n"
+  expect evening.enter(guessers[0], "guess Sea  Horse") == "Yes! You win 12 points.\n"
   expect evening.hear(guessers[1]) == "p{Int(guessers[0])} got it!\n"
   expect evening.hear(painters[1]).contains("p{Int(guessers[0])} guesses: walruss\n")
 }
@@ -169,21 +169,21 @@ test "a guess wins whatever the shape of its apostrophe, and the subject is show
   var evening = Evening.new(4, list: "bird’s nest")
   (painters, guessers) = evening.start()
   expect evening.hear(painters[0]).contains("The secret subject is: bird’s nest\n")
-  expect evening.say(guessers[0], "guess birds nest") == "No. You have 9 points left.\n"
-  expect evening.say(guessers[0], "guess BIRD'S NEST") == "Yes! You win 12 points.\n"
-  expect evening.say(guessers[1], "guess bird‘s nest").ends_with("The subject was: bird’s nest\n")
+  expect evening.enter(guessers[0], "guess birds nest") == "No. You have 9 points left.\n"
+  expect evening.enter(guessers[0], "guess BIRD'S NEST") == "Yes! You win 12 points.\n"
+  expect evening.enter(guessers[1], "guess bird‘s nest").ends_with("The subject was: bird’s nest\n")
 }
 
 test "a curly apostrophe matches a straight one in an alternative" {
   var evening = Evening.new(4, list: "nest, bird's nest")
   (_, guessers) = evening.start()
-  expect evening.say(guessers[0], "guess bird’s nest") == "Yes! You win 13 points.\n"
+  expect evening.enter(guessers[0], "guess bird’s nest") == "Yes! You win 13 points.\n"
 }
 
 // Every guesser guesses right, so the first wins 13 and the others 10.
 fn Evening.play_round(edit self) -> List<PlayerId> {
   (painters, guessers) = @start()
-  for id in guessers { _ = @say(id, "guess walrus") }
+  for id in guessers { _ = @enter(id, "guess walrus") }
   @wait(15)
   painters
 }
@@ -195,7 +195,7 @@ test "scores add up over the rounds" {
   expect evening.party.players.map(player => player.score).sorted() == [10, 12, 12, 13]
   _ = evening.play_round()
   expect evening.party.players.map(player => player.score).sorted() == [22, 22, 25, 25]
-  expect evening.say(painters[0], "who").starts_with("Scores:\n   25  p")
+  expect evening.enter(painters[0], "who").starts_with("Scores:\n   25  p")
 }
 
 test "everyone gets a fair share of the painting" {
@@ -212,7 +212,7 @@ test "a newcomer isn't made to paint round after round, and has no score" {
   for _ in 0..6 { _ = evening.play_round() }
   evening.leave(PlayerId(0))
   newcomer = evening.join()
-  expect evening.say(newcomer, "who").ends_with("\n    0  p4\n")
+  expect evening.enter(newcomer, "who").ends_with("\n    0  p4\n")
   expect List.filled_by(2, _ => evening.play_round()).count(painters => painters.has(newcomer)) == 1
 }
 
@@ -238,11 +238,11 @@ test "each round has the next subject and a blank canvas" {
   var evening = Evening.new(4, list: "walrus\nteapot"), shown = Set<Text>()
   for _ in 0..2 {
     (painters, guessers) = evening.start()
-    expect not evening.say(guessers[0], "look").contains("@")
-    subject = evening.say(painters[0], "dark box a1 l12").lines()[1].split(' ').last()
+    expect not evening.enter(guessers[0], "look").contains("@")
+    subject = evening.enter(painters[0], "dark box a1 l12").lines()[1].split(' ').last()
       else panic("no subject")
     for id in guessers {
-      expect evening.say(id, "guess {subject}").starts_with("Yes!")
+      expect evening.enter(id, "guess {subject}").starts_with("Yes!")
     }
 
     expect shown.add(subject)
@@ -255,8 +255,8 @@ test "the next turn has its whole minute, however the last one ended" {
   (painters, _) = evening.start()
   evening.wait(30)
   match each("strokes", "pass", "leave", "clock") {
-    "strokes" => for _ in 0..4 { _ = evening.say(painters[0], "dark a1") }
-    "pass" => _ = evening.say(painters[0], "pass")
+    "strokes" => for _ in 0..4 { _ = evening.enter(painters[0], "dark a1") }
+    "pass" => _ = evening.enter(painters[0], "pass")
     "leave" => evening.leave(painters[0])
     else => evening.wait(30)
   }
@@ -282,7 +282,8 @@ test "each painter is told which part of the picture is theirs" {
   (painters, _) = evening.start()
   for patch, place in ["top left", "top right", "bottom left", "bottom right"] {
     expect evening.hear(painters[patch]).contains("You paint the {place} of one big picture")
-    expect evening.say(painters[patch], "look").starts_with("\nYour patch, the {place} of: walrus")
+    expect evening.enter(painters[patch], "look")
+      .starts_with("\nYour patch, the {place} of: walrus")
   }
 }
 
@@ -303,13 +304,13 @@ test "help lists every command" {
     "help",
     "quit",
   )
-  expect evening.say(PlayerId(0), "help").contains("\n  {word} ")
+  expect evening.enter(PlayerId(0), "help").contains("\n  {word} ")
 }
 
 test "everyone else is told who is painting where" {
   var evening = Evening.new(4)
   (painters, guessers) = evening.start()
-  _ = evening.say(painters[0], "pass")
+  _ = evening.enter(painters[0], "pass")
   expect evening.hear(guessers[0])
     .ends_with("p{Int(painters[1])} is painting the right (turn 1 of 3).\n")
 }
@@ -326,13 +327,13 @@ test "a turn lasts a minute, which strokes don't extend" {
   var evening = Evening.new(4)
   (painters, _) = evening.start()
   evening.wait(59)
-  expect evening.say(painters[0], "dark a1").ends_with("3 strokes left.\n")
+  expect evening.enter(painters[0], "dark a1").ends_with("3 strokes left.\n")
   evening.wait(1)
   expect evening.hear(painters[0]).starts_with("Time's up!\n")
-  expect evening.say(painters[0], "dark a1") == "It isn't your turn.\n"
+  expect evening.enter(painters[0], "dark a1") == "It isn't your turn.\n"
 
   evening.wait(30)
-  _ = evening.say(painters[1], "pass")
+  _ = evening.enter(painters[1], "pass")
   evening.wait(59)
   expect evening.round().turn() == round.Turn { patch: 0, number: 2 }
 }
@@ -341,11 +342,11 @@ test "everyone is shown the picture at every distance, three seconds apart, and 
   var evening = Evening.new(4)
   (painters, guessers) = evening.start()
   late = evening.join()
-  _ = evening.say(painters[0], "dark box a1 a12")
-  _ = evening.say(guessers[1], "guess walrus")
+  _ = evening.enter(painters[0], "dark box a1 a12")
+  _ = evening.enter(guessers[1], "guess walrus")
   watcher = each(painters[0], guessers[1], late)
   _ = evening.hear(watcher)
-  _ = evening.say(guessers[0], "guess walrus")
+  _ = evening.enter(guessers[0], "guess walrus")
 
   // The dark column is 1/6, 1/4, 1/3, 1/2 and then all of the leftmost block.
   for (title, edge) in [
@@ -359,7 +360,7 @@ test "everyone is shown the picture at every distance, three seconds apart, and 
     expect frame.count("The picture ") == 1 and frame.contains("The picture {title}:")
     expect frame.count("|{edge.pad_end(48)}|") == 12
     expect frame.ends_with("The subject was: walrus\n")
-    expect evening.say(watcher, "start") == "Wait for this round to finish.\n"
+    expect evening.enter(watcher, "start") == "Wait for this round to finish.\n"
     evening.wait(3)
   }
 
@@ -372,7 +373,7 @@ const eve = PlayerId(3)
 // Plays a round to its closing scores. Everyone but eve sends a line, and the clock ends it.
 fn Evening.play_round_that_eve_ignores(edit self) {
   _ = @start()
-  for id in ids_except(@party.players, eve) { _ = @say(id, "") }
+  for id in ids_except(@party.players, eve) { _ = @enter(id, "") }
   while @party.phase is not :lobby { @wait(1) }
 }
 
@@ -380,23 +381,23 @@ test "someone who comes back during a round leaves it as it was, and plays from 
   var evening = Evening.new(6, seed: each(1..4))
   evening.party.players[3].score = 7
   evening.play_round_that_eve_ignores()
-  expect evening.say(PlayerId(0), "who").starts_with("Scores:\n    7  p3 (away)\n")
+  expect evening.enter(PlayerId(0), "who").starts_with("Scores:\n    7  p3 (away)\n")
   (painters, guessers) = evening.start()
   expect painters.size == 2 and guessers.size == 3
 
-  _ = evening.say(painters[0], "dark a1")
+  _ = evening.enter(painters[0], "dark a1")
   evening.wait(20)
   evening.heard.clear()
   deadline = evening.party.deadline
-  expect evening.say(eve, "") == "p3 is back.\n"
+  expect evening.enter(eve, "") == "p3 is back.\n"
   for id in painters + guessers { expect evening.hear(id) == "p3 is back.\n" }
   expect evening.party.deadline == deadline
-  expect evening.say(painters[0], "dark a2").ends_with("2 strokes left.\n")
-  expect evening.say(eve, "guess cat") == "You aren't guessing in this round.\n"
-  expect evening.say(eve, "look") == "A round is under way. You'll play in the next one.\n"
-  expect evening.say(eve, "who").starts_with("Scores:\n    7  p3\n")
+  expect evening.enter(painters[0], "dark a2").ends_with("2 strokes left.\n")
+  expect evening.enter(eve, "guess cat") == "You aren't guessing in this round.\n"
+  expect evening.enter(eve, "look") == "A round is under way. You'll play in the next one.\n"
+  expect evening.enter(eve, "who").starts_with("Scores:\n    7  p3\n")
 
-  for id in guessers { _ = evening.say(id, "guess walrus") }
+  for id in guessers { _ = evening.enter(id, "guess walrus") }
   evening.wait(15)
   (next_painters, next_guessers) = evening.start()
   expect next_painters.size == 4 and next_guessers.size == 2
@@ -406,8 +407,8 @@ test "someone who comes back during a round leaves it as it was, and plays from 
 test "someone who's away doesn't count toward four, until their own start brings them back" {
   var evening = Evening.new(4)
   evening.play_round_that_eve_ignores()
-  expect evening.say(PlayerId(0), "start") == "3 players are here. A round needs 4.\n"
-  expect evening.say(eve, "start").starts_with("p3 is back.\n\n=== A new round ===\n")
+  expect evening.enter(PlayerId(0), "start") == "3 players are here. A round needs 4.\n"
+  expect evening.enter(eve, "start").starts_with("p3 is back.\n\n=== A new round ===\n")
   expect evening.round().painters.size == 2 and evening.round().guessers.size == 2
 }
 
@@ -415,7 +416,7 @@ test "silent painters aren't away if the round ends before their time does" {
   var evening = Evening.new(4)
   (_, guessers) = evening.start()
   evening.wait(59)
-  for id in guessers { _ = evening.say(id, "guess walrus") }
+  for id in guessers { _ = evening.enter(id, "guess walrus") }
   evening.wait(15)
   told = evening.hear(guessers[0])
   expect not told.contains("away")
@@ -426,9 +427,9 @@ test "a painter who misses a turn in silence is paid for that round, and is away
   var evening = Evening.new(4)
   (painters, guessers) = evening.start()
   evening.wait(60)
-  expect not evening.say(guessers[0], "who").contains("away")
-  for id in guessers { _ = evening.say(id, "guess walrus") }
-  scores = evening.say(guessers[0], "who")
+  expect not evening.enter(guessers[0], "who").contains("away")
+  for id in guessers { _ = evening.enter(id, "guess walrus") }
+  scores = evening.enter(guessers[0], "who")
   expect scores.contains("   12  p{Int(painters[0])} (+12) (away)\n") and scores.count("away") == 1
 }
 
@@ -452,7 +453,7 @@ test "someone who comes back or arrives doesn't have to catch up on the painting
   _ = evening.join()
   _ = evening.play_round()
   expect evening.times_painted().sorted() == [1, 3, 3, 3, 4, 4]
-  _ = evening.say(eve, "")
+  _ = evening.enter(eve, "")
   expect evening.times_painted()[3] == 3
 }
 
@@ -476,7 +477,7 @@ test "the first to come back is raised to the least of the others' counts, and n
   evening.play_round_that_all_ignore()
   (before, after) = each((1, 3), (4, 4))
   for at, count in [5, 3, 6, before] { evening.party.players[at].times_painted = count }
-  _ = evening.say(eve, "")
+  _ = evening.enter(eve, "")
   expect evening.times_painted() == [5, 3, 6, after]
 }
 
@@ -499,7 +500,7 @@ fn Evening.of_friends(plan_time: PlanTime = 60s) -> Evening {
 // Returns what each player is told because of one line, in the order that they joined.
 fn Evening.replies_to(edit self, id: PlayerId, line: Str) -> List<Text> {
   @heard.clear()
-  reply = @say(id, line)
+  reply = @enter(id, line)
   ids_of(@party.players).map(listener => if listener == id { reply } else { @hear(listener) })
 }
 
@@ -518,14 +519,15 @@ test "talk is never a guess, a winner whispers, and everyone is heard in the rep
   _ = evening.start()
   _ = evening.join_as("eve")
   expect evening.replies_to(di, "say house") == List.filled(5, Text("di says: house\n"))
-  expect evening.say(di, "look").ends_with("You have 10 points.\n")
-  expect evening.say(cy, "guess house") == "Yes! You win 13 points.\n"
+  expect evening.enter(di, "look").ends_with("You have 10 points.\n")
+  expect evening.enter(cy, "guess house") == "Yes! You win 13 points.\n"
   whisper = "cy whispers: easy one\n"
   expect evening.replies_to(cy, "say easy one") == [whisper, whisper, whisper, "", ""]
   plan = "bob says to the painters: hush\n"
   expect evening.replies_to(bob, "say hush") == [plan, plan, "", "", ""]
 
-  expect evening.say(di, "guess house").starts_with("Yes! You win 10 points.\n\nThe round is over.")
+  expect evening.enter(di, "guess house")
+    .starts_with("Yes! You win 10 points.\n\nThe round is over.")
   expect evening.party.players.map(player => player.score) == [12, 12, 13, 10, 0]
   expect evening.replies_to(ann, "say too quick") == List.filled(5, Text("ann says: too quick\n"))
 }
@@ -535,10 +537,10 @@ test "winners hear each other, and a guesser who's out is no winner" {
   fay = evening.join_as("fay")
   evening.party.players[4].times_painted = 4
   _ = evening.start()
-  _ = evening.say(cy, "guess house")
+  _ = evening.enter(cy, "guess house")
   has_won = each(true, false)
   for _ in 0..10 {
-    _ = evening.say(fay, if has_won { "guess house" } else { "guess hut" })
+    _ = evening.enter(fay, if has_won { "guess house" } else { "guess hut" })
   }
 
   whisper = "cy whispers: hi\n"
@@ -565,14 +567,14 @@ test "a sixth line in five seconds is refused, and holds up nothing else" {
       == if n <= 5 { [line, line, "", ""] } else { ["Not so fast.\n", "", "", ""] }
   }
 
-  expect evening.say(ann, "recap")
+  expect evening.enter(ann, "recap")
     == List.filled_by(5, at => "ann says to the painters: n{at + 1}\n").join("")
-  expect evening.say(bob, "say hi") == "bob says to the painters: hi\n"
-  expect evening.say(ann, "look").starts_with("\nYour patch")
+  expect evening.enter(bob, "say hi") == "bob says to the painters: hi\n"
+  expect evening.enter(ann, "look").starts_with("\nYour patch")
   evening.wait(3)
-  expect evening.say(ann, "say again") == "Not so fast.\n"
+  expect evening.enter(ann, "say again") == "Not so fast.\n"
   evening.wait(3)
-  expect evening.say(ann, "say again") == "ann says to the painters: again\n"
+  expect evening.enter(ann, "say again") == "ann says to the painters: again\n"
 }
 
 type Pause = Int where 0 <= it <= 6
@@ -586,9 +588,9 @@ test "a line is refused just when five were accepted in the last five seconds" (
     evening.wait(pause)
     id = if is_ann { ann } else { bob }
     for _ in 0..size {
-      expect evening.say(id, "say") == "Say what?\n"
+      expect evening.enter(id, "say") == "Say what?\n"
       recent = accepted.count(((speaker, time)) => speaker == id and evening.now - time < 5s)
-      expect (evening.say(id, "say hi") == "Not so fast.\n") == (recent == 5)
+      expect (evening.enter(id, "say hi") == "Not so fast.\n") == (recent == 5)
       if recent < 5 { accepted.push((id, evening.now)) }
     }
   }
@@ -597,16 +599,16 @@ test "a line is refused just when five were accepted in the last five seconds" (
 test "a newcomer waits for the latest five lines of those who left to grow old" {
   var evening = Evening.of_friends()
   for id in [ann, bob] {
-    for _ in 0..5 { _ = evening.say(id, "say hi") }
+    for _ in 0..5 { _ = evening.enter(id, "say hi") }
     evening.wait(2)
   }
 
   for id in [bob, ann] { evening.leave(id) }
   flo = evening.join_as("flo")
   evening.wait(2)
-  expect evening.say(flo, "say hi") == "Not so fast.\n"
+  expect evening.enter(flo, "say hi") == "Not so fast.\n"
   evening.wait(1)
-  expect evening.say(flo, "say hi") == "flo says: hi\n"
+  expect evening.enter(flo, "say hi") == "flo says: hi\n"
 }
 
 test "after twenty seatings, a full party and a taken name still get their own answers" {
@@ -626,31 +628,31 @@ test "a recap has the painters' last ten lines, and is theirs alone until the ro
   var evening = Evening.of_friends(), recap = ""
   nothing = "The painters haven't said anything.\n"
   refusal = "You aren't painting in this round.\n"
-  _ = evening.say(ann, "say hello")
-  expect evening.say(di, "recap") == nothing
+  _ = evening.enter(ann, "say hello")
+  expect evening.enter(di, "recap") == nothing
   _ = evening.start()
-  expect evening.say(di, "recap") == refusal
+  expect evening.enter(di, "recap") == refusal
   for n in 1..=12 {
     (id, name) = if n % 2 == 1 { (ann, "ann") } else { (bob, "bob") }
-    _ = evening.say(id, "say n{n}")
+    _ = evening.enter(id, "say n{n}")
     if n >= 3 { recap.add("{name} says to the painters: n{n}\n") }
     evening.wait(2)
   }
 
   evening.leave(bob)
-  _ = evening.say(cy, "guess house")
-  for id in [cy, di] { _ = evening.say(id, "say hm") }
+  _ = evening.enter(cy, "guess house")
+  for id in [cy, di] { _ = evening.enter(id, "say hm") }
   expect evening.replies_to(ann, "recap") == [recap, "", ""]
-  for id in [cy, di] { expect evening.say(id, "recap") == refusal }
+  for id in [cy, di] { expect evening.enter(id, "recap") == refusal }
 
-  _ = evening.say(di, "guess house")
-  _ = evening.say(ann, "say well done")
-  expect evening.say(di, "recap") == recap
+  _ = evening.enter(di, "guess house")
+  _ = evening.enter(ann, "say well done")
+  expect evening.enter(di, "recap") == recap
   evening.wait(15)
-  expect evening.say(di, "start") == "3 players are here. A round needs 4.\n"
-  expect evening.say(evening.join_as("eve"), "recap") == recap
+  expect evening.enter(di, "start") == "3 players are here. A round needs 4.\n"
+  expect evening.enter(evening.join_as("eve"), "recap") == recap
   (painters, _) = evening.start()
-  expect evening.say(painters[0], "recap") == nothing
+  expect evening.enter(painters[0], "recap") == nothing
 }
 
 test "someone who takes the name of a painter who left can't hear or recap the plan" {
@@ -659,7 +661,7 @@ test "someone who takes the name of a painter who left can't hear or recap the p
   evening.leave(bob)
   namesake = evening.join_as("bob")
   expect evening.replies_to(ann, "say roof") == ["ann says to the painters: roof\n", "", "", ""]
-  expect evening.say(namesake, "recap") == "You aren't painting in this round.\n"
+  expect evening.enter(namesake, "recap") == "You aren't painting in this round.\n"
 }
 
 test "a round begins with planning, in which nothing is painted" {
@@ -667,7 +669,7 @@ test "a round begins with planning, in which nothing is painted" {
   _ = evening.start()
   for id in [ann, bob] {
     told = evening.hear(id)
-    patch = evening.say(id, "look")
+    patch = evening.enter(id, "look")
     expect told.contains("The secret subject is: house\n") and patch.count(". ") >= 144
     expect told.ends_with("""
       neighbor's patch.
@@ -677,17 +679,17 @@ test "a round begins with planning, in which nothing is painted" {
 
       """)
     for line in ["dark a1", "pass"] {
-      expect evening.say(id, line) == "Painting hasn't begun. Type ready when you have a plan.\n"
+      expect evening.enter(id, line) == "Painting hasn't begun. Type ready when you have a plan.\n"
     }
 
-    expect evening.say(id, "look") == patch
+    expect evening.enter(id, "look") == patch
   }
 
   for id in [cy, di] {
     expect evening.hear(id).ends_with("sharper view.\nThe painters are planning.\n")
   }
 
-  expect evening.say(cy, "closer").ends_with("You have 8 points.\n")
+  expect evening.enter(cy, "closer").ends_with("You have 8 points.\n")
 }
 
 test "someone who's away is told just that the painters are planning" {
@@ -711,7 +713,7 @@ test "talk doesn't lengthen the planning, and its running out makes nobody away"
   expect told.starts_with("\nYour patch") and told.contains("Lay up to 4 strokes in 60s")
   expect evening.party.deadline == evening.now + 60s
   evening.wait(10)
-  for id in [cy, di] { _ = evening.say(id, "guess house") }
+  for id in [cy, di] { _ = evening.enter(id, "guess house") }
   evening.wait(15)
   expect evening.hear(cy).ends_with("4 players are here. Type start to begin a round.\n")
 }
@@ -735,20 +737,20 @@ test "the first turn has its whole time once every painter who's still there is 
   evening.wait(10)
   expect evening.replies_to(ann, "ready") == List.filled(4, Text("ann is ready.\n"))
   expect evening.replies_to(ann, "ready") == ["You're already ready.\n", "", "", ""]
-  expect evening.say(cy, "ready") == "You aren't painting in this round.\n"
-  expect evening.say(ann, "dark a1").starts_with("Painting hasn't begun.")
+  expect evening.enter(cy, "ready") == "You aren't painting in this round.\n"
+  expect evening.enter(ann, "dark a1").starts_with("Painting hasn't begun.")
   expect evening.replies_to(ann, "say hurry")[1] == "ann says to the painters: hurry\n"
 
   evening.wait(15)
   if each("ready", "quit") == "ready" {
-    expect evening.say(bob, "ready") == "bob is ready.\nann is painting the left (turn 1 of 3).\n"
-    expect evening.say(bob, "ready") == "Planning is over.\n"
+    expect evening.enter(bob, "ready") == "bob is ready.\nann is painting the left (turn 1 of 3).\n"
+    expect evening.enter(bob, "ready") == "Planning is over.\n"
   } else {
     evening.leave(bob)
   }
 
   expect evening.hear(ann).contains("Your turn (1 of 3)! Lay up to 4 strokes in 60s")
-  expect evening.say(ann, "dark a1").ends_with("3 strokes left.\n")
+  expect evening.enter(ann, "dark a1").ends_with("3 strokes left.\n")
   evening.wait(59)
   expect evening.hear(ann) == ""
   evening.wait(1)
@@ -758,19 +760,19 @@ test "the first turn has its whole time once every painter who's still there is 
 test "a ready painter who leaves doesn't end another's planning, but the round's end does" {
   var evening = Evening.of_friends()
   _ = evening.start()
-  _ = evening.say(ann, "ready")
+  _ = evening.enter(ann, "ready")
   evening.leave(ann)
-  expect evening.say(bob, "pass").starts_with("Painting hasn't begun.")
+  expect evening.enter(bob, "pass").starts_with("Painting hasn't begun.")
   for id in [cy, di] { evening.leave(id) }
   expect evening.hear(bob).ends_with("The subject was: house\n")
-  expect evening.say(bob, "ready") == "No round is being played.\n"
+  expect evening.enter(bob, "ready") == "No round is being played.\n"
 }
 
 test "with no time to plan, the first turn begins at once" {
   var evening = Evening.of_friends(plan_time: 0s)
   told = evening.replies_to(ann, "start")
   expect told[0].contains("Your turn (1 of 3)!") and told.all(text => not text.contains("plan"))
-  expect evening.say(ann, "ready") == "Planning is over.\n"
+  expect evening.enter(ann, "ready") == "Planning is over.\n"
   plan = "ann says to the painters: roof\n"
   expect evening.replies_to(ann, "say roof") == [plan, plan, "", ""]
 }
@@ -779,57 +781,57 @@ test "with no time to plan, the first turn begins at once" {
 fn Evening.at_first_turn() -> Evening {
   var evening = Evening.of_friends()
   _ = evening.start()
-  for id in [ann, bob] { _ = evening.say(id, "ready") }
+  for id in [ann, bob] { _ = evening.enter(id, "ready") }
   evening
 }
 
 test "an undo makes a ruined patch paper again, and nobody else is told" {
   var evening = Evening.at_first_turn()
-  paper = evening.say(ann, "look")
-  _ = evening.say(ann, "dark box a1 l12")
-  expect evening.say(cy, "look").count("|{"@".repeat(24).pad_end(48)}|") == 12
+  paper = evening.enter(ann, "look")
+  _ = evening.enter(ann, "dark box a1 l12")
+  expect evening.enter(cy, "look").count("|{"@".repeat(24).pad_end(48)}|") == 12
   expect evening.replies_to(ann, "UNDO") == ["{paper}4 strokes left.\n", "", "", ""]
-  seen = evening.say(cy, "look")
+  seen = evening.enter(cy, "look")
   expect seen.count("|{" ".repeat(48)}|") == 12 and seen.ends_with("You have 10 points.\n")
 }
 
 test "each undo uncovers what was under one more stroke" {
   var evening = Evening.at_first_turn()
-  paper = evening.say(ann, "look")
-  for line in ["light box a1 f6", "dark a1 l1", "dark c1"] { _ = evening.say(ann, line) }
-  first = evening.say(ann, "undo")
+  paper = evening.enter(ann, "look")
+  for line in ["light box a1 f6", "dark a1 l1", "dark c1"] { _ = evening.enter(ann, line) }
+  first = evening.enter(ann, "undo")
   expect first.contains(" 1   |{"@@".repeat(12)}|") and first.ends_with("\n2 strokes left.\n")
 
-  second = evening.say(ann, "undo")
+  second = evening.enter(ann, "undo")
   expect second.contains(" 1   |{"==".repeat(6)}{". ".repeat(6)}|")
   expect second.ends_with("\n3 strokes left.\n")
-  expect evening.say(cy, "look")
+  expect evening.enter(cy, "look")
     .contains("|{"=".repeat(12).pad_end(48)}|\n".repeat(6) + "|{" ".repeat(48)}|\n".repeat(6))
 
-  expect evening.say(ann, "undo") == "{paper}4 strokes left.\n"
+  expect evening.enter(ann, "undo") == "{paper}4 strokes left.\n"
   expect evening.replies_to(ann, "undo") == ["Nothing to undo.\n", "", "", ""]
 }
 
 test "an undo takes back the stroke, and nothing that has happened since" {
   var evening = Evening.at_first_turn()
-  paper = evening.say(bob, "look")
-  _ = evening.say(ann, "dark l1 l12")
-  expect evening.say(bob, "look").count("@@|") == 12
-  for line in ["dark m1", "say oops"] { _ = evening.say(ann, line) }
-  expect evening.say(di, "guess cat") == "No. You have 9 points left.\n"
+  paper = evening.enter(bob, "look")
+  _ = evening.enter(ann, "dark l1 l12")
+  expect evening.enter(bob, "look").count("@@|") == 12
+  for line in ["dark m1", "say oops"] { _ = evening.enter(ann, line) }
+  expect evening.enter(di, "guess cat") == "No. You have 9 points left.\n"
 
-  expect evening.say(ann, "undo").ends_with("\n4 strokes left.\n")
-  expect evening.say(bob, "look") == paper
-  expect evening.say(di, "look").ends_with("You have 9 points.\n")
-  expect evening.say(ann, "recap") == "ann says to the painters: oops\n"
+  expect evening.enter(ann, "undo").ends_with("\n4 strokes left.\n")
+  expect evening.enter(bob, "look") == paper
+  expect evening.enter(di, "look").ends_with("You have 9 points.\n")
+  expect evening.enter(ann, "recap") == "ann says to the painters: oops\n"
 }
 
 test "a stroke that's taken back can be laid again, and isn't in the replay" {
   var evening = Evening.at_first_turn()
-  for line in ["dark a1", "dark b1", "dark c1", "undo"] { _ = evening.say(ann, line) }
-  expect evening.say(ann, "dark d1").ends_with("\n1 stroke left.\n")
+  for line in ["dark a1", "dark b1", "dark c1", "undo"] { _ = evening.enter(ann, line) }
+  expect evening.enter(ann, "dark d1").ends_with("\n1 stroke left.\n")
   expect evening.replies_to(ann, "dark e1")[1].contains("Your turn (1 of 3)!")
-  for id in [cy, di] { _ = evening.say(id, "guess house") }
+  for id in [cy, di] { _ = evening.enter(id, "guess house") }
   evening.wait(11)
   evening.heard.clear()
   evening.wait(1)
@@ -840,9 +842,9 @@ test "a stroke that's taken back can be laid again, and isn't in the replay" {
 test "an undo doesn't lengthen the turn" {
   var evening = Evening.at_first_turn()
   evening.wait(50)
-  _ = evening.say(ann, "dark a1")
+  _ = evening.enter(ann, "dark a1")
   evening.wait(5)
-  expect evening.say(ann, "undo").ends_with("\n4 strokes left.\n")
+  expect evening.enter(ann, "undo").ends_with("\n4 strokes left.\n")
   evening.wait(4)
   expect evening.hear(ann) == ""
   evening.wait(1)
@@ -851,51 +853,51 @@ test "an undo doesn't lengthen the turn" {
 
 test "an undo is refused as a pass is, and doesn't reach an earlier round" {
   var evening = Evening.of_friends()
-  expect evening.say(ann, "undo") == "No round is being played.\n"
+  expect evening.enter(ann, "undo") == "No round is being played.\n"
   _ = evening.start()
-  expect evening.say(ann, "undo") == "Painting hasn't begun. Type ready when you have a plan.\n"
+  expect evening.enter(ann, "undo") == "Painting hasn't begun. Type ready when you have a plan.\n"
   evening.wait(60)
-  _ = evening.say(ann, "dark a1")
-  expect evening.say(cy, "undo") == "You aren't painting in this round.\n"
-  expect evening.say(bob, "undo") == "It isn't your turn.\n"
-  _ = evening.say(ann, "undo 2")
-  expect evening.say(ann, "look").count("@@") == 1
+  _ = evening.enter(ann, "dark a1")
+  expect evening.enter(cy, "undo") == "You aren't painting in this round.\n"
+  expect evening.enter(bob, "undo") == "It isn't your turn.\n"
+  _ = evening.enter(ann, "undo 2")
+  expect evening.enter(ann, "look").count("@@") == 1
 
-  for id in [cy, di] { _ = evening.say(id, "guess house") }
-  expect evening.say(ann, "undo") == "No round is being played.\n"
+  for id in [cy, di] { _ = evening.enter(id, "guess house") }
+  expect evening.enter(ann, "undo") == "No round is being played.\n"
   evening.wait(15)
   expect evening.start().0[0] == ann
   evening.wait(60)
-  expect evening.say(ann, "undo") == "Nothing to undo.\n"
+  expect evening.enter(ann, "undo") == "Nothing to undo.\n"
 }
 
 test "a turn's strokes stay once it has ended, however it ended" {
   var evening = Evening.at_first_turn()
-  _ = evening.say(ann, "dark a1")
+  _ = evening.enter(ann, "dark a1")
   match each("strokes", "pass", "clock") {
-    "strokes" => for _ in 0..3 { _ = evening.say(ann, "dark a1") }
-    "pass" => _ = evening.say(ann, "pass")
+    "strokes" => for _ in 0..3 { _ = evening.enter(ann, "dark a1") }
+    "pass" => _ = evening.enter(ann, "pass")
     else => evening.wait(60)
   }
 
-  expect evening.say(ann, "undo") == "It isn't your turn.\n"
-  expect evening.say(bob, "undo") == "Nothing to undo.\n"
-  _ = evening.say(bob, "pass")
-  expect evening.say(ann, "undo") == "Nothing to undo.\n"
+  expect evening.enter(ann, "undo") == "It isn't your turn.\n"
+  expect evening.enter(bob, "undo") == "Nothing to undo.\n"
+  _ = evening.enter(bob, "pass")
+  expect evening.enter(ann, "undo") == "Nothing to undo.\n"
   evening.wait(4 * 60)
   expect evening.hear(ann).contains("Brushes down!")
-  expect evening.say(ann, "undo") == "It isn't your turn.\n"
-  expect evening.say(ann, "look").count("@@") == 1
+  expect evening.enter(ann, "undo") == "It isn't your turn.\n"
+  expect evening.enter(ann, "look").count("@@") == 1
 }
 
 test "a painter who leaves neither takes away another's undo nor hands on their own" {
   var evening = Evening.at_first_turn()
-  _ = evening.say(ann, "dark l1")
+  _ = evening.enter(ann, "dark l1")
   (leaver, stayer, reply, dark_cells) =
     each((ann, bob, "Nothing to undo.\n", 1), (bob, ann, "4 strokes left.\n", 0))
   evening.leave(leaver)
-  expect evening.say(stayer, "undo").ends_with(reply)
-  expect evening.say(stayer, "look").count("@@") == dark_cells
+  expect evening.enter(stayer, "undo").ends_with(reply)
+  expect evening.enter(stayer, "look").count("@@") == dark_cells
 }
 
 // Anything that can happen at a party. A number picks one of the players who are there.
@@ -1011,7 +1013,7 @@ test "until the round is over, the others can't tell that a painter or a winner 
 ) {
   var quiet = Evening.new(count, plan_time: 60s)
   (_, guessers) = quiet.start()
-  _ = quiet.say(guessers[0], "guess walrus")
+  _ = quiet.enter(guessers[0], "guess walrus")
   var chatty = copy quiet
   for (size, event) in moves {
     for id in chatty.insiders(do_winners_talk) {
@@ -1097,7 +1099,7 @@ fn Studio.apply(edit self, event: Event, viewer: PlayerId) -> Bool {
 // Returns all that the viewer has been sent since the last time, and then what they see if they
 // look.
 fn Studio.sent_to(edit self, viewer: PlayerId) -> Text {
-  @evening.hear(viewer) + @evening.say(viewer, "look")
+  @evening.hear(viewer) + @evening.enter(viewer, "look")
 }
 
 // The shade of each block that isn't blank.
@@ -1181,7 +1183,7 @@ test "all that a guesser is sent depends on the paint only through the blur that
   guessers = one.evening.round().guessers
   viewer = guessers[pick % guessers.size].id
   for _ in 0..steps {
-    expect one.evening.say(viewer, "closer") == other.evening.say(viewer, "closer")
+    expect one.evening.enter(viewer, "closer") == other.evening.enter(viewer, "closer")
   }
 
   var paid: Int = steps
@@ -1288,13 +1290,13 @@ fn Register.check(edit self) {
   @evening.heard.clear()
 }
 
-fn Register.say(edit self, id: PlayerId, line: Str) {
+fn Register.enter(edit self, id: PlayerId, line: Str) {
   was_in_lobby = @evening.party.phase is :lobby
   was_away = @away.has(id)
   if was_away { @level(id) }
   @away.swap_remove(id)
   @spoke.add(id)
-  reply = @evening.say(id, line)
+  reply = @evening.enter(id, line)
   for listener in @seated() {
     told = if listener == id { reply } else { @evening.hear(listener) }
     expect told.starts_with("p{Int(id)} is back.\n") == was_away
@@ -1356,11 +1358,11 @@ fn Register.apply(edit self, move: Move) {
     _ if ids.is_empty() => {}
     :departure(n) => @evening.leave(ids[n % ids.size])
     :lines(senders, line) => for seat, id in ids {
-      if (senders >> seat) % 2 == 1 { @say(id, line.text) }
+      if (senders >> seat) % 2 == 1 { @enter(id, line.text) }
     }
     :next_round(n) => {
       while @evening.party.phase is not :lobby { @wait_for_deadline() }
-      @say(ids[n % ids.size], "start")
+      @enter(ids[n % ids.size], "start")
     }
   }
 
