@@ -1,14 +1,13 @@
-// These tests run the real main on a simulated network and clock. Each connection has the name of
-// its player.
-import net
+// Scenes, which run the real main on a simulated network and clock. Each connection has the name of
+// its player. Those about slow and dead links are in slow_links.tests.
 import tasks
-import server/scenarios { checkpoint, close, send_sigterm, wait, write_bytes, write_bytes_until }
+import server/scenarios { checkpoint, close, send_sigterm, wait, write_bytes }
 import ./command
 import ./hidden { Hidden }
 
 const arguments: [Str] = ["--listen", "127.0.0.1:8090", "--subjects", "list.txt"]
 
-fn with_server(scenario: fn()) { with_options([], scenario) }
+pub fn with_server(scenario: fn()) { with_options([], scenario) }
 
 fn with_options(options: [Str], scenario: fn()) {
   with_list("walrus, sea horse", options, scenario)
@@ -19,13 +18,91 @@ fn with_list(list: Str, options: [Str], scenario: fn()) {
 }
 
 // Sends a line, and returns all that has arrived since the connection was last read.
-fn enter(connection: Str, line: Str) -> Text {
+pub fn enter(connection: Str, line: Str) -> Text {
   write_bytes(connection, "{line}\n", 200ms).bytes().utf8_lossy()
 }
 
-fn hear(connection: Str) -> Text { write_bytes(connection, "", 200ms).bytes().utf8_lossy() }
+pub fn hear(connection: Str) -> Text { write_bytes(connection, "", 200ms).bytes().utf8_lossy() }
 
-fn join(name: Str) { expect enter(name, name).contains("Welcome, {name}!") }
+pub fn join(name: Str) { expect enter(name, name).contains("Welcome, {name}!") }
+
+const names: [Str] = ["ann", "bob", "cy", "dee"]
+
+// Starts a round and waits out its planning. Returns its guessers.
+fn start_round() -> List<Str> {
+  for name in names { join(name) }
+  _ = enter("ann", "start")
+  wait(60s)
+  names.filter(name => enter(name, "look").contains("The picture from the street"))
+}
+
+// --- The host
+
+test "the host can choose how long a turn lasts" with scenarios {
+  with_options(["--turn-time", "90s"], () => {
+    guesser = start_round()[0]
+    wait(530s)
+    expect not hear(guesser).contains("Brushes down!")
+    wait(10s)
+    expect hear(guesser).ends_with("Brushes down! The guessers have 90s more.\n")
+  })
+}
+
+test "the host can choose how long the painters have to plan" with scenarios {
+  with_options(["--plan-time", "90s"], () => {
+    guesser = start_round()[0]
+    wait(27s)
+    expect hear(guesser) == ""
+    wait(3s)
+    expect hear(guesser).ends_with("is painting the left (turn 1 of 3).\n")
+  })
+}
+
+test "the host can do without planning" with scenarios {
+  with_options(["--plan-time", "0s"], () => {
+    for name in names { join(name) }
+    told = enter("ann", "start")
+    expect told.contains("1 of 3") and not told.contains("plan")
+  })
+}
+
+test "a list that would be misread stops the server, which says where and why" with scenarios {
+  (line, complaint) = each(
+    ("cat;kitten", "has a semicolon (;)"),
+    (`"cat","kitten"`, "has a double quote"),
+    ("cat # easy", "has a # after a space or tab"),
+    ("猫，ねこ", "has a full-width comma (，, U+FF0C)"),
+    ("猫、ねこ", "has an ideographic comma (、, U+3001)"),
+    ("قط، هر", "has an Arabic comma (،, U+060C)"),
+    ("1,000 cranes", "has a comma between two digits"),
+    ("cat\tkitten", "has a tab inside a name"),
+  )
+  scenarios.run(main, autostart: false, files: [("list.txt", "house\n{line}\n")], () => {
+    ending = scenarios.run_command(arguments.join(" "))
+    expect ending.exit_code == 2 and ending.stderr.contains("line 2 of the subjects {complaint}\n")
+  })
+}
+
+test "a #, a digit or a tab is allowed where it can't mislead, and anything in a comment"
+    with scenarios {
+  (line, guess) = each(("C#, c sharp", "c#"), ("7, 7up", "7up"), ("cat,\tkitten", "kitten"))
+  comment = each("", "# easy; \"bold\" shapes, 1,000 of them\n")
+  with_list("{comment}{line}", [], () => {
+    expect enter(start_round()[0], "guess {guess}") == "Yes! You win 13 points.\n"
+  })
+}
+
+test "a shutdown says goodbye, and doesn't wait for the players" with scenarios {
+  with_server(() => {
+    join("ann")
+    since = checkpoint()
+    send_sigterm()
+    expect hear("ann") == "The server is stopping. Thanks for playing!\n"
+    expect since.exit_codes() == [0]
+  })
+}
+
+// --- The name prompt
 
 test "players see each other come and go" with scenarios {
   with_server(() => {
@@ -62,14 +139,13 @@ test "a hidden character doesn't make a name, or make a taken one free" with sce
   })
 }
 
-test "neither a mistake nor a long silence costs a player their seat" with scenarios {
+test "a connection that gives no name is closed after five silent minutes" with scenarios {
   with_server(() => {
-    join("ann")
-    expect enter("ann", "dance").starts_with("I didn't understand that.")
-    expect enter("ann", "who\u{7}") == "Please type plain text.\n"
-    expect enter("ann", "x".repeat(5000)) == "That line is too long.\n"
-    wait(2h)
-    expect enter("ann", "who\r").contains("ann")
+    _ = hear("ann")
+    wait(295s)
+    expect hear("ann") == ""
+    wait(10s)
+    expect hear("ann") == "Connect again when you're ready.\n"
   })
 }
 
@@ -88,24 +164,147 @@ test "of three who ask for a name at once, one gets it" with scenarios {
   })
 }
 
-test "a shutdown says goodbye, and doesn't wait for the players" with scenarios {
+test "help and quit at the name prompt take no seat, and aren't announced" with scenarios {
   with_server(() => {
     join("ann")
-    since = checkpoint()
-    send_sigterm()
-    expect hear("ann") == "The server is stopping. Thanks for playing!\n"
-    expect since.exit_codes() == [0]
+    _ = hear("bob")
+    expect enter("bob", "HELP") == "{command.help}\nWhat's your name?\n"
+    reply = write_bytes("bob", "quit\n", 200ms)
+    expect reply.bytes() == "Goodbye!\n" and reply.is_closed()
+    expect hear("ann") == ""
+    join("quitter")
   })
 }
 
-const names: [Str] = ["ann", "bob", "cy", "dee"]
+// Words for the name prompt. The other commands are names there, as are words that only begin or
+// end like these two.
+type Word = help | quit | helper | quitter | requit | start | who
 
-// Starts a round and waits out its planning. Returns its guessers.
-fn start_round() -> List<Str> {
-  for name in names { join(name) }
-  _ = enter("ann", "start")
-  wait(60s)
-  names.filter(name => enter(name, "look").contains("The picture from the street"))
+// Each bit of `capitals` stands for a letter.
+type Typing { word: Word, capitals: u8, is_padded: Bool, extras: List<(u8, Hidden)> }
+
+fn Typing.line(self) -> Text {
+  var letters = ""
+  for at, letter in @word.name.bytes {
+    letters.push_char(Char(if (@capitals >> at) % 2 == 1 { letter.upper_ascii() } else { letter }))
+  }
+
+  text = hidden.slip_into(letters, @extras.first_items(2))
+  if @is_padded { " \t{text}\u{a0}\r" } else { text }
+}
+
+test "however it's typed, only a name takes a seat or is announced" (
+  typings: List<Typing>,
+  is_full: Bool,
+) with scenarios {
+  with_server(() => {
+    for n in 0..if is_full { 10 } else { 1 } { join("p{n}") }
+    _ = hear("p0")
+    _ = hear("guest")
+    for typing in typings {
+      reply = write_bytes("guest", "{typing.line()}\n", 200ms)
+      told = reply.bytes().utf8_lossy()
+      match typing.word {
+        :help => expect told == "{command.help}\nWhat's your name?\n" and not reply.is_closed()
+        :quit => expect told == "Goodbye!\n" and reply.is_closed()
+        _ if is_full => expect told == "Sorry, the party is full.\n"
+        else => expect told.starts_with("Welcome, ")
+      }
+
+      expect (hear("p0") != "") == told.starts_with("Welcome, ")
+      if typing.word is not :help { break }
+    }
+  })
+}
+
+// --- Lines
+
+test "neither a mistake nor a long silence costs a player their seat" with scenarios {
+  with_server(() => {
+    join("ann")
+    expect enter("ann", "dance").starts_with("I didn't understand that.")
+    expect enter("ann", "who\u{7}") == "Please type plain text.\n"
+    expect enter("ann", "x".repeat(5000)) == "That line is too long.\n"
+    wait(2h)
+    expect enter("ann", "who\r").contains("ann")
+  })
+}
+
+test "a line may have 256 bytes, and no more" with scenarios {
+  with_server(() => {
+    join("ann")
+    ending = each("", "\r")
+    expect enter("ann", "{"who".pad_end(256)}{ending}").starts_with("Scores:")
+    expect enter("ann", "{"who".pad_end(257)}{ending}") == "That line is too long.\n"
+  })
+}
+
+test "a stroke that's refused or isn't understood isn't used up" with scenarios {
+  with_server(() => {
+    _ = start_round()
+    painter = names.first_where(name => enter(name, "dark a1").ends_with("3 strokes left.\n"))
+      else panic("nobody can paint")
+    expect enter(painter, "dark a1 m1").starts_with("Strokes look like")
+    expect enter(painter, "drak a1").starts_with("I didn't understand that.")
+    reply = enter(painter, "dark b1")
+    expect reply.ends_with("2 strokes left.\n") and reply.count("@@") == 2
+  })
+}
+
+test "a subject that's listed or guessed with a mark of direction wins" with scenarios {
+  with_list("\u{200f}בית", [], () => {
+    guessers = start_round()
+    for painter in names.filter(name => not guessers.has(name)) {
+      expect enter(painter, "look").contains(" of: בית\n")
+    }
+
+    expect enter(guessers[0], "guess בית\u{200f}") == "Yes! You win 13 points.\n"
+    expect enter(guessers[1], "guess בית").contains("Yes! You win 10 points.\n")
+  })
+}
+
+test "names and talk lose their marks of direction, but an override is refused" with scenarios {
+  with_server(() => {
+    join("ann")
+    expect enter("ed", "ed\u{200e}").contains("Welcome, ed!")
+    expect enter("bob", "ann\u{61c}").ends_with("That name is taken.\nWhat's your name?\n")
+    expect enter("bob", "quit\u{200f}") == "Goodbye!\n"
+    expect enter("ed", "say \u{200f}hi") == "ed says: hi\n"
+    expect enter("ed", "say \u{202e}hi") == "Please type plain text.\n"
+    expect enter("ed", "{"who".pad_end(253)}\u{200f}").starts_with("Scores:")
+    expect enter("ed", "{"who".pad_end(254)}\u{200f}") == "That line is too long.\n"
+  })
+}
+
+// --- Rounds
+
+test "when all are ready at once, the first turn begins once, on its own clock" with scenarios {
+  with_options(["--plan-time", "10m"], () => {
+    guesser = start_round()[0]
+    replies = simulate(only: [], () => tasks.map(names, name => enter(name, "ready\nready")))
+    for at, name in names {
+      told = replies[at] + hear(name)
+      expect told.count(" is ready.\n") == 2 and told.count("1 of 3") == 1
+    }
+
+    wait(57s)
+    expect hear(guesser) == ""
+    wait(3s)
+    expect hear(guesser).ends_with("is painting the right (turn 1 of 3).\n")
+  })
+}
+
+test "when all paint and undo at once, one painter takes back just their own strokes"
+    with scenarios {
+  with_server(() => {
+    _ = start_round()
+    script = "dark l1\ndark box a1 l12\ndark m1\nundo 2\nundo\nundo\nundo"
+    replies = simulate(only: [], () => tasks.map(names, name => enter(name, script)))
+    expect replies.count(reply => reply.ends_with("\n4 strokes left.\nNothing to undo.\n")) == 1
+    expect replies.count(reply => reply.lines().size == 7) == 3
+    expect replies.all(reply => reply.count("I didn't understand that.") == 1)
+    for name in names { expect not enter(name, "look").contains("@") }
+  })
 }
 
 test "of two right guesses at once, one is first" with scenarios {
@@ -114,69 +313,6 @@ test "of two right guesses at once, one is first" with scenarios {
     replies = simulate(only: [], () => tasks.map(guessers, name => enter(name, "guess walrus")))
     expect replies.count(reply => reply.contains("You win 13 points.")) == 1
     expect replies.count(reply => reply.contains("You win 10 points.")) == 1
-  })
-}
-
-test "a round ends by itself when nobody does anything" with scenarios {
-  with_server(() => {
-    guesser = start_round()[0]
-    wait(6m)
-    expect hear(guesser).ends_with("Brushes down! The guessers have 60s more.\n")
-    wait(50s)
-    expect hear(guesser) == ""
-    wait(10s)
-    expect hear(guesser).contains("The subject was: walrus\n")
-  })
-}
-
-test "the host can choose how long a turn lasts" with scenarios {
-  with_options(["--turn-time", "90s"], () => {
-    guesser = start_round()[0]
-    wait(530s)
-    expect not hear(guesser).contains("Brushes down!")
-    wait(10s)
-    expect hear(guesser).ends_with("Brushes down! The guessers have 90s more.\n")
-  })
-}
-
-test "the host can choose how long the painters have to plan" with scenarios {
-  with_options(["--plan-time", "90s"], () => {
-    guesser = start_round()[0]
-    wait(27s)
-    expect hear(guesser) == ""
-    wait(3s)
-    expect hear(guesser).ends_with("is painting the left (turn 1 of 3).\n")
-  })
-}
-
-test "the host can do without planning" with scenarios {
-  with_options(["--plan-time", "0s"], () => {
-    for name in names { join(name) }
-    told = enter("ann", "start")
-    expect told.contains("1 of 3") and not told.contains("plan")
-  })
-}
-
-const crowd: [Str] = ["p1", "p2", "p3", "p4", "p5", "p6", "p7", "p8", "p9"]
-
-// In each burst, the crowd say as much as they may, which is 45 lines of 260 bytes as they're
-// heard.
-fn chatter(burst_count: Int) {
-  for _ in 0..burst_count {
-    wait(5s)
-    replies = tasks.map(crowd, name => enter(name, "say {"x".repeat(250)}\n".repeat(5)))
-    expect replies.all(reply => reply.count(" says: x") == 45)
-  }
-}
-
-fn crowd_scores() -> Text { "Scores:\n{crowd.map(name => "    0  {name}\n").join("")}" }
-
-test "a player who stops reading is dropped, and holds nobody up" with scenarios {
-  with_server(() => {
-    for name in crowd + ["ann"] { join(name) }
-    chatter(8)
-    wait(61s)  // A send that's stuck has a minute to finish.
-    expect enter("p1", "who") == "ann left.\n{crowd_scores()}"
   })
 }
 
@@ -211,28 +347,15 @@ test "no connection but a painter's is sent the subject until the round is over"
   })
 }
 
-test "a stroke that's refused or isn't understood isn't used up" with scenarios {
+test "a round ends by itself when nobody does anything" with scenarios {
   with_server(() => {
-    _ = start_round()
-    painter = names.first_where(name => enter(name, "dark a1").ends_with("3 strokes left.\n"))
-      else panic("nobody can paint")
-    expect enter(painter, "dark a1 m1").starts_with("Strokes look like")
-    expect enter(painter, "drak a1").starts_with("I didn't understand that.")
-    reply = enter(painter, "dark b1")
-    expect reply.ends_with("2 strokes left.\n") and reply.count("@@") == 2
-  })
-}
-
-test "when all paint and undo at once, one painter takes back just their own strokes"
-    with scenarios {
-  with_server(() => {
-    _ = start_round()
-    script = "dark l1\ndark box a1 l12\ndark m1\nundo 2\nundo\nundo\nundo"
-    replies = simulate(only: [], () => tasks.map(names, name => enter(name, script)))
-    expect replies.count(reply => reply.ends_with("\n4 strokes left.\nNothing to undo.\n")) == 1
-    expect replies.count(reply => reply.lines().size == 7) == 3
-    expect replies.all(reply => reply.count("I didn't understand that.") == 1)
-    for name in names { expect not enter(name, "look").contains("@") }
+    guesser = start_round()[0]
+    wait(6m)
+    expect hear(guesser).ends_with("Brushes down! The guessers have 60s more.\n")
+    wait(50s)
+    expect hear(guesser) == ""
+    wait(10s)
+    expect hear(guesser).contains("The subject was: walrus\n")
   })
 }
 
@@ -248,33 +371,7 @@ test "a round that ends early is replayed without waiting out the turn" with sce
   })
 }
 
-test "a line may have 256 bytes, and no more" with scenarios {
-  with_server(() => {
-    join("ann")
-    ending = each("", "\r")
-    expect enter("ann", "{"who".pad_end(256)}{ending}").starts_with("Scores:")
-    expect enter("ann", "{"who".pad_end(257)}{ending}") == "That line is too long.\n"
-  })
-}
-
-test "a connection that gives no name is closed after five silent minutes" with scenarios {
-  with_server(() => {
-    _ = hear("ann")
-    wait(295s)
-    expect hear("ann") == ""
-    wait(10s)
-    expect hear("ann") == "Connect again when you're ready.\n"
-  })
-}
-
-test "a player who falls 64 KB behind is told so, and dropped" with scenarios {
-  with_server(() => {
-    for name in crowd + ["ann"] { join(name) }
-    chatter(12)
-    expect hear("ann").ends_with("You fell too far behind.\n")
-    expect enter("p1", "who") == "ann left.\n{crowd_scores()}"
-  })
-}
+// --- Being away
 
 // Eve and the other four start a round, in which only she sends nothing. The clock ends it.
 fn play_round_that_eve_ignores() {
@@ -339,58 +436,7 @@ test "someone who comes back as another starts plays just if they were back firs
   })
 }
 
-test "help and quit at the name prompt take no seat, and aren't announced" with scenarios {
-  with_server(() => {
-    join("ann")
-    _ = hear("bob")
-    expect enter("bob", "HELP") == "{command.help}\nWhat's your name?\n"
-    reply = write_bytes("bob", "quit\n", 200ms)
-    expect reply.bytes() == "Goodbye!\n" and reply.is_closed()
-    expect hear("ann") == ""
-    join("quitter")
-  })
-}
-
-// Words for the name prompt. The other commands are names there, as are words that only begin or
-// end like these two.
-type Word = help | quit | helper | quitter | requit | start | who
-
-// Each bit of `capitals` stands for a letter.
-type Typing { word: Word, capitals: u8, is_padded: Bool, extras: List<(u8, Hidden)> }
-
-fn Typing.line(self) -> Text {
-  var letters = ""
-  for at, letter in @word.name.bytes {
-    letters.push_char(Char(if (@capitals >> at) % 2 == 1 { letter.upper_ascii() } else { letter }))
-  }
-
-  text = hidden.slip_into(letters, @extras.first_items(2))
-  if @is_padded { " \t{text}\u{a0}\r" } else { text }
-}
-
-test "however it's typed, only a name takes a seat or is announced" (
-  typings: List<Typing>,
-  is_full: Bool,
-) with scenarios {
-  with_server(() => {
-    for n in 0..if is_full { 10 } else { 1 } { join("p{n}") }
-    _ = hear("p0")
-    _ = hear("guest")
-    for typing in typings {
-      reply = write_bytes("guest", "{typing.line()}\n", 200ms)
-      told = reply.bytes().utf8_lossy()
-      match typing.word {
-        :help => expect told == "{command.help}\nWhat's your name?\n" and not reply.is_closed()
-        :quit => expect told == "Goodbye!\n" and reply.is_closed()
-        _ if is_full => expect told == "Sorry, the party is full.\n"
-        else => expect told.starts_with("Welcome, ")
-      }
-
-      expect (hear("p0") != "") == told.starts_with("Welcome, ")
-      if typing.word is not :help { break }
-    }
-  })
-}
+// --- Talk
 
 test "when all talk at once, five lines of each are heard, in the same order by all"
     with scenarios {
@@ -407,73 +453,6 @@ test "when all talk at once, five lines of each are heard, in the same order by 
     }
 
     expect transcripts.size == 1
-  })
-}
-
-test "when all are ready at once, the first turn begins once, on its own clock" with scenarios {
-  with_options(["--plan-time", "10m"], () => {
-    guesser = start_round()[0]
-    replies = simulate(only: [], () => tasks.map(names, name => enter(name, "ready\nready")))
-    for at, name in names {
-      told = replies[at] + hear(name)
-      expect told.count(" is ready.\n") == 2 and told.count("1 of 3") == 1
-    }
-
-    wait(57s)
-    expect hear(guesser) == ""
-    wait(3s)
-    expect hear(guesser).ends_with("is painting the right (turn 1 of 3).\n")
-  })
-}
-
-test "a subject that's listed or guessed with a mark of direction wins" with scenarios {
-  with_list("\u{200f}בית", [], () => {
-    guessers = start_round()
-    for painter in names.filter(name => not guessers.has(name)) {
-      expect enter(painter, "look").contains(" of: בית\n")
-    }
-
-    expect enter(guessers[0], "guess בית\u{200f}") == "Yes! You win 13 points.\n"
-    expect enter(guessers[1], "guess בית").contains("Yes! You win 10 points.\n")
-  })
-}
-
-test "names and talk lose their marks of direction, but an override is refused" with scenarios {
-  with_server(() => {
-    join("ann")
-    expect enter("ed", "ed\u{200e}").contains("Welcome, ed!")
-    expect enter("bob", "ann\u{61c}").ends_with("That name is taken.\nWhat's your name?\n")
-    expect enter("bob", "quit\u{200f}") == "Goodbye!\n"
-    expect enter("ed", "say \u{200f}hi") == "ed says: hi\n"
-    expect enter("ed", "say \u{202e}hi") == "Please type plain text.\n"
-    expect enter("ed", "{"who".pad_end(253)}\u{200f}").starts_with("Scores:")
-    expect enter("ed", "{"who".pad_end(254)}\u{200f}") == "That line is too long.\n"
-  })
-}
-
-test "a list that would be misread stops the server, which says where and why" with scenarios {
-  (line, complaint) = each(
-    ("cat;kitten", "has a semicolon (;)"),
-    (`"cat","kitten"`, "has a double quote"),
-    ("cat # easy", "has a # after a space or tab"),
-    ("猫，ねこ", "has a full-width comma (，, U+FF0C)"),
-    ("猫、ねこ", "has an ideographic comma (、, U+3001)"),
-    ("قط، هر", "has an Arabic comma (،, U+060C)"),
-    ("1,000 cranes", "has a comma between two digits"),
-    ("cat\tkitten", "has a tab inside a name"),
-  )
-  scenarios.run(main, autostart: false, files: [("list.txt", "house\n{line}\n")], () => {
-    ending = scenarios.run_command(arguments.join(" "))
-    expect ending.exit_code == 2 and ending.stderr.contains("line 2 of the subjects {complaint}\n")
-  })
-}
-
-test "a #, a digit or a tab is allowed where it can't mislead, and anything in a comment"
-    with scenarios {
-  (line, guess) = each(("C#, c sharp", "c#"), ("7, 7up", "7up"), ("cat,\tkitten", "kitten"))
-  comment = each("", "# easy; \"bold\" shapes, 1,000 of them\n")
-  with_list("{comment}{line}", [], () => {
-    expect enter(start_round()[0], "guess {guess}") == "Yes! You win 13 points.\n"
   })
 }
 
@@ -537,170 +516,4 @@ test "a stranger who keeps rejoining is seated 20 times, and heard five" with sc
     wait(6s)
     join("eve")
   })
-}
-
-// On the simulated network, a machine takes 32 KB that its player hasn't read, and then no more.
-// To the server, that's just like a dead link. slow/links.py tries real ones.
-fn join_and_stall_ed() {
-  for name in crowd + ["ed"] { join(name) }
-  chatter(3)
-}
-
-test "a player whose machine takes nothing for a minute loses their seat" with scenarios {
-  with_server(() => {
-    join_and_stall_ed()
-    var told = ""
-    for tens in 1..=8 {
-      wait(10s)
-      told.add(enter("p1", "say hi"))
-      if tens < 6 { expect not told.contains("ed left.") }
-    }
-
-    expect told.contains("ed left.\n")
-    for name in crowd[1..] { expect hear(name).contains("ed left.\n") }
-    expect enter("ed again", "ed").contains("Welcome, ed!")
-  })
-}
-
-test "a player whose machine catches up within a minute misses nothing" with scenarios {
-  with_server(() => {
-    join_and_stall_ed()
-    line_count = each(2, 5)
-    for _ in 0..line_count {
-      wait(10s)
-      _ = enter("p1", "say hi")
-    }
-
-    expect hear("ed").ends_with("x\n{"p1 says: hi\n".repeat(line_count)}")
-    wait(3m)
-    expect enter("p1", "who") == "{crowd_scores()}    0  ed\n"
-  })
-}
-
-// What a player can be partway through.
-type Activity = silence | short_line | long_line | asking_for_more | quitting
-
-fn Activity.input(self) -> Text {
-  match self {
-    :silence => ""
-    :short_line => "who\nsay h"
-    :long_line => "x".repeat(300)
-    :asking_for_more => "help\n".repeat(300)
-    :quitting => "{"help\n".repeat(70)}quit\n"
-  }
-}
-
-// Unlike a scene's own connections, this one can send without reading.
-fn join_crowd_and_ed() -> net.Conn {
-  for name in crowd { join(name) }
-  ed = net.connect("127.0.0.1", 8090) catch _ { panic("ed can't connect") }
-  expect Net.write(ed, "ed\n") is :sent
-  ed
-}
-
-// Each bit of `busy_spells` stands for five seconds in which the crowd talk.
-test "a stalled player leaves after 60 to 90 seconds, whatever they and the others do" (
-  activity: Activity,
-  spell_of_activity: u8,
-  busy_spells: u16,
-) with scenarios {
-  set_time_limit(120s)
-  with_server(() => {
-    ed = join_crowd_and_ed()
-    chatter(3)
-    stalled_at = Clock.monotonic()
-    for spell in 0..11 {
-      if spell == spell_of_activity % 11 { expect Net.write(ed, activity.input()) is :sent }
-      if (busy_spells >> spell) % 2 == 1 { chatter(1) } else { wait(5s) }
-    }
-
-    wait(stalled_at + 59s - Clock.monotonic())
-    expect enter("p1", "who").ends_with("  ed\n")
-    wait(30s)
-    expect enter("p1", "who") == "ed left.\n{crowd_scores()}"
-  })
-}
-
-test "the minute begins when something waits, even if it's held back by an overlong line"
-    with scenarios {
-  with_server(() => {
-    for name in ["ann", "ed"] { join(name) }
-    _ = write_bytes("ed", "x".repeat(300), 200ms)
-    wait(5m)
-    _ = enter("ann", "say hi")
-    wait(59s)
-    expect hear("ann") == ""
-    wait(30s)
-    expect hear("ann") == "ed left.\n" and hear("ed") == ""
-  })
-}
-
-test "a backlog behind an overlong line disconnects its sender" with scenarios {
-  with_server(() => {
-    ed = join_crowd_and_ed()
-    expect Net.write(ed, "x".repeat(300)) is :sent
-    chatter(7)
-    wait(89s)
-    for name in crowd { expect hear(name) == "ed left.\n" }
-  })
-}
-
-test "a message that's held back by an overlong line comes when that ends" with scenarios {
-  with_server(() => {
-    for name in crowd + ["ed"] { join(name) }
-    _ = write_bytes("ed", "x".repeat(300), 200ms)
-    _ = enter("p1", "say hi")
-    wait(10s)
-    expect enter("ed", "") == "p1 says: hi\nThat line is too long.\n"
-    wait(3m)
-    expect enter("p1", "who") == "{crowd_scores()}    0  ed\n"
-  })
-}
-
-// Ed reads steadily while the crowd talk, and for 89 seconds more. Returns whether he's still
-// there.
-fn keeps_his_seat(activity: Activity, bytes_per_second: Int, burst_count: Int) -> Bool {
-  ed = join_crowd_and_ed()
-  expect Net.write(ed, activity.input()) is :sent
-  tasks.cancel_when(
-    () => {
-      chatter(burst_count)
-      wait(89s)
-      enter("p1", "who").ends_with("  ed\n")
-    },
-    () => while tasks.sleep(1s) is :woke {
-      var bytes = List<u8>()
-      while Net.read_some(ed, edit bytes, bytes_per_second - bytes.size) is :ok(size)
-        and size > 0 {}
-    },
-  )
-}
-
-test "a backlog disconnects a player who's slowly being sent a long reply" with scenarios {
-  with_server(() => { expect not keeps_his_seat(:asking_for_more, 100, 7) })
-}
-
-type BurstCount = Int where 1 <= it <= 14
-type Trickle = Int where 100 <= it <= 400
-
-test "a slow reader is dropped for a backlog, and not for less" (
-  bytes_per_second: Trickle,
-  burst_count: BurstCount,
-  is_typing: Bool,
-) with scenarios {
-  with_server(() => {
-    activity = if is_typing { Activity.short_line } else { :silence }
-    has_stayed = keeps_his_seat(activity, bytes_per_second, burst_count)
-
-    // His machine takes 32 KB, and then what he reads in the time that he has.
-    most_waiting = burst_count * 45 * 260 - (32 << 10)
-    least_waiting = most_waiting - bytes_per_second * (6 * burst_count + 90)
-    if most_waiting <= 64 << 10 { expect has_stayed }
-    if least_waiting > 64 << 10 { expect not has_stayed }
-  })
-}
-
-test "no amount of talk drops a player who reads at 125 KB/s" with scenarios {
-  activity = each(Activity.silence, :short_line, :asking_for_more)
-  with_server(() => { expect keeps_his_seat(activity, 125_000, 20) })
 }
