@@ -2,10 +2,38 @@
 // slow/links.py tries it on real sockets.
 import net
 import tasks
-import server/scenarios { wait, write_bytes }
+import server/scenarios { wait }
 import ./main { enter, hear, join, with_server }
 
 const crowd: [Str] = ["p1", "p2", "p3", "p4", "p5", "p6", "p7", "p8", "p9"]
+
+// Returns ed's connection. Unlike a scene's own, it can send without reading.
+fn join_crowd_and_ed() -> net.Conn {
+  for name in crowd { join(name) }
+  ed = net.connect("127.0.0.1", 8090) catch _ { panic("ed can't connect") }
+  write(ed, "ed\n")
+  expect catch_up(ed).contains("Welcome, ed!")
+  ed
+}
+
+fn write(connection: net.Conn, text: Str) { expect Net.write(connection, text) is :sent }
+
+fn read_arrived(connection: net.Conn, max_size: Int) -> List<u8> {
+  var bytes = List<u8>()
+  while Net.read_some(connection, edit bytes, max_size - bytes.size) is :ok(size) and size > 0 {}
+  bytes
+}
+
+// Reads until nothing more comes.
+fn catch_up(connection: net.Conn) -> Text {
+  var told = List<u8>()
+  loop {
+    wait(100ms)
+    more = read_arrived(connection, Int.max_value())
+    if more.is_empty() { return told.utf8_lossy() }
+    told.append(more)
+  }
+}
 
 // In each burst, the crowd say as much as they may, which is 45 lines of 260 bytes as they're
 // heard.
@@ -17,14 +45,11 @@ fn chatter(burst_count: Int) {
   }
 }
 
-fn crowd_scores() -> Text { "Scores:\n{crowd.map(name => "    0  {name}\n").join("")}" }
+// On the simulated network, a machine takes 32 KB that its player hasn't read, and then no more. To
+// the server, that's just like a dead link.
+const bursts_to_stall = 3
 
-// On the simulated network, a machine takes 32 KB that its player hasn't read, and then no more.
-// To the server, that's just like a dead link. slow/links.py tries real ones.
-fn join_and_stall_ed() {
-  for name in crowd + ["ed"] { join(name) }
-  chatter(3)
-}
+fn crowd_scores() -> Text { "Scores:\n{crowd.map(name => "    0  {name}\n").join("")}" }
 
 // What a player can be partway through.
 type Activity = silence | short_line | long_line | asking_for_more | quitting
@@ -39,19 +64,12 @@ fn Activity.input(self) -> Text {
   }
 }
 
-// Unlike a scene's own connections, this one can send without reading.
-fn join_crowd_and_ed() -> net.Conn {
-  for name in crowd { join(name) }
-  ed = net.connect("127.0.0.1", 8090) catch _ { panic("ed can't connect") }
-  expect Net.write(ed, "ed\n") is :sent
-  ed
-}
-
 // --- Dead links
 
 test "a player whose machine takes nothing for a minute loses their seat" with scenarios {
   with_server(() => {
-    join_and_stall_ed()
+    _ed = join_crowd_and_ed()
+    chatter(bursts_to_stall)
     var told = ""
     for tens in 1..=8 {
       wait(10s)
@@ -67,14 +85,15 @@ test "a player whose machine takes nothing for a minute loses their seat" with s
 
 test "a player whose machine catches up within a minute misses nothing" with scenarios {
   with_server(() => {
-    join_and_stall_ed()
+    ed = join_crowd_and_ed()
+    chatter(bursts_to_stall)
     line_count = each(2, 5)
     for _ in 0..line_count {
       wait(10s)
       _ = enter("p1", "say hi")
     }
 
-    expect hear("ed").ends_with("x\n{"p1 says: hi\n".repeat(line_count)}")
+    expect catch_up(ed).ends_with("x\n{"p1 says: hi\n".repeat(line_count)}")
     wait(3m)
     expect enter("p1", "who") == "{crowd_scores()}    0  ed\n"
   })
@@ -89,10 +108,10 @@ test "a stalled player leaves after 60 to 90 seconds, whatever they and the othe
   set_time_limit(120s)
   with_server(() => {
     ed = join_crowd_and_ed()
-    chatter(3)
+    chatter(bursts_to_stall)
     stalled_at = Clock.monotonic()
     for spell in 0..11 {
-      if spell == spell_of_activity % 11 { expect Net.write(ed, activity.input()) is :sent }
+      if spell == spell_of_activity % 11 { write(ed, activity.input()) }
       if (busy_spells >> spell) % 2 == 1 { chatter(1) } else { wait(5s) }
     }
 
@@ -105,10 +124,10 @@ test "a stalled player leaves after 60 to 90 seconds, whatever they and the othe
 
 test "a player who stops reading is dropped, and holds nobody up" with scenarios {
   with_server(() => {
-    for name in crowd + ["ann"] { join(name) }
-    chatter(8)
-    wait(61s)  // A send that's stuck has a minute to finish.
-    expect enter("p1", "who") == "ann left.\n{crowd_scores()}"
+    _ed = join_crowd_and_ed()
+    chatter(bursts_to_stall + 5)
+    wait(61s)  // With the last five bursts, his machine has taken nothing for nearly 90 seconds.
+    expect enter("p1", "who") == "ed left.\n{crowd_scores()}"
   })
 }
 
@@ -117,21 +136,21 @@ test "a player who stops reading is dropped, and holds nobody up" with scenarios
 test "the minute begins when something waits, even if it's held back by an overlong line"
     with scenarios {
   with_server(() => {
-    for name in ["ann", "ed"] { join(name) }
-    _ = write_bytes("ed", "x".repeat(300), 200ms)
+    ed = join_crowd_and_ed()
+    write(ed, "x".repeat(300))
     wait(5m)
-    _ = enter("ann", "say hi")
+    _ = enter("p1", "say hi")
     wait(59s)
-    expect hear("ann") == ""
+    expect hear("p1") == ""
     wait(30s)
-    expect hear("ann") == "ed left.\n" and hear("ed") == ""
+    expect hear("p1") == "ed left.\n" and catch_up(ed) == ""
   })
 }
 
 test "a backlog behind an overlong line disconnects its sender" with scenarios {
   with_server(() => {
     ed = join_crowd_and_ed()
-    expect Net.write(ed, "x".repeat(300)) is :sent
+    write(ed, "x".repeat(300))
     chatter(7)
     wait(89s)
     for name in crowd { expect hear(name) == "ed left.\n" }
@@ -140,11 +159,13 @@ test "a backlog behind an overlong line disconnects its sender" with scenarios {
 
 test "a message that's held back by an overlong line comes when that ends" with scenarios {
   with_server(() => {
-    for name in crowd + ["ed"] { join(name) }
-    _ = write_bytes("ed", "x".repeat(300), 200ms)
+    ed = join_crowd_and_ed()
+    write(ed, "x".repeat(300))
+    wait(200ms)
     _ = enter("p1", "say hi")
     wait(10s)
-    expect enter("ed", "") == "p1 says: hi\nThat line is too long.\n"
+    write(ed, "\n")
+    expect catch_up(ed) == "p1 says: hi\nThat line is too long.\n"
     wait(3m)
     expect enter("p1", "who") == "{crowd_scores()}    0  ed\n"
   })
@@ -154,10 +175,10 @@ test "a message that's held back by an overlong line comes when that ends" with 
 
 test "a player who falls 64 KB behind is told so, and dropped" with scenarios {
   with_server(() => {
-    for name in crowd + ["ann"] { join(name) }
+    ed = join_crowd_and_ed()
     chatter(12)
-    expect hear("ann").ends_with("You fell too far behind.\n")
-    expect enter("p1", "who") == "ann left.\n{crowd_scores()}"
+    expect catch_up(ed).ends_with("You fell too far behind.\n")
+    expect enter("p1", "who") == "ed left.\n{crowd_scores()}"
   })
 }
 
@@ -165,18 +186,14 @@ test "a player who falls 64 KB behind is told so, and dropped" with scenarios {
 // there.
 fn keeps_his_seat(activity: Activity, bytes_per_second: Int, burst_count: Int) -> Bool {
   ed = join_crowd_and_ed()
-  expect Net.write(ed, activity.input()) is :sent
+  write(ed, activity.input())
   tasks.cancel_when(
     () => {
       chatter(burst_count)
       wait(89s)
       enter("p1", "who").ends_with("  ed\n")
     },
-    () => while tasks.sleep(1s) is :woke {
-      var bytes = List<u8>()
-      while Net.read_some(ed, edit bytes, bytes_per_second - bytes.size) is :ok(size)
-        and size > 0 {}
-    },
+    () => while tasks.sleep(1s) is :woke { _ = read_arrived(ed, bytes_per_second) },
   )
 }
 
