@@ -92,6 +92,36 @@ test "a #, a digit or a tab is allowed where it can't mislead, and anything in a
   })
 }
 
+test "a bad option or list stops the server, which says why" with scenarios {
+  (options, exit_code, complaint) = each(
+    ("--subjects list.txt --turn-time 500ms", 2, "must be at least 1s"),
+    ("--subjects comment.txt", 2, "the list has no subjects"),
+    ("--subjects missing.txt", 1, "no such file"),
+  )
+  files: List<(Str, [u8])> = [("list.txt", "house"), ("comment.txt", "# Nothing yet\n")]
+  scenarios.run(main, autostart: false, files: files, () => {
+    ending = scenarios.run_command("--listen 127.0.0.1:8090 {options}")
+    expect ending.exit_code == exit_code and ending.stderr.contains(complaint)
+  })
+}
+
+test "a port that's in use stops a second server, which says so" with scenarios {
+  with_server(() => {
+    ending = scenarios.run_command(arguments.join(" "))
+    expect ending.exit_code == 1 and ending.stderr.contains("the address is already in use")
+  })
+}
+
+test "a shutdown says goodbye to someone at the name prompt" with scenarios {
+  with_server(() => {
+    _ = hear("ann")
+    since = checkpoint()
+    send_sigterm()
+    expect hear("ann") == "The server is stopping. Thanks for playing!\n"
+    expect since.exit_codes() == [0]
+  })
+}
+
 test "a shutdown says goodbye, and doesn't wait for the players" with scenarios {
   with_server(() => {
     join("ann")
@@ -103,6 +133,14 @@ test "a shutdown says goodbye, and doesn't wait for the players" with scenarios 
 }
 
 // --- The name prompt
+
+test "the first to join is welcomed, and told how many a round needs" with scenarios {
+  with_server(() => {
+    _ = hear("ann")
+    expect enter("ann", "ann")
+      == "Welcome, ann! Type help for the commands.\n1 player is here. A round needs 4.\n"
+  })
+}
 
 test "players see each other come and go" with scenarios {
   with_server(() => {
@@ -278,6 +316,24 @@ test "names and talk lose their marks of direction, but an override is refused" 
 
 // --- Rounds
 
+test "each of six painters is told who has which patch, and no guesser is" with scenarios {
+  with_server(() => {
+    nine = List.filled_by(9, n => "p{n}")
+    for name in nine { join(name) }
+    told_to_starter = enter(nine[0], "start")
+    line = told_to_starter.lines().first_where(line => line.starts_with("Painters: "))
+      else panic("no round")
+    painters = line.trim_prefix("Painters: ").split_text(", ").list()
+    places = ["top left", "top middle", "top right", "bottom left", "bottom middle", "bottom right"]
+    expected = List.filled_by(6, patch => "{painters[patch]} has the {places[patch]}.\n").join("")
+    for name in nine {
+      told = if name == nine[0] { told_to_starter } else { hear(name) }
+      expect told.contains("\n{expected}") == painters.has(name)
+      expect told.count(" has the ") == if painters.has(name) { 6 } else { 0 }
+    }
+  })
+}
+
 test "when all are ready at once, the first turn begins once, on its own clock" with scenarios {
   with_options(["--plan-time", "10m"], () => {
     guesser = start_round()[0]
@@ -368,6 +424,80 @@ test "a round that ends early is replayed without waiting out the turn" with sce
     told = hear(guessers[0])
     expect told.count("The subject was: walrus\n") == 5
     expect told.ends_with("3 players are here. A round needs 4.\n")
+  })
+}
+
+// --- Points
+
+// Returns the picture from the street, with this line under it, while the canvas is blank.
+fn blank_picture_over(line: Str) -> Text {
+  frame = "+{"-".repeat(48)}+\n"
+  "\nThe picture from the street:\n{frame}{"|{" ".repeat(48)}|\n".repeat(12)}{frame}{line}\n"
+}
+
+test "a guesser keeps a point to guess with, and is out once that's gone" with scenarios {
+  with_list("house", [], () => {
+    guesser = start_round()[0]
+    for _ in 0..8 { _ = enter(guesser, "guess cat") }
+    expect enter(guesser, "closer") == "You can't afford that and keep a point to guess with.\n"
+    expect enter(guesser, "guess cat") == "No. You have 1 point left.\n"
+
+    out = "You're out of points for this round."
+    expect enter(guesser, "guess cat") == "No. {out}\n"
+    for line in ["guess house", "closer"] { expect enter(guesser, line) == "{out}\n" }
+    expect enter(guesser, "look") == blank_picture_over(out)
+  })
+}
+
+test "a step past the rope and a bare guess cost nothing" with scenarios {
+  with_list("house", [], () => {
+    guesser = start_round()[0]
+    for left in [8, 6, 4] {
+      expect enter(guesser, "closer").ends_with("You have {left} points.\n")
+    }
+
+    expect enter(guesser, "closer") == "You're at the rope. Guessers can't get any closer.\n"
+    expect enter(guesser, "guess") == "I didn't understand that. Type help for the commands.\n"
+    expect enter(guesser, "guess house") == "Yes! You win 7 points.\n"
+  })
+}
+
+test "a winner can only look, while another is still guessing" with scenarios {
+  with_list("house", [], () => {
+    winner = start_round()[0]
+    expect enter(winner, "guess house") == "Yes! You win 13 points.\n"
+    for line in ["guess house", "closer"] {
+      expect enter(winner, line) == "You've already got it.\n"
+    }
+
+    expect enter(winner, "look") == blank_picture_over("You've already got it.")
+  })
+}
+
+test "the scores show a round's gains until the next round ends" with scenarios {
+  with_list("house", [], () => {
+    [loser, winner] = start_round() else panic("not two guessers")
+    painters = names.filter(name => name != loser and name != winner)
+    _ = enter(loser, "{"guess cat\n".repeat(9)}guess cat")
+    expect enter(winner, "{"closer\n".repeat(3)}guess house").contains("Yes! You win 7 points.\n")
+    wait(15s)
+
+    with_gains = """
+      Scores:
+          7  {winner} (+7)
+          4  {painters[0]} (+4)
+          4  {painters[1]} (+4)
+          0  {loser}
+
+      """
+    _ = hear("ann")
+    expect enter("ann", "who") == with_gains
+    expect enter("ann", "start").contains("=== A new round ===")
+    for name in names { expect enter(name, "who").ends_with(with_gains) }
+
+    wait(8m + 15s)  // The clock ends this round, which nobody wins.
+    _ = hear("ann")
+    expect enter("ann", "who") == with_gains.replace(" (+7)", "").replace(" (+4)", "")
   })
 }
 
