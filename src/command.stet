@@ -1,29 +1,8 @@
 // Reads what players type.
-import unicode
 import ./canvas { Ink, Shape, Spot, Stroke }
 
 pub const max_line_size = 256
 pub const max_guess_size = max_line_size - "guess ".size
-pub const max_name_size = 16
-
-// A name is shown to other players, so it's one short word that can't pass for a sentence.
-pub type Name = Text where is_name(it)
-
-fn is_name(text: Str) -> Bool {
-  not visible(text).is_empty()
-    and text.char_count() <= max_name_size
-    and text.char_list().all(c => not c.is_space())
-}
-
-pub fn is_same_name(one: Name, other: Name) -> Bool {
-  unicode.name_key(visible(one)) == unicode.name_key(visible(other))
-}
-
-// What a reader sees of a text. That leaves out space at its ends, and hidden characters such as a
-// soft hyphen or a byte order mark.
-pub fn visible(text: Str) -> Text {
-  unicode.trim(unicode.split_where(text, unicode.is_default_ignorable).join(""))
-}
 
 pub type Command =
   | start
@@ -41,18 +20,6 @@ pub type Command =
 
 // What one line asks for.
 pub type Request = play(Command) | quit | nothing | bad_stroke | unknown | not_plain_text | too_long
-
-// Returns none for a line that could garble another player's terminal.
-pub fn printable_text(line: [u8]) -> Text? {
-  text = without_direction_marks(try line.utf8()).replace("\t", " ")
-  if text.char_list().any(c => c.is_unsafe_to_print()) { return none }
-  unicode.trim(text)
-}
-
-// These come unseen with pasted Hebrew and Arabic.
-pub fn without_direction_marks(text: Str) -> Text {
-  unicode.split_where(text, c => c is '\u{200e}' | '\u{200f}' | '\u{61c}').join("")
-}
 
 pub fn parse(line: Str) -> Request {
   lowered = line.lower_ascii()

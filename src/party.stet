@@ -5,8 +5,9 @@ import random { Rng }
 import rate_limit { Window, WindowLimit }
 import ./canvas { Layout, Stroke }
 import ./chat { Chat }
-import ./command { Command, Name }
+import ./command { Command }
 import ./mail { Mail, PlayerId }
+import ./names { Name }
 import ./narration
 import ./round { Outcome, Refusal, Round, Sight }
 import ./subjects { Deck }
@@ -159,7 +160,7 @@ pub fn Party.join(edit self, edit mail: Mail, name: Name, now: MonotonicTime) ->
   claim if fails { @players == old @players and identical(mail, old mail) }
 
   if @players.size >= max_players { fail JoinRefusal.full }
-  if @players.any(player => command.is_same_name(player.name, name)) { fail JoinRefusal.name_taken }
+  if @players.any(player => names.is_same_name(player.name, name)) { fail JoinRefusal.name_taken }
   if @seatings.try_take(max_seatings, now) is not :allowed { fail JoinRefusal.too_fast }
 
   id = PlayerId(@next_id)

@@ -2,8 +2,9 @@
 // own task writes to their socket, so a slow one delays nobody else.
 import shared_state { SharedState, Table, Tx, Visitor }
 import tasks
-import ./command { Name, Request }
+import ./command { Request }
 import ./mail { Mail, PlayerId }
+import ./names { Name }
 import ./party { JoinRefusal, Party }
 
 pub const max_backlog = 64 << 10  // A player who falls further behind than this is disconnected.

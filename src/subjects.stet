@@ -1,6 +1,7 @@
 // The host's list of subjects, and what counts as guessing one.
 import random { Rng }
 import unicode
+import ./cleaning
 import ./command { max_guess_size }
 
 pub const max_file_size = 4 << 20
@@ -106,11 +107,11 @@ pub fn parse(file: [u8]) -> Deck fails ListError {
   var subjects = List<Subject>(), keys = Set<Text>()
   for index, bytes in (file.strip_prefix("\u{feff}") else file).split('\n').list() {
     line = bytes.trim()
-    seen = command.visible(line.utf8_lossy())
+    seen = cleaning.visible(line.utf8_lossy())
     if seen.is_empty() or seen.starts_with("#") { continue }
     if subjects.size == max_subjects { fail ListError.too_many }
     subject = parse_line(line) catch fault { fail ListError.bad_line(index + 1, fault) }
-    is_new = keys.add(key(command.visible(subject.name)))
+    is_new = keys.add(key(cleaning.visible(subject.name)))
     if not is_new { fail ListError.bad_line(index + 1, :repeated) }
     subjects.push(subject)
   }
@@ -122,17 +123,17 @@ pub fn parse(file: [u8]) -> Deck fails ListError {
 // A line has to be something that a player could type, or its subject could never be guessed.
 fn parse_line(line: [u8]) -> Subject fails LineFault {
   if line.size > max_guess_size { fail LineFault.too_long }
-  listed = command.without_direction_marks(line.utf8() else fail LineFault.not_plain_text)
-  text = command.printable_text(listed.trim()) else fail LineFault.not_plain_text
+  listed = cleaning.without_direction_marks(line.utf8() else fail LineFault.not_plain_text)
+  text = cleaning.printable_text(listed.trim()) else fail LineFault.not_plain_text
   var names = text.split(',').map(name => Text(unicode.trim(name)))
-  for seen in names.map(name => command.visible(name)) {
+  for seen in names.map(name => cleaning.visible(name)) {
     if seen.is_empty() { fail LineFault.blank_name }
 
     // Some scripts and emoji are typed with hidden characters, so the listed form stays too.
     names.push_unique(seen)
   }
 
-  if misleading_part(command.visible(listed)) is some(fault) { fail fault }
+  if misleading_part(cleaning.visible(listed)) is some(fault) { fail fault }
   name = names.remove(0)
   Subject { name, alternatives: names }
 }

@@ -106,7 +106,7 @@ test "each name on a line of the list can be typed as a right guess" (
   comma = if name.ends_with("2") and alternative.starts_with("2") { ", " } else { "," }
   subject = parse("{name}{comma}{alternative}\r\n").subjects[0]
   for spelling in [name, alternative] {
-    line = command.printable_text("guess {spelling}") else panic("it can't be typed")
+    line = cleaning.printable_text("guess {spelling}") else panic("it can't be typed")
     expect command.parse(line) is :play(:guess(text)) and subject.matches(text)
   }
 }

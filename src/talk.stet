@@ -2,8 +2,10 @@
 import net
 import tasks
 import server/listener
-import ./command { Name, Request, max_line_size, max_name_size }
+import ./cleaning
+import ./command { Request, max_line_size }
 import ./link
+import ./names { Name }
 import ./party
 import ./room { Seat }
 
@@ -55,7 +57,7 @@ fn read_request(edit connection: listener.Connection, seat: Seat) -> Request? {
     return :too_long
   }
 
-  text = command.printable_text(try line) else return :not_plain_text
+  text = cleaning.printable_text(try line) else return :not_plain_text
   command.parse(text)
 }
 
@@ -71,12 +73,12 @@ fn take_seat(edit connection: listener.Connection) -> Seat? {
     }
 
     name = parse_name(line) else {
-      connection.send("A name is one word of up to {max_name_size} characters.\n")
+      connection.send("A name is one word of up to {names.max_name_size} characters.\n")
       continue
     }
 
     // These two words are commands even here. They count as they look, as a name does.
-    match command.parse(command.visible(name)) {
+    match command.parse(cleaning.visible(name)) {
       :play(:help) => {
         connection.send("{command.help}\n")
         continue
@@ -107,7 +109,7 @@ fn take_seat(edit connection: listener.Connection) -> Seat? {
   }
 }
 
-fn parse_name(line: [u8]) -> Name? { Name.of(try command.printable_text(line)) }
+fn parse_name(line: [u8]) -> Name? { Name.of(try cleaning.printable_text(line)) }
 
 // The listener calls this whenever a connection ends, unless handle_connection returned normally.
 pub fn send_goodbye(socket: net.Conn, reason: listener.EndReason) {
