@@ -105,12 +105,12 @@ pub type Deck { subjects: Frozen<List<Subject>>, undealt: List<Int> = [] }
 // or begins with # is skipped.
 pub fn parse(file: [u8]) -> Deck fails ListError {
   var subjects = List<Subject>(), keys = Set<Text>()
-  for index, bytes in (file.strip_prefix("\u{feff}") else file).split('\n').list() {
-    line = bytes.trim()
-    seen = cleaning.visible(line.utf8_lossy())
-    if seen.is_empty() or seen.starts_with("#") { continue }
+  for index, untrimmed in (file.strip_prefix("\u{feff}") else file).split('\n').list() {
+    line = untrimmed.trim()
+    appearance = cleaning.visible(line.utf8_lossy())  // A comment needn't be UTF-8.
+    if appearance.is_empty() or appearance.starts_with("#") { continue }
     if subjects.size == max_subjects { fail ListError.too_many }
-    subject = parse_line(line) catch fault { fail ListError.bad_line(index + 1, fault) }
+    subject = parse_line(line, appearance) catch fault { fail ListError.bad_line(index + 1, fault) }
     is_new = keys.add(key(cleaning.visible(subject.name)))
     if not is_new { fail ListError.bad_line(index + 1, :repeated) }
     subjects.push(subject)
@@ -120,22 +120,33 @@ pub fn parse(file: [u8]) -> Deck fails ListError {
   Deck { subjects: Frozen.of(subjects) }
 }
 
-// A line has to be something that a player could type, or its subject could never be guessed.
-fn parse_line(line: [u8]) -> Subject fails LineFault {
+// `line` has every byte that was listed, but for the space around it. `appearance` is what the host
+// sees of it, so it still has its tabs, and no hidden character can hide a fault there. Of several
+// faults, the host is told the first that's tested here.
+fn parse_line(line: [u8], appearance: Str) -> Subject fails LineFault {
+  // A line has to be something that a player could type, or its subject could never be guessed.
   if line.size > max_guess_size { fail LineFault.too_long }
-  listed = cleaning.without_direction_marks(line.utf8() else fail LineFault.not_plain_text)
-  text = cleaning.printable_text(listed.trim()) else fail LineFault.not_plain_text
-  var names = text.split(',').map(name => Text(unicode.trim(name)))
-  for seen in names.map(name => cleaning.visible(name)) {
-    if seen.is_empty() { fail LineFault.blank_name }
+  var names = typable_names(line) else fail LineFault.not_plain_text
+  for visible_name in names.map(name => cleaning.visible(name)) {
+    if visible_name.is_empty() { fail LineFault.blank_name }
 
     // Some scripts and emoji are typed with hidden characters, so the listed form stays too.
-    names.push_unique(seen)
+    names.push_unique(visible_name)
   }
 
-  if misleading_part(cleaning.visible(listed)) is some(fault) { fail fault }
+  if misleading_part(appearance) is some(fault) { fail fault }
   name = names.remove(0)
   Subject { name, alternatives: names }
+}
+
+// The names between a line's commas, each cleaned as a typed line is. So they keep any hidden
+// characters but the marks of direction. Returns none if the line isn't plain text.
+fn typable_names(line: [u8]) -> List<Text>? {
+  unmarked = try cleaning.decode(line)
+
+  // A mark after a carriage return kept that from being trimmed, and it isn't printable.
+  printable = try cleaning.printable(unmarked.trim())
+  printable.split(',').map(name => Text(unicode.trim(name)))
 }
 
 // Only a plain comma separates names, and it always does. This finds a sign that the host meant

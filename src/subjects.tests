@@ -239,6 +239,15 @@ expect parse("a".repeat(251)) fails :bad_line(1, :too_long)
 expect parse(numbered_list(10_001)) fails :too_many
 expect parse(numbered_list(10_000)).subjects.size == 10_000
 
+// A comment needn't be UTF-8, and the space around a line doesn't count toward its size.
+expect parse(concat(["cat\n# caf", [0xe9]])) succeeds
+expect parse(" {"a".repeat(250)} \r\n") succeeds
+
+// Of several faults on a line, the host is told just one.
+expect parse("a;,,\u{1b}".pad_start(251, 'a')) fails :bad_line(1, :too_long)
+expect parse("a;,,\u{1b}") fails :bad_line(1, :not_plain_text)
+expect parse("a;,,") fails :bad_line(1, :blank_name)
+
 fn numbered_list(count: Int) -> Text { List.filled_by(count, n => "a{n}\n").join("") }
 
 test "no subject comes up again until all have" (seed: Int) {
