@@ -150,7 +150,7 @@ delivering each to the right connection, dealing the subjects, and players who f
 ## The code
 In src/, canvas.stet and view.stet are the picture and its views, and round.stet has a round's
 rules. party.stet runs the evening, in the words of narration.stet and drawing.stet, and chat.stet
-keeps the recap and the limit on talk. room.stet and talk.stet connect the party to the players, and
+keeps the recap and the limit on talk. room.stet and session.stet connect the party to the players, and
 link.stet notices those who don't keep up. secrecy.stet is the proof about secrets. test/play.py and
 test/flood.py play a full round and a flood against the built server.
 

@@ -8,8 +8,8 @@ import server/config
 import server/listener
 import ./party { Party, PlanTime, TurnTime }
 import ./room { Shared }
+import ./session
 import ./subjects { Deck }
-import ./talk
 
 data Options {
   listen: net.Address,        // where players connect
@@ -30,10 +30,10 @@ fn main() {
     has_listened = listener.serve(
       address.host,
       address.port,
-      talk.options,
+      session.options,
       port => Console.line("listening on {address.line_with_port(port)}"),
-      connection => talk.handle_connection(edit connection),
-      talk.send_goodbye,
+      connection => session.handle_connection(edit connection),
+      session.send_goodbye,
       background: room.keep_time,
     )
     if not has_listened { tasks.quit(1) }
