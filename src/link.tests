@@ -1,3 +1,16 @@
+test "an outbox holds 64 KB that hasn't been sent, and then only a farewell" {
+  var outbox = Outbox.new()
+  outbox.add("x".repeat(65_536))
+  outbox.mark_sent(2)
+  outbox.add("a\n")
+  expect outbox.bytes.size == 65_536 and not outbox.has_overflowed
+
+  outbox.add("\n")
+  outbox.mark_sent(65_534)
+  outbox.add("b\n")
+  expect outbox.bytes == "a\nYou fell too far behind.\n" and outbox.has_overflowed
+}
+
 // Each function takes the second, and gives the total of bytes by then.
 fn minute_of(sent: fn(Int) -> Int, taken: fn(Int) -> Int) -> List<Progress> {
   List.filled_by(61, second => {

@@ -3,16 +3,13 @@
 import shared_state { SharedState, Table, Tx, Visitor }
 import tasks
 import ./command { Request }
+import ./link { Outbox }
 import ./mail { Mail, PlayerId }
 import ./names { Name }
 import ./party { JoinRefusal, Party }
 
-pub const max_backlog = 64 << 10  // A player who falls further behind than this is disconnected.
 const output_added = tasks.Notify.new()
 const deadline_moved = tasks.Notify.new()
-
-// What a player has yet to be sent. If `is_last` is set, their connection ends after that.
-pub data Outbox { bytes: List<u8> = [], is_last: Bool = false, total_sent: Int = 0 }
 
 pub shared port Shared = SharedState<Room>
 pub type Room { party: Party, outboxes: Table<PlayerId, Outbox> = Table() }
@@ -33,10 +30,7 @@ fn Room.update(edit self, edit tx: Tx, action: fn(edit Party, edit Mail)) {
 
 fn Room.deliver(edit self, edit tx: Tx, mail: Mail) {
   for message in mail.messages {
-    edit outbox = @outboxes.at_to_edit(message.to)
-    if outbox.is_last { continue }
-    outbox.is_last = outbox.bytes.size + message.text.size > max_backlog
-    outbox.bytes.extend(if outbox.is_last { "You fell too far behind.\n" } else { message.text })
+    @outboxes.at_to_edit(message.to).add(message.text)
     tx.wake_all(output_added.derive(Int(message.to)))
   }
 }
@@ -48,7 +42,7 @@ pub fn join(name: Name) -> Seat fails JoinRefusal {
   id = shared_state.change(Shared, (room, tx) => {
     var mail = Mail.new()
     joined = room.party.join(edit mail, name, Clock.monotonic())
-    room.outboxes.put(joined, Outbox {})
+    room.outboxes.put(joined, Outbox.new())
     room.deliver(edit tx, mail)
     joined
   })
@@ -86,11 +80,7 @@ pub fn Seat.outbox(self) -> Outbox {
 }
 
 pub fn Seat.mark_sent(self, size: Size) {
-  shared_state.change(Shared, (room, _) => {
-    edit outbox = room.outboxes.at_to_edit(@id)
-    outbox.bytes.remove_range(0, size)
-    outbox.total_sent += size
-  })
+  shared_state.change(Shared, (room, _) => room.outboxes.at_to_edit(@id).mark_sent(size))
 }
 
 pub fn Seat.has_output(self) -> Bool {

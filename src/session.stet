@@ -24,7 +24,7 @@ pub fn handle_connection(edit connection: listener.Connection) {
   socket = connection.socket
   tasks.cancel_when(
     () => serve_player(edit connection, seat),
-    () => link.wait_until_lost(socket, seat),
+    () => link.wait_until_lost(socket, () => seat.outbox()),
   ) catch :draining {
     // A read takes any cancel for a shutdown, but a player who's dropped mustn't be told of one.
     fail if listener.is_draining() { listener.EndReason.draining } else { :aborted }
@@ -34,15 +34,25 @@ pub fn handle_connection(edit connection: listener.Connection) {
 fn serve_player(edit connection: listener.Connection, seat: Seat) {
   loop {
     outbox = seat.outbox()
-    link.send(edit connection, seat, outbox.bytes)
-    if outbox.is_last { return }
+    send_output(edit connection, seat, outbox.bytes)
+    if outbox.has_overflowed { return }
 
     connection.mark_idle()
     request = read_request(edit connection, seat) else continue
     seat.answer(request)
 
     // People make typing mistakes, so a line that isn't a command doesn't end the connection.
-    if request is :quit { return link.send(edit connection, seat, seat.outbox().bytes) }
+    if request is :quit {
+      return send_output(edit connection, seat, seat.outbox().bytes)
+    }
+  }
+}
+
+fn send_output(edit connection: listener.Connection, seat: Seat, output: [u8]) {
+  for piece in output.chunks(link.max_write_size) {
+    connection.send(piece)
+    connection.flush()
+    seat.mark_sent(piece.size)
   }
 }
 
