@@ -1,5 +1,6 @@
 // The state that all connections share: the party, and an outbox for each player. Only a player's
 // own task writes to their socket, so a slow one delays nobody else.
+import clock
 import shared_state { SharedState, Table, Tx, Visitor }
 import tasks
 import ./command { Request }
@@ -20,12 +21,19 @@ pub fn new(take party: Party) -> SharedState<Room> {
   shared_state.new(Room { party }, Room.visit_tables)
 }
 
-fn Room.update(edit self, edit tx: Tx, action: fn(edit Party, edit Mail)) {
-  var mail = Mail.new()
-  deadline = @party.deadline
-  action(edit @party, edit mail)
-  @deliver(edit tx, mail)
-  if @party.deadline != deadline { tx.wake_all(deadline_moved) }
+// Changes the room, delivers the mail that the change wrote, and wakes the clock if its deadline
+// has moved. If `action` fails, nothing changes.
+fn update<R: Owned, E>(
+  action: pure fn(edit Room, edit Mail) -> R fails E allowing clock.Rerunnable,
+) -> R fails E {
+  shared_state.change(Shared, (room, tx) => {
+    var mail = Mail.new()
+    deadline = room.party.deadline
+    outcome = action(edit room, edit mail)
+    room.deliver(edit tx, mail)
+    if room.party.deadline != deadline { tx.wake_all(deadline_moved) }
+    outcome
+  })
 }
 
 fn Room.deliver(edit self, edit tx: Tx, mail: Mail) {
@@ -39,11 +47,9 @@ fn Room.deliver(edit self, edit tx: Tx, mail: Mail) {
 pub unique type Seat { id: PlayerId } cleanup leave(id)
 
 pub fn join(name: Name) -> Seat fails JoinRefusal {
-  id = shared_state.change(Shared, (room, tx) => {
-    var mail = Mail.new()
+  id = update((room, mail) => {
     joined = room.party.join(edit mail, name, Clock.monotonic())
     room.outboxes.put(joined, Outbox.new())
-    room.deliver(edit tx, mail)
     joined
   })
 
@@ -51,27 +57,25 @@ pub fn join(name: Name) -> Seat fails JoinRefusal {
 }
 
 fn leave(id: PlayerId) {
-  shared_state.change(Shared, (room, tx) => {
-    room.update(edit tx, (party, mail) => party.leave(edit mail, id, Clock.monotonic()))
+  update((room, mail) => {
+    room.party.leave(edit mail, id, Clock.monotonic())
     room.outboxes.remove(id)
   })
 }
 
 // Every line comes here, since even an empty or refused one shows that its player is there.
 pub fn Seat.answer(self, request: Request) {
-  shared_state.change(Shared, (room, tx) => {
-    room.update(edit tx, (party, mail) => {
-      party.notice_line(edit mail, @id)
-      match request {
-        :play(action) => party.play(edit mail, @id, action, Clock.monotonic())
-        :nothing => {}
-        :bad_stroke => mail.send(@id, command.stroke_help)
-        :unknown => mail.send(@id, "I didn't understand that. Type help for the commands.")
-        :not_plain_text => mail.send(@id, "Please type plain text.")
-        :too_long => mail.send(@id, command.too_long)
-        :quit => mail.send(@id, command.goodbye)
-      }
-    })
+  update((room, mail) => {
+    room.party.notice_line(edit mail, @id)
+    match request {
+      :play(action) => room.party.play(edit mail, @id, action, Clock.monotonic())
+      :nothing => {}
+      :bad_stroke => mail.send(@id, command.stroke_help)
+      :unknown => mail.send(@id, "I didn't understand that. Type help for the commands.")
+      :not_plain_text => mail.send(@id, "Please type plain text.")
+      :too_long => mail.send(@id, command.too_long)
+      :quit => mail.send(@id, command.goodbye)
+    }
   })
 }
 
@@ -93,10 +97,7 @@ pub fn Seat.output_notify(self) -> tasks.Notify { output_added.derive(Int(@id)) 
 // Ticks the party at each of its deadlines, until the server stops.
 pub fn keep_time() {
   while not tasks.is_canceled() {
-    shared_state.change(Shared, (room, tx) => {
-      room.update(edit tx, (party, mail) => party.tick(edit mail, Clock.monotonic()))
-    })
-
+    update((room, mail) => room.party.tick(edit mail, Clock.monotonic()))
     awaited = next_deadline()
     timeout = if awaited is some(time) { time - Clock.monotonic() } else { forever }
     _ = deadline_moved.wait_until(timeout, () => next_deadline() != awaited)
