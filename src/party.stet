@@ -9,6 +9,7 @@ import ./command { Command }
 import ./mail { Mail, PlayerId }
 import ./names { Name }
 import ./narration
+import ./roster { Player, ids_among, ids_except, ids_of, name_of, names_of }
 import ./round { Outcome, Refusal, Round, Sight }
 import ./subjects { Deck }
 import ./view { Distance }
@@ -17,19 +18,6 @@ const min_players = 4
 const max_players = 10
 const max_seatings = WindowLimit { n: 20, per: 5s }  // Everyone is told of each one.
 const frame_time = 3s                                // How long the replay stays at each distance.
-
-// A round's players begin it `silent`, and are `overdue` if the clock then runs out on them. Those
-// who are still overdue at its end are `away`. Any line makes a player `active` again.
-type Presence = active | silent | overdue | away
-
-data Player {
-  id: PlayerId,
-  name: Name,
-  times_painted: Int,
-  score: Int = 0,
-  last_prize: Int = 0,
-  presence: Presence = :active,
-}
 
 type Phase = lobby | playing(Round) | replay(outcome: Outcome, shown: Distance)
 
@@ -168,7 +156,7 @@ pub fn Party.join(edit self, edit mail: Mail, name: Name, now: MonotonicTime) ->
   @chat.start_pace(id, ids_of(@players))
   @tell_everyone(edit mail, "{name} joined.")
 
-  @players.push(Player { id, name, times_painted: least_painted(@players, id) })
+  @players.push(Player { id, name, times_painted: roster.least_painted(@players, id) })
   mail.send(id, "Welcome, {name}! Type help for the commands.")
   if @phase is :lobby {
     @tell_everyone(edit mail, @lobby_line())
@@ -177,15 +165,6 @@ pub fn Party.join(edit self, edit mail: Mail, name: Name, now: MonotonicTime) ->
   }
 
   id
-}
-
-// Someone who arrives or comes back counts as having painted at least this often, so that they
-// aren't made to paint round after round to catch up. Those who are away count only if all are.
-fn least_painted(players: [Player], arrival: PlayerId) -> Int {
-  others = players.filter(player => player.id != arrival)
-  present = present_among(others)
-  peers = if present.is_empty() { others } else { present }
-  peers.map(player => player.times_painted).min() else 0
 }
 
 pub fn Party.leave(edit self, edit mail: Mail, id: PlayerId, now: MonotonicTime) {
@@ -219,7 +198,7 @@ pub fn Party.notice_line(edit self, edit mail: Mail, id: PlayerId) {
 
   at = @players.find_where(player => player.id == id) else panic("only players have ids")
   if @players[at].presence is :away {
-    @players[at].times_painted = max(@players[at].times_painted, least_painted(@players, id))
+    @players[at].times_painted = max(@players[at].times_painted, roster.least_painted(@players, id))
     @tell_everyone(edit mail, "{@players[at].name} is back.")
   }
 
@@ -306,7 +285,7 @@ pub fn Party.tick(edit self, edit mail: Mail, now: MonotonicTime) {
 fn Party.run_out_of_time(edit self, edit mail: Mail, now: MonotonicTime) {
   :playing(round) = edit @phase else panic("only a round can run out of time")
   stage = round.stage()
-  mark_overdue(edit @players, round.on_the_clock())
+  roster.mark_overdue(edit @players, round.on_the_clock())
   round.run_out_of_time()
   match stage {
     :planning => @begin_turn(edit mail, now)
@@ -315,12 +294,6 @@ fn Party.run_out_of_time(edit self, edit mail: Mail, now: MonotonicTime) {
       @begin_turn(edit mail, now)
     }
     :last_guesses => @finish_if_over(edit mail, now)
-  }
-}
-
-fn mark_overdue(edit players: [Player], out_of_time: [PlayerId]) {
-  for edit player in players {
-    if player.presence is :silent and out_of_time.has(player.id) { player.presence = :overdue }
   }
 }
 
@@ -355,13 +328,13 @@ fn Party.start(edit self, edit mail: Mail, id: PlayerId, now: MonotonicTime) {
 
 // Returns none if too few are there.
 fn Party.deal_round(edit self) -> Round? {
-  layout = try layout_for(count_present(@players))
-  lineup = line_up(@players, edit @rng)
+  layout = try layout_for(roster.count_present(@players))
+  lineup = roster.line_up(@players, edit @rng)
   Round.new(@deck.deal(edit @rng), layout, lineup, has_planning: @plan_time > 0s)
 }
 
 fn Party.begin_round(edit self, edit mail: Mail, take round: Round, now: MonotonicTime) {
-  enter_round(edit @players, round.painters)
+  roster.enter_round(edit @players, round.painters)
   @chat.forget_plan()
   painters = names_of(@players, round.painters).join(", ")
   guessers = names_of(@players, round.guessers.map(guesser => guesser.id)).join(", ")
@@ -373,37 +346,6 @@ fn Party.begin_round(edit self, edit mail: Mail, take round: Round, now: Monoton
   is_planning = round.is_planning()
   @phase = :playing(round)
   if is_planning { @begin_planning(edit mail, now) } else { @begin_turn(edit mail, now) }
-}
-
-// Orders all who aren't away. Those who have painted least paint next, and chance settles a tie.
-fn line_up(players: [Player], edit rng: Rng) -> List<PlayerId> {
-  proved require players.all_distinct(player => player.id)
-  claim result.size == count_present(players) and result.all_distinct(id => id)
-  claim every id: PlayerId {
-    result.has(id) == any player in players { player.id == id and player.presence is not :away }
-  }
-
-  var lineup = present_among(players)
-  rng.shuffle(edit lineup)
-  spec shuffled = lineup
-  lineup.sort_by(player => player.times_painted)
-  proof permutation_distinct(shuffled, present_among(players), player => player.id)
-  lineup.map(player => player.id)
-}
-
-fn enter_round(edit players: [Player], painters: [PlayerId]) {
-  claim every at, was in old players {
-    players[at] == Player {
-      ..was,
-      presence: if was.presence is :away { :away } else { :silent },
-      times_painted: players[at].times_painted,
-    } and players[at].times_painted == was.times_painted + if painters.has(was.id) { 1 } else { 0 }
-  }
-
-  for edit player in players {
-    if player.presence is not :away { player.presence = :silent }
-    if painters.has(player.id) { player.times_painted += 1 }
-  }
 }
 
 fn Party.ready(edit self, edit mail: Mail, id: PlayerId, now: MonotonicTime) fails Refusal {
@@ -583,7 +525,7 @@ fn Party.scoreboard(self) -> Text {
 }
 
 fn Party.lobby_line(self) -> Text {
-  count = count_present(@players)
+  count = roster.count_present(@players)
   here = "{count.with_noun("player is", "players are")} here."
   if count < min_players {
     "{here} A round needs {min_players}."
@@ -596,31 +538,6 @@ spec fn Party.is_present(self, id: PlayerId) -> Bool {
   any player in @players { player.id == id and player.presence is not :away }
 }
 
-fn count_present(players: [Player]) -> Int { players.count(player => player.presence is not :away) }
-
-fn present_among(players: [Player]) -> List<Player> {
-  players.filter(player => player.presence is not :away)
-}
-
-fn names_of(players: [Player], ids: [PlayerId]) -> List<Text> {
-  ids.map(id => name_of(players, id))
-}
-
-fn name_of(players: [Player], id: PlayerId) -> Text {
-  player = players.first_where(player => player.id == id) else panic("only players have ids")
-  player.name
-}
-
 fn Party.tell_everyone(self, edit mail: Mail, text: Str) {
   mail.send_each(ids_of(@players), _ => text)
-}
-
-fn ids_of(players: [Player]) -> List<PlayerId> { players.map(player => player.id) }
-
-fn ids_among(players: [Player], ids: [PlayerId]) -> List<PlayerId> {
-  ids_of(players).filter(id => ids.has(id))
-}
-
-fn ids_except(players: [Player], left_out: PlayerId) -> List<PlayerId> {
-  ids_of(players).filter(id => id != left_out)
 }
