@@ -68,27 +68,3 @@ fn parse_spot(word: Str) -> Spot? {
   row = try u8.of(try word.bytes[1..].parse_digits(10))
   canvas.spot_at(Int(letter) - Int('a'), Int(row) - 1)
 }
-
-pub const goodbye = "Goodbye!"
-pub const too_long = "That line is too long."
-pub const too_fast = "Not so fast."
-pub const stroke_help = "Strokes look like: dark c3, light a1 l12, dark box c3 f8 (a-l, 1-12)."
-
-pub const help = """
-  Commands:
-    start             begin a round, once four players are here
-    ready             finish planning, once you know what to paint
-    dark c3           paint one cell of your patch (or: light c3)
-    dark a1 l12       paint a straight line
-    dark box c3 f8    paint a filled box
-    undo              take back your last stroke of this turn
-    pass              end your turn early
-    guess ice cream   name the subject, with no "a" or "the"
-    closer            spend points on a sharper view
-    look              show your view again
-    say hello         talk (those still guessing can't hear painters or winners)
-    recap             show the last ten lines said to the painters
-    who               list the players and their scores
-    help              show this list
-    quit              leave the game
-  """

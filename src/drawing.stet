@@ -43,14 +43,3 @@ fn closeup_glyph(cell: Darkness?) -> Text {
   darkness = cell else return "  "
   if darkness == 0 { ". " } else { glyph(darkness) }
 }
-
-// Says where a patch is, as in "top left".
-pub fn place_of(layout: Layout, patch: Int) -> Str {
-  match layout {
-    :two => ["left", "right"][patch]
-    :four => ["top left", "top right", "bottom left", "bottom right"][patch]
-    :six => {
-      ["top left", "top middle", "top right", "bottom left", "bottom middle", "bottom right"][patch]
-    }
-  }
-}

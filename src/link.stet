@@ -7,6 +7,7 @@
 // whether or not it arrives.
 import net
 import tasks
+import ./narration
 
 // The most that an outbox holds. A player is behind while more than this is waiting for them, in
 // their outbox and the system's buffer together.
@@ -35,7 +36,7 @@ pub fn Outbox.new() -> Outbox { Outbox {} }
 pub fn Outbox.add(edit self, text: Str) {
   if @has_overflowed { return }
   @has_overflowed = @bytes.size + text.size > max_backlog
-  @bytes.extend(if @has_overflowed { "You fell too far behind.\n" } else { text })
+  if @has_overflowed { @bytes.extend("{narration.too_far_behind}\n") } else { @bytes.extend(text) }
 }
 
 pub fn Outbox.mark_sent(edit self, size: Size) {

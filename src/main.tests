@@ -2,8 +2,8 @@
 // its player. Those about slow and dead links are in slow_links.tests.
 import tasks
 import server/scenarios { checkpoint, close, send_sigterm, wait, write_bytes }
-import ./command
 import ./hidden { Hidden }
+import ./narration
 
 const arguments: [Str] = ["--listen", "127.0.0.1:8090", "--subjects", "list.txt"]
 
@@ -206,7 +206,7 @@ test "help and quit at the name prompt take no seat, and aren't announced" with 
   with_server(() => {
     join("ann")
     _ = hear("bob")
-    expect enter("bob", "HELP") == "{command.help}\nWhat's your name?\n"
+    expect enter("bob", "HELP") == "{narration.help}\nWhat's your name?\n"
     reply = write_bytes("bob", "quit\n", 200ms)
     expect reply.bytes() == "Goodbye!\n" and reply.is_closed()
     expect hear("ann") == ""
@@ -243,7 +243,7 @@ test "however it's typed, only a name takes a seat or is announced" (
       reply = write_bytes("guest", "{typing.line()}\n", 200ms)
       told = reply.bytes().utf8_lossy()
       match typing.word {
-        :help => expect told == "{command.help}\nWhat's your name?\n" and not reply.is_closed()
+        :help => expect told == "{narration.help}\nWhat's your name?\n" and not reply.is_closed()
         :quit => expect told == "Goodbye!\n" and reply.is_closed()
         _ if is_full => expect told == "Sorry, the party is full.\n"
         else => expect told.starts_with("Welcome, ")

@@ -154,10 +154,10 @@ pub fn Party.join(edit self, edit mail: Mail, name: Name, now: MonotonicTime) ->
   id = PlayerId(@next_id)
   @next_id += 1
   @chat.start_pace(id, ids_of(@players))
-  @tell_everyone(edit mail, "{name} joined.")
+  @tell_everyone(edit mail, narration.arrival(name))
 
   @players.push(Player { id, name, times_painted: roster.least_painted(@players, id) })
-  mail.send(id, "Welcome, {name}! Type help for the commands.")
+  mail.send(id, narration.welcome(name))
   if @phase is :lobby {
     @tell_everyone(edit mail, @lobby_line())
   } else {
@@ -175,7 +175,7 @@ pub fn Party.leave(edit self, edit mail: Mail, id: PlayerId, now: MonotonicTime)
   name = name_of(@players, id)
   @players.retain(player => player.id != id)
   @chat.forget_pace(id)
-  @tell_everyone(edit mail, "{name} left.")
+  @tell_everyone(edit mail, narration.departure(name))
   if edit @phase is :playing(round) {
     stage = round.stage()
     round.leave(id)
@@ -199,7 +199,7 @@ pub fn Party.notice_line(edit self, edit mail: Mail, id: PlayerId) {
   at = @players.find_where(player => player.id == id) else panic("only players have ids")
   if @players[at].presence is :away {
     @players[at].times_painted = max(@players[at].times_painted, roster.least_painted(@players, id))
-    @tell_everyone(edit mail, "{@players[at].name} is back.")
+    @tell_everyone(edit mail, narration.comeback(@players[at].name))
   }
 
   @players[at].presence = :active
@@ -240,8 +240,8 @@ pub fn Party.play(edit self, edit mail: Mail, id: PlayerId, action: Command, now
     :look => @look(edit mail, id)
     :say(text) => @say(edit mail, id, text, now)
     :recap => @recap(edit mail, id)
-    :who => mail.send(id, @scoreboard())
-    :help => mail.send(id, command.help)
+    :who => mail.send(id, narration.scoreboard(@players))
+    :help => mail.send(id, narration.help)
   } catch refusal {
     mail.send(id, narration.of_refusal(refusal))
   }
@@ -290,7 +290,7 @@ fn Party.run_out_of_time(edit self, edit mail: Mail, now: MonotonicTime) {
   match stage {
     :planning => @begin_turn(edit mail, now)
     :painting(ended) => {
-      mail.send(round.painters[ended.patch], "Time's up!")
+      mail.send(round.painters[ended.patch], narration.time_is_up)
       @begin_turn(edit mail, now)
     }
     :last_guesses => @finish_if_over(edit mail, now)
@@ -321,7 +321,7 @@ fn Party.start(edit self, edit mail: Mail, id: PlayerId, now: MonotonicTime) {
     identical(self, old self)
   }
 
-  if @phase is not :lobby { return mail.send(id, "Wait for this round to finish.") }
+  if @phase is not :lobby { return mail.send(id, narration.already_started) }
   round = @deal_round() else return mail.send(id, @lobby_line())
   @begin_round(edit mail, round, now)
 }
@@ -336,9 +336,9 @@ fn Party.deal_round(edit self) -> Round? {
 fn Party.begin_round(edit self, edit mail: Mail, take round: Round, now: MonotonicTime) {
   roster.enter_round(edit @players, round.painters)
   @chat.forget_plan()
-  painters = names_of(@players, round.painters).join(", ")
-  guessers = names_of(@players, round.guessers.map(guesser => guesser.id)).join(", ")
-  heading = "\n=== A new round ===\nPainters: {painters}\nGuessers: {guessers}"
+  painters = names_of(@players, round.painters)
+  guessers = names_of(@players, round.guessers.map(guesser => guesser.id))
+  heading = narration.heading(painters, guessers)
   mail.send_each(ids_of(@players), player => {
     "{heading}\n{narration.briefing(round.sight_of(player), round.layout())}"
   })
@@ -352,7 +352,7 @@ fn Party.ready(edit self, edit mail: Mail, id: PlayerId, now: MonotonicTime) fai
   :playing(round) = edit @phase else fail Refusal.no_round
   round.ready(id)
   is_last = not round.is_planning()
-  @tell_everyone(edit mail, "{name_of(@players, id)} is ready.")
+  @tell_everyone(edit mail, narration.readiness(name_of(@players, id)))
   if is_last { @begin_turn(edit mail, now) }
 }
 
@@ -390,8 +390,9 @@ fn Party.guess(edit self, edit mail: Mail, id: PlayerId, text: Str, now: Monoton
   verdict = round.guess(id, text)
   mail.send(id, narration.of_verdict(verdict))
   match verdict {
-    :right(_) => mail.send_each(ids_except(@players, id), _ => "{name} got it!")
-    :wrong(_) => mail.send_each(ids_among(@players, round.painters), _ => "{name} guesses: {text}")
+    :right(_) => mail.send_each(ids_except(@players, id), _ => narration.right_guess(name))
+    :wrong(_) =>
+      mail.send_each(ids_among(@players, round.painters), _ => narration.wrong_guess(name, text))
   }
 
   @finish_if_over(edit mail, now)
@@ -410,22 +411,22 @@ fn Party.look(self, edit mail: Mail, id: PlayerId) fails Refusal {
 
 // Until the round is over, those who know the subject are heard only by others who know it.
 fn Party.say(edit self, edit mail: Mail, id: PlayerId, text: Str, now: MonotonicTime) {
-  if text.is_empty() { return mail.send(id, "Say what?") }
-  if not @chat.admit(id, now) { return mail.send(id, command.too_fast) }
+  if text.is_empty() { return mail.send(id, narration.nothing_to_say) }
+  if not @chat.admit(id, now) { return mail.send(id, narration.too_fast) }
 
   name = name_of(@players, id)
   match @phase {
     :playing(round) if round.painters.has(id) => {
-      line = "{name} says to the painters: {text}"
+      line = narration.painters_talk(name, text)
       mail.send_each(ids_among(@players, round.painters), _ => line)
       @chat.add_to_plan(line)
     }
     :playing(round) if round.winners().has(id) => {
       hearers = ids_among(@players, round.painters + round.winners())
-      mail.send_each(hearers, _ => "{name} whispers: {text}")
+      mail.send_each(hearers, _ => narration.whisper(name, text))
     }
     else => {
-      @tell_everyone(edit mail, "{name} says: {text}")
+      @tell_everyone(edit mail, narration.open_talk(name, text))
       @chat.add_open_line(id, now)
     }
   }
@@ -442,7 +443,7 @@ fn Party.begin_planning(edit self, edit mail: Mail, now: MonotonicTime) {
   :playing(round) = @phase else panic("only a round has planning")
   advice = narration.how_to_plan(names_of(@players, round.painters), round.layout(), @plan_time)
   mail.send_each(ids_of(@players), id => {
-    if not round.painters.has(id) { return "The painters are planning." }
+    if not round.painters.has(id) { return narration.painters_are_planning }
     "{narration.of_sight(round, id)}\n{advice}"
   })
 }
@@ -483,7 +484,7 @@ fn Party.finish_if_over(edit self, edit mail: Mail, now: MonotonicTime) {
 
   :playing(round) = @phase else return
   outcome = round.outcome() else return
-  @tell_everyone(edit mail, "\nThe round is over.")
+  @tell_everyone(edit mail, narration.round_is_over)
   for edit player in @players {
     player.last_prize = round.prize_of(player.id)
     player.score += player.last_prize
@@ -508,30 +509,10 @@ fn Party.show_frame(
 fn Party.return_to_lobby(edit self, edit mail: Mail) {
   @phase = :lobby
   @deadline = none
-  @tell_everyone(edit mail, "\n{@scoreboard()}")
+  @tell_everyone(edit mail, "\n{narration.scoreboard(@players)}")
   away = @players.filter(player => player.presence is :away)
-  mail.send_each(ids_of(away), _ => "You're away. Press Enter to play again.")
+  mail.send_each(ids_of(away), _ => narration.how_to_come_back)
   @tell_everyone(edit mail, @lobby_line())
-}
-
-fn Party.scoreboard(self) -> Text {
-  lines = @players.sorted_by(player => -player.score).map(player => {
-    gain = if player.last_prize > 0 { " (+{player.last_prize})" } else { "" }
-    mark = if player.presence is :away { " (away)" } else { "" }
-    "{"{player.score}".pad_start(5)}  {player.name}{gain}{mark}"
-  })
-
-  "Scores:\n{lines.join("\n")}"
-}
-
-fn Party.lobby_line(self) -> Text {
-  count = roster.count_present(@players)
-  here = "{count.with_noun("player is", "players are")} here."
-  if count < min_players {
-    "{here} A round needs {min_players}."
-  } else {
-    "{here} Type start to begin a round."
-  }
 }
 
 spec fn Party.is_present(self, id: PlayerId) -> Bool {
@@ -540,4 +521,8 @@ spec fn Party.is_present(self, id: PlayerId) -> Bool {
 
 fn Party.tell_everyone(self, edit mail: Mail, text: Str) {
   mail.send_each(ids_of(@players), _ => text)
+}
+
+fn Party.lobby_line(self) -> Text {
+  narration.lobby_line(roster.count_present(@players), min_players)
 }

@@ -1281,7 +1281,7 @@ fn Register.check(edit self) {
     @away.add_all(@ran_out.difference(@spoke))
   }
 
-  for line in @evening.party.scoreboard().lines()[1..] {
+  for line in narration.scoreboard(@evening.party.players).lines()[1..] {
     number = line.words().get(1)?.trim_prefix("p").to_int() else panic("no name")
     expect line.ends_with(" (away)") == @away.has(PlayerId(number))
   }

@@ -7,6 +7,7 @@ import ./command { Request }
 import ./link { Outbox }
 import ./mail { Mail, PlayerId }
 import ./names { Name }
+import ./narration
 import ./party { JoinRefusal, Party }
 
 const output_added = tasks.Notify.new()
@@ -70,11 +71,11 @@ pub fn Seat.answer(self, request: Request) {
     match request {
       :play(action) => room.party.play(edit mail, @id, action, Clock.monotonic())
       :nothing => {}
-      :bad_stroke => mail.send(@id, command.stroke_help)
-      :unknown => mail.send(@id, "I didn't understand that. Type help for the commands.")
-      :not_plain_text => mail.send(@id, "Please type plain text.")
-      :too_long => mail.send(@id, command.too_long)
-      :quit => mail.send(@id, command.goodbye)
+      :bad_stroke => mail.send(@id, narration.stroke_help)
+      :unknown => mail.send(@id, narration.not_understood)
+      :not_plain_text => mail.send(@id, narration.not_plain_text)
+      :too_long => mail.send(@id, narration.too_long)
+      :quit => mail.send(@id, narration.goodbye)
     }
   })
 }

@@ -6,6 +6,7 @@ import ./cleaning
 import ./command { Request, max_line_size }
 import ./link
 import ./names { Name }
+import ./narration
 import ./party
 import ./room { Seat }
 
@@ -18,7 +19,7 @@ pub const options: listener.Options = listener.Options {
 }
 
 pub fn handle_connection(edit connection: listener.Connection) {
-  connection.send("STEP BACK TO SEE\n")
+  tell(edit connection, narration.banner)
   seat = take_seat(edit connection) else return
   connection.idle_timeout = forever  // A player may only watch.
   socket = connection.socket
@@ -74,27 +75,27 @@ fn read_request(edit connection: listener.Connection, seat: Seat) -> Request? {
 // Asks until it gets a name that's free. Returns none if they quit, or the party is full.
 fn take_seat(edit connection: listener.Connection) -> Seat? {
   loop {
-    connection.send("What's your name?\n")
+    tell(edit connection, narration.name_prompt)
     connection.mark_idle()
     line = connection.read_line(max_line_size) catch :too_long {
       connection.skip_line()
-      connection.send("{command.too_long}\n")
+      tell(edit connection, narration.too_long)
       continue
     }
 
     name = parse_name(line) else {
-      connection.send("A name is one word of up to {names.max_name_size} characters.\n")
+      tell(edit connection, narration.bad_name)
       continue
     }
 
     // These two words are commands even here. They count as they look, as a name does.
     match command.parse(cleaning.visible(name)) {
       :play(:help) => {
-        connection.send("{command.help}\n")
+        tell(edit connection, narration.help)
         continue
       }
       :quit => {
-        connection.send("{command.goodbye}\n")
+        tell(edit connection, narration.goodbye)
         return none
       }
       else => {}
@@ -103,15 +104,15 @@ fn take_seat(edit connection: listener.Connection) -> Seat? {
     return room.join(name) catch party.JoinRefusal(refusal) {
       match refusal {
         :name_taken => {
-          connection.send("That name is taken.\n")
+          tell(edit connection, narration.name_taken)
           continue
         }
         :too_fast => {
-          connection.send("{command.too_fast}\n")
+          tell(edit connection, narration.too_fast)
           continue
         }
         :full => {
-          connection.send("Sorry, the party is full.\n")
+          tell(edit connection, narration.party_full)
           return none
         }
       }
@@ -121,12 +122,15 @@ fn take_seat(edit connection: listener.Connection) -> Seat? {
 
 fn parse_name(line: [u8]) -> Name? { Name.of(try cleaning.printable_text(line)) }
 
+// This is for someone who has no seat, and so no outbox.
+fn tell(edit connection: listener.Connection, text: Str) { connection.send("{text}\n") }
+
 // The listener calls this whenever a connection ends, unless handle_connection returned normally.
 pub fn send_goodbye(socket: net.Conn, reason: listener.EndReason) {
   match reason {
-    :full => _ = Net.write(socket, "Sorry, the server is full.\n")
-    :draining => _ = Net.write(socket, "The server is stopping. Thanks for playing!\n")
-    :idle => _ = Net.write(socket, "Connect again when you're ready.\n")
+    :full => _ = Net.write(socket, "{narration.server_full}\n")
+    :draining => _ = Net.write(socket, "{narration.server_stopping}\n")
+    :idle => _ = Net.write(socket, "{narration.no_name_given}\n")
     :too_long | :stopped(_) | :closed | :aborted => {}
   }
 }

@@ -3,12 +3,12 @@
 import ./canvas { Canvas, Darkness, patch_size }
 
 // From a distance, a square of `block` by `block` cells looks like one.
-pub table Distance | block: Size | title: Str {
-  street           | 6           | "from the street"
-  doorway          | 4           | "from the doorway"
-  bench            | 3           | "from the bench"
-  rope             | 2           | "from the rope"
-  nose             | 1           | "with your nose on the canvas"
+pub table Distance | block: Size {
+  street           | 6
+  doorway          | 4
+  bench            | 3
+  rope             | 2
+  nose             | 1
 }
 
 pub table closer(distance: Distance) -> Distance? {
