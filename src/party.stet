@@ -1,5 +1,10 @@
-// The players, and what each of their commands does. Nothing here waits or reads a port.
-part secrecy
+// The party's state, each way in which it can change, and the claims that hold across them. Nothing
+// here waits or reads a port.
+//
+// Here and in the parts, mail for many players goes through `Mail.send_each` and never a `for`.
+// secrecy.stet compares two runs of this code, which the prover can't do for a loop that reads a
+// round.
+part actions, course, secrecy
 
 import random { Rng }
 import rate_limit { Window, WindowLimit }
@@ -17,7 +22,6 @@ import ./view { Distance }
 const min_players = 4
 const max_players = 10
 const max_seatings = WindowLimit { n: 20, per: 5s }  // Everyone is told of each one.
-const frame_time = 3s                                // How long the replay stays at each distance.
 
 type Phase = lobby | playing(Round) | replay(outcome: Outcome, shown: Distance)
 
@@ -280,243 +284,6 @@ pub fn Party.tick(edit self, edit mail: Mail, now: MonotonicTime) {
       @show_frame(edit mail, outcome, next, now)
     }
   }
-}
-
-fn Party.run_out_of_time(edit self, edit mail: Mail, now: MonotonicTime) {
-  :playing(round) = edit @phase else panic("only a round can run out of time")
-  stage = round.stage()
-  roster.mark_overdue(edit @players, round.on_the_clock())
-  round.run_out_of_time()
-  match stage {
-    :planning => @begin_turn(edit mail, now)
-    :painting(ended) => {
-      mail.send(round.painters[ended.patch], narration.time_is_up)
-      @begin_turn(edit mail, now)
-    }
-    :last_guesses => @finish_if_over(edit mail, now)
-  }
-}
-
-// There are always at least two guessers, so that they have someone to race.
-table layout_for(player_count: Int) -> Layout? {
-  4..=5  => :two
-  6..=8  => :four
-  9..=10 => :six
-  else   => none
-}
-
-fn Party.start(edit self, edit mail: Mail, id: PlayerId, now: MonotonicTime) {
-  // Four who aren't away can always start, and then just those who aren't away have a role.
-  claim if old @phase is :lobby
-      and (old @players).count(player => player.presence is not :away) >= 4 {
-    @phase is :playing(round)
-      and round.is_fresh()
-      and (if @plan_time == 0s {
-        not round.is_planning()
-      } else {
-        round.planners == round.painters
-      })
-      and every someone: PlayerId { round.has_role(someone) == (old self).is_present(someone) }
-  } else {
-    identical(self, old self)
-  }
-
-  if @phase is not :lobby { return mail.send(id, narration.already_started) }
-  round = @deal_round() else return mail.send(id, @lobby_line())
-  @begin_round(edit mail, round, now)
-}
-
-// Returns none if too few are there.
-fn Party.deal_round(edit self) -> Round? {
-  layout = try layout_for(roster.count_present(@players))
-  lineup = roster.line_up(@players, edit @rng)
-  Round.new(@deck.deal(edit @rng), layout, lineup, has_planning: @plan_time > 0s)
-}
-
-fn Party.begin_round(edit self, edit mail: Mail, take round: Round, now: MonotonicTime) {
-  roster.enter_round(edit @players, round.painters)
-  @chat.forget_plan()
-  painters = names_of(@players, round.painters)
-  guessers = names_of(@players, round.guessers.map(guesser => guesser.id))
-  heading = narration.heading(painters, guessers)
-  mail.send_each(ids_of(@players), player => {
-    "{heading}\n{narration.briefing(round.sight_of(player), round.layout())}"
-  })
-
-  is_planning = round.is_planning()
-  @phase = :playing(round)
-  if is_planning { @begin_planning(edit mail, now) } else { @begin_turn(edit mail, now) }
-}
-
-fn Party.ready(edit self, edit mail: Mail, id: PlayerId, now: MonotonicTime) fails Refusal {
-  :playing(round) = edit @phase else fail Refusal.no_round
-  round.ready(id)
-  is_last = not round.is_planning()
-  @tell_everyone(edit mail, narration.readiness(name_of(@players, id)))
-  if is_last { @begin_turn(edit mail, now) }
-}
-
-fn Party.paint(edit self, edit mail: Mail, id: PlayerId, stroke: Stroke, now: MonotonicTime)
-    fails Refusal {
-  :playing(round) = edit @phase else fail Refusal.no_round
-  turn = round.turn()
-  round.paint(id, stroke)
-  mail.send(id, narration.of_sight(round, id))
-  if round.turn() == turn {
-    mail.send(id, narration.strokes_left(round.strokes_left))
-  } else {
-    @begin_turn(edit mail, now)
-  }
-}
-
-fn Party.undo(edit self, edit mail: Mail, id: PlayerId) fails Refusal {
-  :playing(round) = edit @phase else fail Refusal.no_round
-  round.undo(id)
-  mail.send(id, narration.of_sight(round, id))
-  mail.send(id, narration.strokes_left(round.strokes_left))
-}
-
-fn Party.pass(edit self, edit mail: Mail, id: PlayerId, now: MonotonicTime) fails Refusal {
-  :playing(round) = edit @phase else fail Refusal.no_round
-  round.pass(id)
-  @begin_turn(edit mail, now)
-}
-
-// Only the painters hear a wrong guess. It might be a near miss from someone who paid to see more.
-fn Party.guess(edit self, edit mail: Mail, id: PlayerId, text: Str, now: MonotonicTime)
-    fails Refusal {
-  name = name_of(@players, id)
-  :playing(round) = edit @phase else fail Refusal.no_round
-  verdict = round.guess(id, text)
-  mail.send(id, narration.of_verdict(verdict))
-  match verdict {
-    :right(_) => mail.send_each(ids_except(@players, id), _ => narration.right_guess(name))
-    :wrong(_) =>
-      mail.send_each(ids_among(@players, round.painters), _ => narration.wrong_guess(name, text))
-  }
-
-  @finish_if_over(edit mail, now)
-}
-
-fn Party.step_closer(edit self, edit mail: Mail, id: PlayerId) fails Refusal {
-  :playing(round) = edit @phase else fail Refusal.no_round
-  round.step_closer(id)
-  mail.send(id, narration.of_sight(round, id))
-}
-
-fn Party.look(self, edit mail: Mail, id: PlayerId) fails Refusal {
-  :playing(round) = @phase else fail Refusal.no_round
-  mail.send(id, narration.of_sight(round, id))
-}
-
-// Until the round is over, those who know the subject are heard only by others who know it.
-fn Party.say(edit self, edit mail: Mail, id: PlayerId, text: Str, now: MonotonicTime) {
-  if text.is_empty() { return mail.send(id, narration.nothing_to_say) }
-  if not @chat.admit(id, now) { return mail.send(id, narration.too_fast) }
-
-  name = name_of(@players, id)
-  match @phase {
-    :playing(round) if round.painters.has(id) => {
-      line = narration.painters_talk(name, text)
-      mail.send_each(ids_among(@players, round.painters), _ => line)
-      @chat.add_to_plan(line)
-    }
-    :playing(round) if round.winners().has(id) => {
-      hearers = ids_among(@players, round.painters + round.winners())
-      mail.send_each(hearers, _ => narration.whisper(name, text))
-    }
-    else => {
-      @tell_everyone(edit mail, narration.open_talk(name, text))
-      @chat.add_open_line(id, now)
-    }
-  }
-}
-
-fn Party.recap(self, edit mail: Mail, id: PlayerId) fails Refusal {
-  if @phase is :playing(round) and not round.painters.has(id) { fail Refusal.not_a_painter }
-  mail.send(id, narration.of_plan(@chat.plan))
-}
-
-// Starts the clock, and shows each painter their patch and who has the others.
-fn Party.begin_planning(edit self, edit mail: Mail, now: MonotonicTime) {
-  @deadline = now + @plan_time
-  :playing(round) = @phase else panic("only a round has planning")
-  advice = narration.how_to_plan(names_of(@players, round.painters), round.layout(), @plan_time)
-  mail.send_each(ids_of(@players), id => {
-    if not round.painters.has(id) { return narration.painters_are_planning }
-    "{narration.of_sight(round, id)}\n{advice}"
-  })
-}
-
-// Starts the clock, and shows the guessers the picture so far and the next painter their patch.
-fn Party.begin_turn(edit self, edit mail: Mail, now: MonotonicTime) {
-  @deadline = now + @turn_time
-  :playing(round) = @phase else panic("only a round has turns")
-  mail.send_each(ids_of(@players), id => {
-    news = @turn_news(round, id)
-    if round.guesser(id) is none { news } else { "{narration.of_sight(round, id)}\n{news}" }
-  })
-}
-
-fn Party.turn_news(self, round: Round, id: PlayerId) -> Text {
-  turn = round.turn() else return narration.brushes_down(@turn_time)
-  painter = round.painters[turn.patch]
-  if id != painter {
-    return narration.their_turn(name_of(@players, painter), turn, round.layout())
-  }
-
-  "{narration.of_sight(round, id)}\n{narration.your_turn(turn, @turn_time)}"
-}
-
-fn Party.finish_if_over(edit self, edit mail: Mail, now: MonotonicTime) {
-  claim if old @phase is :playing(round) and round.is_over() {
-    @phase is :replay(outcome, :street)
-      and round.has_outcome(outcome)
-      and @players.size == (old @players).size
-      and every at, was in old @players {
-        @players[at].id == was.id
-          and @players[at].score == was.score + round.prize_of(was.id)
-          and (@players[at].presence is :away) == (was.presence is :overdue | :away)
-      }
-  } else {
-    identical(self, old self) and identical(mail, old mail)
-  }
-
-  :playing(round) = @phase else return
-  outcome = round.outcome() else return
-  @tell_everyone(edit mail, narration.round_is_over)
-  for edit player in @players {
-    player.last_prize = round.prize_of(player.id)
-    player.score += player.last_prize
-    if player.presence is :overdue { player.presence = :away }
-  }
-
-  @show_frame(edit mail, outcome, :street, now)
-}
-
-fn Party.show_frame(
-  edit self,
-  edit mail: Mail,
-  take outcome: Outcome,
-  distance: Distance,
-  now: MonotonicTime,
-) {
-  @tell_everyone(edit mail, narration.replay_frame(outcome, distance))
-  @phase = :replay(outcome, distance)
-  @deadline = now + frame_time
-}
-
-fn Party.return_to_lobby(edit self, edit mail: Mail) {
-  @phase = :lobby
-  @deadline = none
-  @tell_everyone(edit mail, "\n{narration.scoreboard(@players)}")
-  away = @players.filter(player => player.presence is :away)
-  mail.send_each(ids_of(away), _ => narration.how_to_come_back)
-  @tell_everyone(edit mail, @lobby_line())
-}
-
-spec fn Party.is_present(self, id: PlayerId) -> Bool {
-  any player in @players { player.id == id and player.presence is not :away }
 }
 
 fn Party.tell_everyone(self, edit mail: Mail, text: Str) {
