@@ -85,6 +85,16 @@ pub fn leaving_keeps_secrets(
   proved require are_twins(one, other)
   claim result
 
+  // Copies of the rounds lose the player first, to show that both parties will take the same path.
+  if one.phase is :playing(was) and other.phase is :playing(twin_was) {
+    var round = copy was, twin = copy twin_was
+    round.leave(id)
+    twin.leave(id)
+    prove round.is_twin_of(twin)
+    prove round.stage() == twin.stage() and was.stage() == twin_was.stage()
+    prove round.is_over() == twin.is_over()
+  }
+
   var mail = Mail.new(), other_mail = Mail.new()
   one.leave(edit mail, id, now)
   other.leave(edit other_mail, id, now)
