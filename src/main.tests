@@ -26,7 +26,7 @@ pub fn hear(connection: Str) -> Text { write_bytes(connection, "", 200ms).bytes(
 
 pub fn join(name: Str) { expect enter(name, name).contains("Welcome, {name}!") }
 
-const names: [Str] = ["ann", "bob", "cy", "dee"]
+const names: [Str] = ["ann", "bob", "cy", "di"]
 
 // Starts a round and waits out its planning. Returns its guessers.
 fn start_round() -> List<Str> {
@@ -513,7 +513,7 @@ fn play_round_that_eve_ignores() {
 test "someone who lets a round run out in silence sits out the next" with scenarios {
   with_server(() => {
     play_round_that_eve_ignores()
-    scores = "\nScores:\n    0  eve (away)\n    0  ann\n    0  bob\n    0  cy\n    0  dee\n"
+    scores = "\nScores:\n    0  eve (away)\n    0  ann\n    0  bob\n    0  cy\n    0  di\n"
     lobby = "4 players are here. Type start to begin a round.\n"
     expect hear("eve").ends_with("{scores}You're away. Press Enter to play again.\n{lobby}")
     for name in names { expect hear(name).ends_with("{scores}{lobby}") }

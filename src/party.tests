@@ -2,7 +2,17 @@ import unicode
 import ./canvas { Spot }
 import ./hidden { Hidden }
 
-// A party together with what each player has been told. Player n is named "pn".
+const ann = PlayerId(0)
+const bob = PlayerId(1)
+const cy = PlayerId(2)
+const di = PlayerId(3)
+
+// The first four to join are those friends, and the rest are p4, p5 and so on.
+fn name_for(id: PlayerId) -> Text {
+  if ["ann", "bob", "cy", "di"].get(Int(id)) is some(name) { name } else { "p{Int(id)}" }
+}
+
+// A party together with what each player has been told.
 type Evening {
   party: Party,
   heard: Map<PlayerId, Text> = Map(),
@@ -20,6 +30,43 @@ fn Evening.new(
   evening
 }
 
+// Four friends in the lobby. Their painting counts make ann and bob paint next, in that order.
+fn Evening.of_friends(plan_time: PlanTime = 60s) -> Evening {
+  var evening = Evening.new(4, list: "house", plan_time: plan_time)
+  for at in 0..4 { evening.party.players[at].times_painted = at }
+  evening
+}
+
+// The four friends, as ann's first turn begins.
+fn Evening.at_first_turn() -> Evening {
+  var evening = Evening.of_friends()
+  _ = evening.start()
+  for id in [ann, bob] { _ = evening.enter(id, "ready") }
+  evening
+}
+
+// --- How things stand
+
+fn Evening.seated(self) -> List<PlayerId> { ids_of(@party.players) }
+
+fn Evening.times_painted(self) -> List<Int> { @party.players.map(player => player.times_painted) }
+
+fn Evening.round(self) -> Round {
+  :playing(round) = @party.phase else panic("no round")
+  round
+}
+
+// The painter whose turn it is.
+fn Evening.painter(self) -> PlayerId? {
+  :playing(round) = @party.phase else return none
+  round.painters[(try round.turn()).patch]
+}
+
+// Returns what the player has been told since this was last asked.
+fn Evening.hear(edit self, id: PlayerId) -> Text { replace(edit @heard.get_or_insert(id, ""), "") }
+
+// --- Single steps
+
 fn Evening.post(edit self, mail: Mail) {
   for message in mail.messages {
     expect @party.players.any(player => player.id == message.to)
@@ -27,7 +74,7 @@ fn Evening.post(edit self, mail: Mail) {
   }
 }
 
-fn Evening.join(edit self) -> PlayerId { @join_as("p{@party.next_id}") }
+fn Evening.join(edit self) -> PlayerId { @join_as(name_for(PlayerId(@party.next_id))) }
 
 fn Evening.join_as(edit self, name: Str) -> PlayerId {
   var mail = Mail.new()
@@ -51,9 +98,6 @@ fn Evening.wait(edit self, seconds: Int) {
   }
 }
 
-// Returns what the player has been told since this was last asked.
-fn Evening.hear(edit self, id: PlayerId) -> Text { replace(edit @heard.get_or_insert(id, ""), "") }
-
 // Takes one line as the room does. It has no action if it's empty or isn't understood.
 fn Evening.send(edit self, id: PlayerId, action: Command?) {
   var mail = Mail.new()
@@ -69,9 +113,11 @@ fn Evening.enter(edit self, id: PlayerId, line: Str) -> Text {
   @hear(id)
 }
 
-fn Evening.round(self) -> Round {
-  :playing(round) = @party.phase else panic("no round")
-  round
+// Returns what each player is told because of one line, in the order that they joined.
+fn Evening.replies_to(edit self, id: PlayerId, line: Str) -> List<Text> {
+  @heard.clear()
+  reply = @enter(id, line)
+  @seated().map(listener => if listener == id { reply } else { @hear(listener) })
 }
 
 // Starts a round, and returns its painters and its guessers.
@@ -80,6 +126,62 @@ fn Evening.start(edit self) -> (List<PlayerId>, List<PlayerId>) {
   round = @round()
   (round.painters, round.guessers.map(guesser => guesser.id))
 }
+
+// --- Whole rounds
+
+// Every guesser guesses right, so the first wins 13 and the others 10.
+fn Evening.play_round(edit self) -> List<PlayerId> {
+  (painters, guessers) = @start()
+  for id in guessers { _ = @enter(id, "guess walrus") }
+  @wait(15)
+  painters
+}
+
+// Plays a round to its closing scores. Everyone but di sends a line, and the clock ends it.
+fn Evening.play_round_that_di_ignores(edit self) {
+  _ = @start()
+  for id in ids_except(@party.players, di) { _ = @enter(id, "") }
+  while @party.phase is not :lobby { @wait(1) }
+}
+
+// Plays a round in which nobody sends a line, so that they're all away after it.
+fn Evening.play_round_that_all_ignore(edit self) {
+  _ = @start()
+  while @party.phase is not :lobby { @wait(1) }
+  expect @party.players.all(player => player.presence is :away)
+}
+
+// --- Generated events
+
+type PlayerCount = Int where 4 <= it <= 10
+
+// Anything that can happen at a party. A number picks one of the players who are there.
+type Event =
+  | arrival
+  | departure(u8)
+  | command(u8, Command)
+  | stroke(Stroke)  // from the painter whose turn it is
+  | undo            // likewise
+  | right_guess(u8)
+  | silence(seconds: u8)
+
+fn Evening.apply(edit self, event: Event, subject: Str) {
+  ids = @seated()
+  match event {
+    :arrival => if ids.size < 10 {
+      _ = @join() catch :too_fast { return }
+    }
+    :silence(seconds) => @wait(seconds)
+    :stroke(stroke) => if @painter() is some(id) { @send(id, :paint(stroke)) }
+    :undo => if @painter() is some(id) { @send(id, :undo) }
+    _ if ids.is_empty() => {}
+    :departure(n) => @leave(ids[n % ids.size])
+    :command(n, action) => @send(ids[n % ids.size], action)
+    :right_guess(n) => @send(ids[n % ids.size], :guess(subject))
+  }
+}
+
+// --- Tests
 
 test "a name is judged as it looks, whatever is hidden in it" (
   first: List<(u8, Hidden)>,
@@ -94,8 +196,8 @@ test "a name is judged as it looks, whatever is hidden in it" (
 
 test "a round needs four players, and only one runs at a time" {
   var evening = Evening.new(3)
-  expect evening.enter(PlayerId(0), "start") == "3 players are here. A round needs 4.\n"
-  expect evening.enter(PlayerId(0), each("look", "ready", "pass", "dark a1"))
+  expect evening.enter(ann, "start") == "3 players are here. A round needs 4.\n"
+  expect evening.enter(ann, each("look", "ready", "pass", "dark a1"))
     == "No round is being played.\n"
   id = evening.join()
   expect evening.enter(id, "start").contains("=== A new round ===")
@@ -161,8 +263,8 @@ test "a guesser never hears what another guessed" {
   _ = evening.hear(guessers[1])
   expect evening.enter(guessers[0], "guess walruss") == "No. You have 9 points left.\n"
   expect evening.enter(guessers[0], "guess Sea  Horse") == "Yes! You win 12 points.\n"
-  expect evening.hear(guessers[1]) == "p{Int(guessers[0])} got it!\n"
-  expect evening.hear(painters[1]).contains("p{Int(guessers[0])} guesses: walruss\n")
+  expect evening.hear(guessers[1]) == "{name_for(guessers[0])} got it!\n"
+  expect evening.hear(painters[1]).contains("{name_for(guessers[0])} guesses: walruss\n")
 }
 
 test "a guess wins whatever the shape of its apostrophe, and the subject is shown as listed" {
@@ -180,14 +282,6 @@ test "a curly apostrophe matches a straight one in an alternative" {
   expect evening.enter(guessers[0], "guess bird’s nest") == "Yes! You win 13 points.\n"
 }
 
-// Every guesser guesses right, so the first wins 13 and the others 10.
-fn Evening.play_round(edit self) -> List<PlayerId> {
-  (painters, guessers) = @start()
-  for id in guessers { _ = @enter(id, "guess walrus") }
-  @wait(15)
-  painters
-}
-
 test "scores add up over the rounds" {
   var evening = Evening.new(4)
   painters = evening.play_round()
@@ -195,7 +289,8 @@ test "scores add up over the rounds" {
   expect evening.party.players.map(player => player.score).sorted() == [10, 12, 12, 13]
   _ = evening.play_round()
   expect evening.party.players.map(player => player.score).sorted() == [22, 22, 25, 25]
-  expect evening.enter(painters[0], "who").starts_with("Scores:\n   25  p")
+  leader = evening.party.players.first_where(player => player.score == 25) else panic("no leader")
+  expect evening.enter(painters[0], "who").starts_with("Scores:\n   25  {leader.name}")
 }
 
 test "everyone gets a fair share of the painting" {
@@ -210,7 +305,7 @@ test "everyone gets a fair share of the painting" {
 test "a newcomer isn't made to paint round after round, and has no score" {
   var evening = Evening.new(4, seed: each(1..6))
   for _ in 0..6 { _ = evening.play_round() }
-  evening.leave(PlayerId(0))
+  evening.leave(ann)
   newcomer = evening.join()
   expect evening.enter(newcomer, "who").ends_with("\n    0  p4\n")
   expect List.filled_by(2, _ => evening.play_round()).count(painters => painters.has(newcomer)) == 1
@@ -304,7 +399,7 @@ test "help lists every command" {
     "help",
     "quit",
   )
-  expect evening.enter(PlayerId(0), "help").contains("\n  {word} ")
+  expect evening.enter(ann, "help").contains("\n  {word} ")
 }
 
 test "everyone else is told who is painting where" {
@@ -312,7 +407,7 @@ test "everyone else is told who is painting where" {
   (painters, guessers) = evening.start()
   _ = evening.enter(painters[0], "pass")
   expect evening.hear(guessers[0])
-    .ends_with("p{Int(painters[1])} is painting the right (turn 1 of 3).\n")
+    .ends_with("{name_for(painters[1])} is painting the right (turn 1 of 3).\n")
 }
 
 test "the round ends when its last guesser leaves" {
@@ -364,24 +459,15 @@ test "everyone is shown the picture at every distance, three seconds apart, and 
     evening.wait(3)
   }
 
-  expect evening.hear(watcher).starts_with("\nScores:\n   13  p{Int(guessers[1])} (+13)\n")
+  expect evening.hear(watcher).starts_with("\nScores:\n   13  {name_for(guessers[1])} (+13)\n")
   expect evening.party.deadline is none
-}
-
-const eve = PlayerId(3)
-
-// Plays a round to its closing scores. Everyone but eve sends a line, and the clock ends it.
-fn Evening.play_round_that_eve_ignores(edit self) {
-  _ = @start()
-  for id in ids_except(@party.players, eve) { _ = @enter(id, "") }
-  while @party.phase is not :lobby { @wait(1) }
 }
 
 test "someone who comes back during a round leaves it as it was, and plays from the next" {
   var evening = Evening.new(6, seed: each(1..4))
   evening.party.players[3].score = 7
-  evening.play_round_that_eve_ignores()
-  expect evening.enter(PlayerId(0), "who").starts_with("Scores:\n    7  p3 (away)\n")
+  evening.play_round_that_di_ignores()
+  expect evening.enter(ann, "who").starts_with("Scores:\n    7  di (away)\n")
   (painters, guessers) = evening.start()
   expect painters.size == 2 and guessers.size == 3
 
@@ -389,26 +475,26 @@ test "someone who comes back during a round leaves it as it was, and plays from 
   evening.wait(20)
   evening.heard.clear()
   deadline = evening.party.deadline
-  expect evening.enter(eve, "") == "p3 is back.\n"
-  for id in painters + guessers { expect evening.hear(id) == "p3 is back.\n" }
+  expect evening.enter(di, "") == "di is back.\n"
+  for id in painters + guessers { expect evening.hear(id) == "di is back.\n" }
   expect evening.party.deadline == deadline
   expect evening.enter(painters[0], "dark a2").ends_with("2 strokes left.\n")
-  expect evening.enter(eve, "guess cat") == "You aren't guessing in this round.\n"
-  expect evening.enter(eve, "look") == "A round is under way. You'll play in the next one.\n"
-  expect evening.enter(eve, "who").starts_with("Scores:\n    7  p3\n")
+  expect evening.enter(di, "guess cat") == "You aren't guessing in this round.\n"
+  expect evening.enter(di, "look") == "A round is under way. You'll play in the next one.\n"
+  expect evening.enter(di, "who").starts_with("Scores:\n    7  di\n")
 
   for id in guessers { _ = evening.enter(id, "guess walrus") }
   evening.wait(15)
   (next_painters, next_guessers) = evening.start()
   expect next_painters.size == 4 and next_guessers.size == 2
-  expect (next_painters + next_guessers).has(eve)
+  expect (next_painters + next_guessers).has(di)
 }
 
 test "someone who's away doesn't count toward four, until their own start brings them back" {
   var evening = Evening.new(4)
-  evening.play_round_that_eve_ignores()
-  expect evening.enter(PlayerId(0), "start") == "3 players are here. A round needs 4.\n"
-  expect evening.enter(eve, "start").starts_with("p3 is back.\n\n=== A new round ===\n")
+  evening.play_round_that_di_ignores()
+  expect evening.enter(ann, "start") == "3 players are here. A round needs 4.\n"
+  expect evening.enter(di, "start").starts_with("di is back.\n\n=== A new round ===\n")
   expect evening.round().painters.size == 2 and evening.round().guessers.size == 2
 }
 
@@ -430,38 +516,30 @@ test "a painter who misses a turn in silence is paid for that round, and is away
   expect not evening.enter(guessers[0], "who").contains("away")
   for id in guessers { _ = evening.enter(id, "guess walrus") }
   scores = evening.enter(guessers[0], "who")
-  expect scores.contains("   12  p{Int(painters[0])} (+12) (away)\n") and scores.count("away") == 1
+  expect scores.contains("   12  {name_for(painters[0])} (+12) (away)\n")
+    and scores.count("away") == 1
 }
 
 test "someone who's away keeps their name and their seat" {
   var evening = Evening.new(9)
-  evening.play_round_that_eve_ignores()
-  expect evening.join_as("P3") fails :name_taken
+  evening.play_round_that_di_ignores()
+  expect evening.join_as("DI") fails :name_taken
   expect evening.hear(evening.join())
     .ends_with("9 players are here. Type start to begin a round.\n")
   expect evening.join_as("zed") fails :full
 }
 
-fn Evening.times_painted(self) -> List<Int> { @party.players.map(player => player.times_painted) }
-
 test "someone who comes back or arrives doesn't have to catch up on the painting" {
   var evening = Evening.new(5)
   evening.party.players[3].times_painted = 1
-  evening.play_round_that_eve_ignores()
+  evening.play_round_that_di_ignores()
   for _ in 0..5 { _ = evening.play_round() }
   expect evening.times_painted() == [3, 3, 3, 1, 3]
   _ = evening.join()
   _ = evening.play_round()
   expect evening.times_painted().sorted() == [1, 3, 3, 3, 4, 4]
-  _ = evening.enter(eve, "")
+  _ = evening.enter(di, "")
   expect evening.times_painted()[3] == 3
-}
-
-// Plays a round in which nobody sends a line, so that they're all away after it.
-fn Evening.play_round_that_all_ignore(edit self) {
-  _ = @start()
-  while @party.phase is not :lobby { @wait(1) }
-  expect @party.players.all(player => player.presence is :away)
 }
 
 test "someone who arrives while everyone is away is leveled with them" {
@@ -477,31 +555,8 @@ test "the first to come back is raised to the least of the others' counts, and n
   evening.play_round_that_all_ignore()
   (before, after) = each((1, 3), (4, 4))
   for at, count in [5, 3, 6, before] { evening.party.players[at].times_painted = count }
-  _ = evening.enter(eve, "")
+  _ = evening.enter(di, "")
   expect evening.times_painted() == [5, 3, 6, after]
-}
-
-const ann = PlayerId(0)
-const bob = PlayerId(1)
-const cy = PlayerId(2)
-const di = PlayerId(3)
-
-// Four friends in the lobby. Their painting counts make ann and bob paint next, in that order.
-fn Evening.of_friends(plan_time: PlanTime = 60s) -> Evening {
-  var evening = Evening.new(0, list: "house", plan_time: plan_time)
-  for at, name in ["ann", "bob", "cy", "di"] {
-    _ = evening.join_as(name)
-    evening.party.players[at].times_painted = at
-  }
-
-  evening
-}
-
-// Returns what each player is told because of one line, in the order that they joined.
-fn Evening.replies_to(edit self, id: PlayerId, line: Str) -> List<Text> {
-  @heard.clear()
-  reply = @enter(id, line)
-  ids_of(@party.players).map(listener => if listener == id { reply } else { @hear(listener) })
 }
 
 test "everyone hears talk in the lobby, but only the painters hear a painter" {
@@ -551,11 +606,11 @@ test "winners hear each other, and a guesser who's out is no winner" {
 
 test "someone who's away hears open talk, and their own brings them back" {
   var evening = Evening.new(5)
-  evening.play_round_that_eve_ignores()
+  evening.play_round_that_di_ignores()
   (painters, guessers) = evening.start()
   expect evening.replies_to(painters[0], "say hi")[3] == ""
-  expect evening.replies_to(guessers[0], "say hi")[3] == "p{Int(guessers[0])} says: hi\n"
-  expect evening.replies_to(eve, "say oh") == List.filled(5, Text("p3 is back.\np3 says: oh\n"))
+  expect evening.replies_to(guessers[0], "say hi")[3] == "{name_for(guessers[0])} says: hi\n"
+  expect evening.replies_to(di, "say oh") == List.filled(5, Text("di is back.\ndi says: oh\n"))
 }
 
 test "a sixth line in five seconds is refused, and holds up nothing else" {
@@ -617,7 +672,7 @@ test "after twenty seatings, a full party and a taken name still get their own a
   last = evening.join()
   expect evening.join_as("zed") fails :full
   evening.leave(last)
-  expect evening.join_as("p0") fails :name_taken
+  expect evening.join_as("ann") fails :name_taken
   evening.wait(4)
   for _ in 0..20 { expect evening.join_as("zed") fails :too_fast }
   evening.wait(1)
@@ -694,9 +749,9 @@ test "a round begins with planning, in which nothing is painted" {
 
 test "someone who's away is told just that the painters are planning" {
   var evening = Evening.new(5, plan_time: 60s)
-  evening.play_round_that_eve_ignores()
+  evening.play_round_that_di_ignores()
   _ = evening.start()
-  expect evening.hear(eve).ends_with("You'll play in the next one.\nThe painters are planning.\n")
+  expect evening.hear(di).ends_with("You'll play in the next one.\nThe painters are planning.\n")
 }
 
 test "talk doesn't lengthen the planning, and its running out makes nobody away" {
@@ -775,14 +830,6 @@ test "with no time to plan, the first turn begins at once" {
   expect evening.enter(ann, "ready") == "Planning is over.\n"
   plan = "ann says to the painters: roof\n"
   expect evening.replies_to(ann, "say roof") == [plan, plan, "", ""]
-}
-
-// The four friends, as ann's first turn begins.
-fn Evening.at_first_turn() -> Evening {
-  var evening = Evening.of_friends()
-  _ = evening.start()
-  for id in [ann, bob] { _ = evening.enter(id, "ready") }
-  evening
 }
 
 test "an undo makes a ruined patch paper again, and nobody else is told" {
@@ -900,40 +947,6 @@ test "a painter who leaves neither takes away another's undo nor hands on their 
   expect evening.enter(stayer, "look").count("@@") == dark_cells
 }
 
-// Anything that can happen at a party. A number picks one of the players who are there.
-type Event =
-  | arrival
-  | departure(u8)
-  | command(u8, Command)
-  | stroke(Stroke)  // from the painter whose turn it is
-  | undo            // likewise
-  | right_guess(u8)
-  | silence(seconds: u8)
-
-// The painter whose turn it is.
-fn Evening.painter(self) -> PlayerId? {
-  :playing(round) = @party.phase else return none
-  round.painters[(try round.turn()).patch]
-}
-
-fn Evening.apply(edit self, event: Event, subject: Str) {
-  ids = @party.players.map(player => player.id)
-  match event {
-    :arrival => if ids.size < 10 {
-      _ = @join() catch :too_fast { return }
-    }
-    :silence(seconds) => @wait(seconds)
-    :stroke(stroke) => if @painter() is some(id) { @send(id, :paint(stroke)) }
-    :undo => if @painter() is some(id) { @send(id, :undo) }
-    _ if ids.is_empty() => {}
-    :departure(n) => @leave(ids[n % ids.size])
-    :command(n, action) => @send(ids[n % ids.size], action)
-    :right_guess(n) => @send(ids[n % ids.size], :guess(subject))
-  }
-}
-
-type PlayerCount = Int where 4 <= it <= 10
-
 test "whatever happens, no score falls, and the clock alone leads back to the lobby" (
   count: PlayerCount,
   events: List<Event>,
@@ -999,9 +1012,9 @@ test "until the round is over, only the painters hear anything that depends on t
 }
 
 // The painters, and perhaps the winners, who are still there.
-fn Evening.insiders(self, has_winners: Bool) -> List<PlayerId> {
-  round = @round()
-  ids_of(@party.players).filter(id => {
+fn insiders_of(evening: Evening, has_winners: Bool) -> List<PlayerId> {
+  round = evening.round()
+  evening.seated().filter(id => {
     round.painters.has(id) or (has_winners and round.guesser(id)?.standing is some(:won(_)))
   })
 }
@@ -1016,7 +1029,7 @@ test "until the round is over, the others can't tell that a painter or a winner 
   _ = quiet.enter(guessers[0], "guess walrus")
   var chatty = copy quiet
   for (size, event) in moves {
-    for id in chatty.insiders(do_winners_talk) {
+    for id in insiders_of(chatty, do_winners_talk) {
       for _ in 0..size { chatty.send(id, :say("psst")) }
     }
 
@@ -1024,8 +1037,8 @@ test "until the round is over, the others can't tell that a painter or a winner 
     chatty.apply(event, "walrus")
     expect chatty.party.phase == quiet.party.phase and chatty.party.deadline == quiet.party.deadline
     if quiet.party.phase is not :playing(_) { return }
-    insiders = quiet.insiders(do_winners_talk)
-    for id in ids_of(quiet.party.players) {
+    insiders = insiders_of(quiet, do_winners_talk)
+    for id in quiet.seated() {
       if not insiders.has(id) { expect chatty.hear(id) == quiet.hear(id) }
     }
   }
@@ -1093,7 +1106,7 @@ fn Studio.apply(edit self, event: Event, viewer: PlayerId) -> Bool {
   }
 
   @evening.apply(event, "walrus")
-  @evening.party.phase is :playing(_) and ids_of(@evening.party.players).has(viewer)
+  @evening.party.phase is :playing(_) and @evening.seated().has(viewer)
 }
 
 // Returns all that the viewer has been sent since the last time, and then what they see if they
@@ -1146,7 +1159,7 @@ test "the picture and the count are just those of the strokes that weren't taken
   for (first, second, between, undos) in moves {
     for event in [Event.stroke(first), :stroke(second), recorded(between)]
         + List.filled(undos, Event.undo) {
-      if not studio.apply(event, PlayerId(0)) { return }
+      if not studio.apply(event, ann) { return }
       round = studio.evening.round()
       expect round.paint_seen() == studio.paint()
       expect round.strokes_left == 4 - studio.coats.count(coat => round.turn() == coat.turn)
@@ -1244,8 +1257,7 @@ type Register {
   is_playing: Bool = false,
 }
 
-fn Register.seated(self) -> List<PlayerId> { ids_of(@evening.party.players) }
-fn Register.present(self) -> List<PlayerId> { @seated().filter(id => not @away.has(id)) }
+fn Register.present(self) -> List<PlayerId> { @evening.seated().filter(id => not @away.has(id)) }
 
 fn Register.times_painted(self, id: PlayerId) -> Int { @painted.get(id) else 0 }
 
@@ -1253,7 +1265,7 @@ fn Register.times_painted(self, id: PlayerId) -> Int { @painted.get(id) else 0 }
 // others if every one of them is.
 fn Register.level(edit self, id: PlayerId) {
   is_alone = @present().all(other => other == id)
-  counts = @seated()
+  counts = @evening.seated()
     .filter(other => other != id and (is_alone or not @away.has(other)))
     .map(other => @times_painted(other))
   if counts.all(count => count > @times_painted(id)) and counts.min() is some(least) {
@@ -1282,11 +1294,12 @@ fn Register.check(edit self) {
   }
 
   for line in narration.scoreboard(@evening.party.players).lines()[1..] {
-    number = line.words().get(1)?.trim_prefix("p").to_int() else panic("no name")
-    expect line.ends_with(" (away)") == @away.has(PlayerId(number))
+    id = @evening.seated().first_where(id => line.words().get(1) == name_for(id))
+      else panic("no name")
+    expect line.ends_with(" (away)") == @away.has(id)
   }
 
-  expect @evening.times_painted() == @seated().map(id => @times_painted(id))
+  expect @evening.times_painted() == @evening.seated().map(id => @times_painted(id))
   @evening.heard.clear()
 }
 
@@ -1297,9 +1310,9 @@ fn Register.enter(edit self, id: PlayerId, line: Str) {
   @away.swap_remove(id)
   @spoke.add(id)
   reply = @evening.enter(id, line)
-  for listener in @seated() {
+  for listener in @evening.seated() {
     told = if listener == id { reply } else { @evening.hear(listener) }
-    expect told.starts_with("p{Int(id)} is back.\n") == was_away
+    expect told.starts_with("{name_for(id)} is back.\n") == was_away
   }
 
   if was_in_lobby and line == "start" {
@@ -1324,7 +1337,7 @@ fn Register.wait_for_deadline(edit self) {
   @evening.now = deadline - 1s
   @evening.wait(1)
   if @evening.party.phase is :lobby {
-    for id in @seated() {
+    for id in @evening.seated() {
       told = @evening.hear(id)
       expect told.contains("\nYou're away. Press Enter to play again.\n") == @away.has(id)
       expect told.contains("\n{@present().size} player")
@@ -1349,7 +1362,7 @@ table Line    | text: Str {
 type Move = arrival | departure(u8) | lines(senders: u16, line: Line) | deadline | next_round(u8)
 
 fn Register.apply(edit self, move: Move) {
-  ids = @seated()
+  ids = @evening.seated()
   match move {
     :arrival => if ids.size < 10 {
       @level(@evening.join() catch :too_fast { return })
@@ -1395,11 +1408,9 @@ type Doorman {
 
 type Remark { speaker: PlayerId, time: MonotonicTime, is_private: Bool }
 
-fn Doorman.seated(self) -> List<PlayerId> { ids_of(@evening.party.players) }
-
 // Names and lines are nearly as long as they may be.
 fn Doorman.join(edit self) -> PlayerId? {
-  has_room = @seated().size < 10 and @seatings.count(time => @evening.now - time < 5s) < 20
+  has_room = @evening.seated().size < 10 and @seatings.count(time => @evening.now - time < 5s) < 20
   id = @evening.join_as("{"🐈".repeat(12)}{@seatings.size}") catch _ {
     expect not has_room
     return none
@@ -1455,7 +1466,7 @@ type Traffic =
   | right_guess(u8)
 
 fn Doorman.apply(edit self, traffic: Traffic) {
-  ids = @seated()
+  ids = @evening.seated()
   match traffic {
     :arrival => _ = @join()
     :visits(count, line_count) => for _ in 0..count {

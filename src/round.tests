@@ -3,17 +3,17 @@ import ./canvas { Spot }
 const ann = PlayerId(0)
 const bob = PlayerId(1)
 const cy = PlayerId(2)
-const dee = PlayerId(3)
+const di = PlayerId(3)
 const stranger = PlayerId(4)
 
 const dot = Stroke { ink: :dark, shape: :line, from: Spot { x: 0, y: 0 }, to: Spot { x: 0, y: 0 } }
 
-// Ann and Bob paint, and Cy and Dee guess.
+// Ann and Bob paint, and Cy and Di guess.
 fn cat_round(has_planning: Bool = false) -> Round {
   Round.new(
     Subject { name: "cat", alternatives: ["kitten"] },
     :two,
-    [ann, bob, cy, dee],
+    [ann, bob, cy, di],
     has_planning,
   )
 }
@@ -73,7 +73,7 @@ test "each role has its own sight" {
 test "the outcome has the subject's own name, and the picture as it was left" {
   var round = cat_round()
   round.paint(ann, dot)
-  for id in [cy, dee] { _ = round.guess(id, "kitten") }
+  for id in [cy, di] { _ = round.guess(id, "kitten") }
   outcome = round.outcome() else panic("the round isn't over")
   expect outcome.subject == "cat" and outcome.picture.at(0, 0) == 8
 }
@@ -82,7 +82,7 @@ test "three steps lead to the rope, at two points each" {
   var round = cat_round()
   for (distance, points) in [(Distance.doorway, 8), (Distance.bench, 6), (Distance.rope, 4)] {
     round.step_closer(cy)
-    expect round.guessers == [Guesser { id: cy, distance, points }, Guesser { id: dee }]
+    expect round.guessers == [Guesser { id: cy, distance, points }, Guesser { id: di }]
   }
 
   expect round.step_closer(cy) fails :at_the_rope
@@ -91,11 +91,11 @@ test "three steps lead to the rope, at two points each" {
 test "a step can't take a guesser's last point" {
   var round = cat_round()
   for _ in 0..7 { _ = round.guess(cy, "dog") }
-  _ = round.guess(dee, "dog")
+  _ = round.guess(di, "dog")
   round.step_closer(cy)
   expect round.step_closer(cy) fails :cannot_afford
-  for _ in 0..7 { _ = round.guess(dee, "dog") }
-  expect round.step_closer(dee) fails :cannot_afford
+  for _ in 0..7 { _ = round.guess(di, "dog") }
+  expect round.step_closer(di) fails :cannot_afford
 }
 
 test "a right guess wins what's left, the first wins three more, and painters earn the average" {
@@ -104,28 +104,28 @@ test "a right guess wins what's left, the first wins three more, and painters ea
   expect round.guess(cy, "dog") == :wrong(7)
   expect round.guess(cy, "Kitten") == :right(10)
   expect round.outcome() is none
-  expect round.guess(dee, "dog") == :wrong(9)
-  expect round.guess(dee, "cat") == :right(9)
+  expect round.guess(di, "dog") == :wrong(9)
+  expect round.guess(di, "cat") == :right(9)
   expect round.outcome()?.subject == "cat"
-  expect [ann, bob, cy, dee, stranger].map(id => round.prize_of(id)) == [10, 10, 10, 9, 0]
+  expect [ann, bob, cy, di, stranger].map(id => round.prize_of(id)) == [10, 10, 10, 9, 0]
 }
 
 test "only someone who's still guessing may guess or step closer" {
   var round = cat_round()
   _ = round.guess(cy, "cat")
-  for _ in 0..10 { _ = round.guess(dee, "dog") }
+  for _ in 0..10 { _ = round.guess(di, "dog") }
   expect round.guess(cy, "cat") fails :already_won
   expect round.step_closer(cy) fails :already_won
-  expect round.guess(dee, "cat") fails :out_of_points
+  expect round.guess(di, "cat") fails :out_of_points
   expect round.guess(each(ann, stranger), "cat") fails :not_a_guesser
-  expect round.prize_of(dee) == 0
+  expect round.prize_of(di) == 0
 }
 
 test "a guesser who leaves isn't waited for, and a win still counts for the painters" {
   var round = cat_round()
   _ = round.guess(cy, "cat")
   round.leave(cy)
-  round.leave(dee)
+  round.leave(di)
   expect round.outcome() is not none
   expect round.prize_of(ann) == 7
 }
