@@ -74,7 +74,9 @@ fn Evening.post(edit self, mail: Mail) {
   }
 }
 
-fn Evening.join(edit self) -> PlayerId { @join_as(name_for(PlayerId(@party.next_id))) }
+fn Evening.next_name(self) -> Text { name_for(PlayerId(@party.next_id)) }
+
+fn Evening.join(edit self) -> PlayerId { @join_as(@next_name()) }
 
 fn Evening.join_as(edit self, name: Str) -> PlayerId {
   var mail = Mail.new()
@@ -155,29 +157,51 @@ fn Evening.play_round_that_all_ignore(edit self) {
 
 type PlayerCount = Int where 4 <= it <= 10
 
-// Anything that can happen at a party. A number picks one of the players who are there.
+// Stands for one of the players, however many are there when it's used.
+type Pick = u8
+
+fn Evening.pick(self, pick: Pick) -> PlayerId? {
+  ids = @seated()
+  if ids.is_empty() { none } else { ids[pick % ids.size] }
+}
+
+// Returns none if the newcomer is turned away. They have the usual name unless one is given.
+fn Evening.arrive(edit self, name: Text? = none) -> PlayerId? {
+  is_full = @seated().size == 10
+  @join_as(name else @next_name()) catch refusal {
+    expect refusal == if is_full { :full } else { :too_fast }
+    return none
+  }
+}
+
+// Returns who left, if anyone was there.
+fn Evening.depart(edit self, pick: Pick) -> PlayerId? {
+  id = try @pick(pick)
+  @leave(id)
+  id
+}
+
+// Anything that can happen at a party. Some models have steps of their own. Those name `arrival`
+// and `departure` again, since in a shared variant the two would be drawn only as often as one
+// case.
 type Event =
   | arrival
-  | departure(u8)
-  | command(u8, Command)
+  | departure(Pick)
+  | command(Pick, Command)
   | stroke(Stroke)  // from the painter whose turn it is
   | undo            // likewise
-  | right_guess(u8)
+  | right_guess(Pick)
   | silence(seconds: u8)
 
 fn Evening.apply(edit self, event: Event, subject: Str) {
-  ids = @seated()
   match event {
-    :arrival => if ids.size < 10 {
-      _ = @join() catch :too_fast { return }
-    }
-    :silence(seconds) => @wait(seconds)
+    :arrival => _ = @arrive()
+    :departure(pick) => _ = @depart(pick)
+    :command(pick, action) => if @pick(pick) is some(id) { @send(id, action) }
     :stroke(stroke) => if @painter() is some(id) { @send(id, :paint(stroke)) }
     :undo => if @painter() is some(id) { @send(id, :undo) }
-    _ if ids.is_empty() => {}
-    :departure(n) => @leave(ids[n % ids.size])
-    :command(n, action) => @send(ids[n % ids.size], action)
-    :right_guess(n) => @send(ids[n % ids.size], :guess(subject))
+    :right_guess(pick) => if @pick(pick) is some(id) { @send(id, :guess(subject)) }
+    :silence(seconds) => @wait(seconds)
   }
 }
 
@@ -1359,23 +1383,24 @@ table Line    | text: Str {
 }
 
 // Each bit of `senders` stands for a seat.
-type Move = arrival | departure(u8) | lines(senders: u16, line: Line) | deadline | next_round(u8)
+type Move =
+  | arrival
+  | departure(Pick)
+  | lines(senders: u16, line: Line)
+  | deadline
+  | next_round(Pick)
 
 fn Register.apply(edit self, move: Move) {
-  ids = @evening.seated()
   match move {
-    :arrival => if ids.size < 10 {
-      @level(@evening.join() catch :too_fast { return })
-    }
-    :deadline => @wait_for_deadline()
-    _ if ids.is_empty() => {}
-    :departure(n) => @evening.leave(ids[n % ids.size])
-    :lines(senders, line) => for seat, id in ids {
+    :arrival => if @evening.arrive() is some(id) { @level(id) }
+    :departure(pick) => _ = @evening.depart(pick)
+    :lines(senders, line) => for seat, id in @evening.seated() {
       if (senders >> seat) % 2 == 1 { @enter(id, line.text) }
     }
-    :next_round(n) => {
+    :deadline => @wait_for_deadline()
+    :next_round(pick) => if @evening.pick(pick) is some(id) {
       while @evening.party.phase is not :lobby { @wait_for_deadline() }
-      @enter(ids[n % ids.size], "start")
+      @enter(id, "start")
     }
   }
 
@@ -1409,22 +1434,14 @@ type Doorman {
 type Remark { speaker: PlayerId, time: MonotonicTime, is_private: Bool }
 
 // Names and lines are nearly as long as they may be.
-fn Doorman.join(edit self) -> PlayerId? {
+fn Doorman.arrive(edit self) -> PlayerId? {
   has_room = @evening.seated().size < 10 and @seatings.count(time => @evening.now - time < 5s) < 20
-  id = @evening.join_as("{"🐈".repeat(12)}{@seatings.size}") catch _ {
-    expect not has_room
-    return none
-  }
-
-  expect has_room
+  newcomer = @evening.arrive("{"🐈".repeat(12)}{@seatings.size}")
+  expect (newcomer is not none) == has_room
+  id = try newcomer
   @seatings.push(@evening.now)
   @gone_before[id] = @gone
   id
-}
-
-fn Doorman.leave(edit self, id: PlayerId) {
-  @evening.leave(id)
-  @gone.push(id)
 }
 
 fn Doorman.talk(edit self, id: PlayerId, line_count: Int) {
@@ -1458,31 +1475,30 @@ type VisitCount = Int where 1 <= it <= 50
 // In `visits`, strangers join, talk and leave, one after another.
 type Traffic =
   | arrival
-  | departure(u8)
-  | talk(u8, BurstSize)
+  | departure(Pick)
+  | talk(Pick, BurstSize)
   | visits(VisitCount, BurstSize)
   | lull(Lull)
   | start
-  | right_guess(u8)
+  | right_guess(Pick)
 
 fn Doorman.apply(edit self, traffic: Traffic) {
-  ids = @evening.seated()
   match traffic {
-    :arrival => _ = @join()
+    :arrival => _ = @arrive()
+    :departure(pick) => if @evening.depart(pick) is some(id) { @gone.push(id) }
+    :talk(pick, line_count) => if @evening.pick(pick) is some(id) { @talk(id, line_count) }
     :visits(count, line_count) => for _ in 0..count {
-      id = @join() else continue
+      id = @arrive() else continue
       @talk(id, line_count)
-      @leave(id)
+      @evening.leave(id)
+      @gone.push(id)
     }
     :lull(lull) => {
       @evening.now += Duration.from_ms(lull.ms)
       if lull.ms >= 1000 { @evening.heard.clear() }  // At 125 KB/s, that's time to read it all.
     }
-    _ if ids.is_empty() => {}
-    :departure(n) => @leave(ids[n % ids.size])
-    :talk(n, line_count) => @talk(ids[n % ids.size], line_count)
-    :start => @evening.send(ids[0], :start)
-    :right_guess(n) => @evening.send(ids[n % ids.size], :guess("walrus"))
+    :start => @evening.apply(:command(0, :start), "walrus")
+    :right_guess(pick) => @evening.apply(:right_guess(pick), "walrus")
   }
 
   for _, unread in @evening.heard { expect unread.size <= 64_000 }
