@@ -141,7 +141,8 @@ test "all that a painter is sent depends on no paint beyond their border" (
   }
 }
 
-test "a painter hears nothing that depends on the paint beyond their border" (stroke: Stroke) {
+// The test above lays a stroke in both evenings, so it can't see a leak of whether one was laid.
+test "a painter can't tell whether a stroke was laid beyond their border" (stroke: Stroke) {
   var one = Evening.new(10), other = Evening.new(10)
   (painters, _) = one.start()
   _ = other.start()
