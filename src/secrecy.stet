@@ -3,8 +3,13 @@
 // thing to two parties that differ only in their secrets, and compare all that comes out. The
 // server never calls them. Add one for each new `pub` method that changes a party.
 //
-// The prover can't compare two runs of a loop that reads a round. So party.stet writes to many
-// players with `Mail.send_each`, and gives its helpers the players without the rest of the party.
+// The prover can't compare two runs of a loop that reads a round. So the party writes to many
+// players with `Mail.send_each`, and gives roster.stet the players without the rest of the party.
+//
+// Many proofs end in the same `prove` steps. Those take `kept_secrets` a piece at a time: that both
+// rounds ended or neither did, that the parties are still twins, and that as many messages went to
+// the same players. Without them, more proofs pass only by a long search, which a harmless edit can
+// lose. They can't move to a lemma, since each follows from the two calls just above it.
 part of party
 
 // The parties differ at most in their lists, subjects, pictures and private talk.
