@@ -1,5 +1,4 @@
-// What the commands of painters, guessers and talkers do, and who is told. round.stet and chat.stet
-// decide whether each is allowed.
+// Carries out the commands of painters, guessers and talkers, and chooses who is told of each.
 part of party
 
 fn Party.ready(edit self, edit mail: Mail, id: PlayerId, now: MonotonicTime) fails Refusal {
