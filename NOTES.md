@@ -30,9 +30,9 @@
 - **The party.** A server holds one party, and saves nothing. An eleventh player is turned away. The
   host has no special powers in the game.
 - **Names.** A name is one word of up to 16 characters, and is taken whatever its case.
-- **The name prompt.** In any case, `quit` closes the connection, and `help` asks again after the
-  commands. Neither takes a seat or is announced. Any other command is taken as a name. A connection
-  is closed after five silent minutes there.
+- **The name prompt.** There `quit` closes the connection, and `help` shows the commands and asks
+  again, whatever their case. Neither takes a seat or is announced. Any other command is taken as a
+  name. A connection is closed after five silent minutes there.
 - **Too many seatings.** A name that would be the twenty-first seated in five seconds gets "Not so
   fast." and the prompt again. That isn't counted, and nobody else is told.
 - **Joining.** Someone who joins during a round sees no picture until the replay, and plays from the
@@ -64,8 +64,8 @@
 - **Undoing** out of turn gets "It isn't your turn.", and with no stroke to take back "Nothing to
   undo." An undone stroke is in no later view or replay, though anyone who looked while it was there
   has seen it. There's no redo, and no limit on how often a painter may undo while their turn lasts.
-- **Guesses** count from the start of a round. "a cat" and "cats" are wrong unless they're listed,
-  and the same wrong guess costs a point each time. Everyone is told who got it right.
+- **Guesses** count from the start of a round. The same wrong guess costs a point each time.
+  Everyone is told who got it right.
 - **Points.** A guesser spends only those that are dealt for the round, and never their score. They
   are out once they have none.
 
